@@ -1,0 +1,60 @@
+// Points and straight segments in whole millimeters, so that no rounding decides whether two
+// segments meet.
+
+pub const max_km = 100_000  // More than twice around the Earth.
+const mm_per_km = 1_000_000
+const max_mm = max_km * mm_per_km
+
+pub type Millimeters = Int where -max_mm <= it <= max_mm
+pub data Point { x: Millimeters, y: Millimeters }
+pub data Segment { start: Point, end: Point } where start != end
+
+// Rounds to the nearest millimeter. Returns none if a coordinate is out of range.
+pub fn Point.from_km(x: F64, y: F64) -> Point? {
+  Point { x: try to_millimeters(x), y: try to_millimeters(y) }
+}
+
+fn to_millimeters(km: F64) -> Millimeters? {
+  Millimeters.of(try (km * F64(mm_per_km)).round().to_int())
+}
+
+pub fn Point.x_km(self) -> F64 { F64(@x) / F64(mm_per_km) }
+pub fn Point.y_km(self) -> F64 { F64(@y) / F64(mm_per_km) }
+
+// Is positive if the point is left of the segment's line, negative if it's right of it, and zero
+// if it's on it.
+fn Segment.side_of(self, point: Point) -> i128 {
+  i128(@end.x - @start.x) * i128(point.y - @start.y)
+    - i128(@end.y - @start.y) * i128(point.x - @start.x)
+}
+
+// Whether the point is on the segment, which includes its ends.
+pub fn Segment.contains(self, point: Point) -> Bool {
+  @side_of(point) == 0
+    and min(@start.x, @end.x) <= point.x <= max(@start.x, @end.x)
+    and min(@start.y, @end.y) <= point.y <= max(@start.y, @end.y)
+}
+
+// Whether the other segment's ends are strictly on opposite sides of this one's line.
+fn Segment.separates(self, other: Segment) -> Bool {
+  first = @side_of(other.start)
+  second = @side_of(other.end)
+  (first < 0 and second > 0) or (first > 0 and second < 0)
+}
+
+pub type Contact =
+  | apart
+  | touch(Point)  // They share just this point, which is an end of at least one of them.
+  | cross
+  | overlap  // They share a stretch.
+
+// Adds one segment's end to what's known of its contact with the other segment.
+fn Contact.with_end(self, end: Point, other: Segment) -> Contact {
+  if not other.contains(end) { return self }
+  if self == :apart or self == :touch(end) { :touch(end) } else { :overlap }
+}
+
+pub fn contact(a: Segment, b: Segment) -> Contact {
+  if a.separates(b) and b.separates(a) { return :cross }
+  Contact.apart.with_end(a.start, b).with_end(a.end, b).with_end(b.start, a).with_end(b.end, a)
+}
