@@ -1,0 +1,59 @@
+// The fault traces taken together, and the rule that they don't cross.
+import ./geometry { Point, Segment, contact }
+
+// One straight piece of a trace. `fault` and `index` count from 0.
+pub data Leg { fault: Size, index: Size, is_last: Bool, segment: Segment }
+
+// Whether the leg's trace starts or stops at this point of the leg.
+pub fn Leg.has_tip_at(self, point: Point) -> Bool {
+  (@index == 0 and point == @segment.start) or (@is_last and point == @segment.end)
+}
+
+// Two legs may touch where one follows the other in a trace, or where a trace ends.
+fn may_coexist(earlier: Leg, later: Leg) -> Bool {
+  match contact(earlier.segment, later.segment) {
+    :apart => true
+    :touch(point) => (earlier.fault == later.fault and later.index - earlier.index == 1)
+      or earlier.has_tip_at(point)
+      or later.has_tip_at(point)
+    :cross | :overlap => false
+  }
+}
+
+pub type Network { pub readonly legs: List<Leg> }
+  claim every j in 0..@legs.size {
+    every i in 0..j { may_coexist(@legs[i], @legs[j]) }
+  }
+
+pub data Crossing { earlier: Leg, later: Leg }
+
+pub fn Network.new(take legs: List<Leg>) -> Network {
+  claim if succeeds { result.legs == old legs }
+  claim succeeds == every j in 0..(old legs).size {
+    every i in 0..j { may_coexist((old legs)[i], (old legs)[j]) }
+  }
+
+  for j in 0..legs.size {
+    for i in 0..j {
+      if not may_coexist(legs[i], legs[j]) { fail Crossing { earlier: legs[i], later: legs[j] } }
+    }
+  }
+
+  Network { legs }
+}
+
+// A trace has at least two points, and doesn't give the same one twice in a row.
+pub type TraceError = too_short | repeated_point(index: Int)
+
+pub fn legs_of_trace(fault: Size, points: [Point]) -> List<Leg> {
+  if points.size < 2 { fail TraceError.too_short }
+  var legs = List<Leg>()
+  for index in 0..points.size - 1 {
+    (start, end) = (points[index], points[index + 1])
+    if start == end { fail TraceError.repeated_point(index + 1) }
+    is_last = index == points.size - 2
+    legs.push(Leg { fault, index, is_last, segment: Segment { start, end } })
+  }
+
+  legs
+}

@@ -1,0 +1,49 @@
+fn network_of(traces: List<List<(Int, Int)>>) -> Network {
+  var legs = List<Leg>()
+  for fault, trace in traces {
+    legs.append(legs_of_trace(fault, trace.map(((x, y)) => Point { x, y })))
+  }
+
+  Network(legs)
+}
+
+test "traces that cross are refused, and the two legs are named" {
+  expect network_of([[(0, 0), (4, 0), (8, 0)], [(6, -1), (6, 1)]]) fails Crossing {
+    earlier: Leg { fault: 0, index: 1, .. },
+    later: Leg { fault: 1, index: 0, .. },
+  }
+}
+
+test "a crossing can't hide at a listed point" {
+  bent = [(2, -1), (2, 0), (3, 1)]
+  expect network_of([[(0, 0), (4, 0)], bent]) fails Crossing { .. }
+  expect network_of([[(0, 0), (2, 0), (4, 0)], bent]) fails Crossing { .. }
+}
+
+test "traces can't share a stretch, or a point that both go on from" {
+  expect network_of([[(0, 0), (4, 0)], [(3, 0), (6, 0)]]) fails Crossing { .. }
+  expect network_of([[(0, 0), (4, 0)], [(0, 0), (4, 0)]]) fails Crossing { .. }
+  expect network_of([[(0, 0), (4, 0)], [(1, 1), (2, 0), (3, 1)]]) fails Crossing { .. }
+}
+
+test "a trace can't cross itself or double back" {
+  expect network_of([[(0, 0), (4, 0), (4, 2), (2, -2)]]) fails Crossing { .. }
+  expect network_of([[(0, 0), (4, 0), (2, 0)]]) fails Crossing { .. }
+}
+
+test "a trace may bend, and may end on another" {
+  second = each(0..4)
+  others: List<List<(Int, Int)>> = [
+    [(0, 1), (4, 1)],
+    [(8, 2), (9, 2)],
+    [(2, 0), (3, 3)],
+    [(4, -3), (4, 0)],
+  ]
+
+  expect network_of([[(0, 0), (4, 0), (8, 2)], others[second]]).legs.size == 3
+}
+
+test "a trace needs two points, and each segment needs a length" {
+  expect network_of([[(1, 1)]]) fails TraceError.too_short
+  expect network_of([[(0, 0), (1, 1), (1, 1)]]) fails TraceError.repeated_point(2)
+}
