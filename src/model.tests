@@ -1,0 +1,68 @@
+const sample = """
+  \{
+    "patch_length_km": 0.5,
+    "background": \{ "shear_xz_mpa": 1, "shear_yz_mpa": -2, "normal_mpa": 20 },
+    "faults": [
+      \{ "name": "野島", "trace_km": [[0, 0], [4, 0], [8, 1]], "friction": 0.5 },
+      \{ "name": "B", "trace_km": [[1, 2], [3, 2]], "friction": 0.25,
+        "cohesion_mpa": 1, "normal_mpa": 8 }
+    ],
+    "imposed": \{ "fault": "野島", "segment": 2, "slip_m": 1.5 }
+  }
+  """
+
+// Returns why the sample is refused once `from` has been changed to `to`.
+fn refusal(from: Str, to: Str) -> Text {
+  _ = parse(sample.replace(from, to)) catch e { return e.message }
+  "accepted"
+}
+
+test "strength is cohesion plus friction times the fault's own or the background's normal stress" {
+  expect parse(sample).faults
+    == [Fault { name: "野島", strength_mpa: 10.0 }, Fault { name: "B", strength_mpa: 3.0 }]
+}
+
+test "slip is imposed on one segment, or on a whole trace" {
+  one = parse(sample)
+  expect one.network.legs.map(leg => one.imposed.covers(leg)) == [false, true, false]
+  whole = parse(sample.replace(`"segment": 2,`, ""))
+  expect whole.network.legs.map(leg => whole.imposed.covers(leg)) == [true, true, false]
+}
+
+test "crossing traces are refused by name" {
+  rule = "; traces may only meet where one of them ends"
+  expect refusal("[3, 2]", "[3, -2]") == `segment 1 of "野島" crosses segment 1 of "B"` + rule
+  expect refusal("[[1, 2], [3, 2]]", "[[1, 0], [3, 0]]")
+    == `segment 1 of "野島" overlaps segment 1 of "B"` + rule
+  expect refusal("[3, 2]", "[2, 0], [3, -2]")
+    == `segment 1 of "野島" crosses or touches segment 1 of "B"` + rule
+}
+
+test "each mistake in a model is named" {
+  expect refusal(`"B"`, `"野島"`) == `two faults are named "野島"`
+  expect refusal(", [3, 2]", "") == `"B" needs at least two points`
+  expect refusal("[3, 2]", "[1, 2.0000001]") == `point 2 of "B" repeats the one before it`
+  expect refusal("[3, 2]", "[3, 2e6]") == `"B" has a coordinate beyond 100000 km`
+  expect refusal(`"fault": "野島"`, `"fault": "C"`)
+    == `slip is imposed on "C", but no fault has that name`
+  expect refusal(`"segment": 2`, `"segment": ` + each("0", "3"))
+    == `the imposed segment must be from 1 to 2 for "野島"`
+}
+
+test "a value out of range or a misspelled field is refused" {
+  expect refusal("0.25", "-0.25") == `"faults[1].friction": must be from 0 to 1e9`
+  expect refusal(": 0.5,", ": 0,").contains("patch_length_km")
+  expect refusal("1.5", each("1e999", `"NaN"`)).contains("slip_m")
+  expect refusal(`"B"`, each(`" "`, `"a\nb"`)).contains("can't be blank")
+  expect refusal("cohesion_mpa", "cohesion").contains("cohesion")
+}
+
+test "damaged input is read or refused, without a panic" (position: u16, new_byte: u8?) {
+  var input = copy sample.bytes
+  index = Int(position) % input.size
+  if new_byte is some(byte) { input[index] = byte } else { input.truncate(index) }
+  _ = parse(input) catch e {
+    expect not e.message.is_empty()
+    return
+  }
+}
