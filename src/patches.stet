@@ -1,0 +1,58 @@
+// Divides the traces into straight patches.
+import ./geometry { Point, Segment }
+import ./network { Leg, Network }
+import ./vector { Vector }
+
+// `along_km` is the distance along the trace from its first point to the patch's start.
+pub data Patch { leg: Leg, start: Vector, end: Vector, along_km: F64 }
+
+pub fn Patch.length_km(self) -> F64 { @start.distance_to(@end) }
+pub fn Patch.center(self) -> Vector { @start.toward(@end, 0.5) }
+
+// The unit vector that points to the left, seen along the trace.
+pub fn Patch.normal(self) -> Vector { @end.minus(@start).turned_left().times(1.0 / @length_km()) }
+
+pub data TooManyPatches {}
+
+// Returns the patches fault by fault, in order along each trace.
+pub fn divide(network: Network, max_length_km: F64, max_patches: Int) -> List<Patch> {
+  var patches = List<Patch>(), along_km = 0.0
+  for leg in network.legs {
+    if leg.index == 0 { along_km = 0.0 }
+    stops = stops_along(leg.segment, network).map(Vector.of_point)
+    for at in 1..stops.size {
+      (from, to) = (stops[at - 1], stops[at])
+      count = patch_count(from.distance_to(to), max_length_km)
+      if count > max_patches - patches.size { fail TooManyPatches {} }
+      for k in 0..count {
+        start = from.toward(to, F64(k) / F64(count))
+        end = from.toward(to, F64(k + 1) / F64(count))
+        patches.push(Patch { leg, start, end, along_km })
+        along_km += start.distance_to(end)
+      }
+    }
+  }
+
+  patches
+}
+
+// Returns the segment's ends and the points between them where another trace ends, in order. A
+// junction has to fall between two patches, since stress is singular there and is measured at
+// each patch's center.
+fn stops_along(segment: Segment, network: Network) -> List<Point> {
+  var stops = List<Point>()
+  for leg in network.legs {
+    for point in [leg.segment.start, leg.segment.end] {
+      if segment.contains(point) { stops.push_unique(point) }
+    }
+  }
+
+  stops.sorted_by(point => (point.x - segment.start.x).abs() + (point.y - segment.start.y).abs())
+}
+
+// The fewest equal patches that are short enough. The allowance keeps rounding from adding one, as
+// it would for 2.1 / 0.3.
+fn patch_count(length_km: F64, max_length_km: F64) -> Int {
+  (length_km / max_length_km * (1.0 - 1e-9)).ceil().to_int()
+    else panic("both lengths have ranges, so their ratio fits")
+}
