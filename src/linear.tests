@@ -1,0 +1,27 @@
+import random
+
+test "a known answer is recovered, at sizes on both sides of a panel's edge" {
+  size = each(0, 1, 2, 31, 32, 33, 70)
+  var rng = random.new(size)
+  wanted = List.filled_by(size, _ => rng.normal())
+  var rows = List<List<F64>>()
+  for at in 0..size {
+    var row = List.filled_by(size, _ => rng.float() - 0.5)
+    row[at] += F64(size)
+    row.push(math.dot(row, wanted))
+    rows.push(row)
+  }
+
+  answer = solve(rows)
+  expect answer.size == size
+  for at in 0..size { expect answer[at].is_near(wanted[at], 1e-12) }
+}
+
+test "an unstable system is refused" {
+  expect solve([[1.0, 2.0, 1.0], [2.0, 1.0, 1.0]]) fails Unstable { row: 1 }
+}
+
+test "a motion that meets no resistance runs far, the way that it's pushed" {
+  push = each(1.0, -1.0)
+  expect solve([[1.0, -1.0, push], [-1.0, 1.0, 0.0]]).all(x => x.is_finite() and x * push > 1e9)
+}
