@@ -22,3 +22,28 @@ fn swirl(offset: Vector) -> Vector { offset.turned_left().times(1.0 / offset.dot
 pub fn shear_per_meter(source: Patch, receiver: Patch, shear_modulus_gpa: F64) -> F64 {
   stress_per_meter(source, receiver.center(), shear_modulus_gpa).dot(receiver.normal())
 }
+
+// The stress change that some slip causes throughout the plane.
+pub type Field { slipped: List<(Patch, F64)>, shear_modulus_gpa: F64 }
+
+pub fn Field.new(patches: [Patch], slips_m: [F64], shear_modulus_gpa: F64) -> Field {
+  require slips_m.size == patches.size
+
+  var slipped = List<(Patch, F64)>()
+  for at, slip_m in slips_m {
+    if slip_m != 0.0 { slipped.push((patches[at], slip_m)) }
+  }
+
+  Field { slipped, shear_modulus_gpa }
+}
+
+pub fn Field.stress_at(self, point: Vector) -> Vector {
+  var total = Vector { x: 0.0, y: 0.0 }
+  for (patch, slip_m) in @slipped {
+    total = total.plus(stress_per_meter(patch, point, @shear_modulus_gpa).times(slip_m))
+  }
+
+  total
+}
+
+pub fn Field.shear_on(self, patch: Patch) -> F64 { @stress_at(patch.center()).dot(patch.normal()) }

@@ -1,0 +1,142 @@
+// Finds which patches stick and which slide.
+//
+// It guesses the way that each patch slides, solves for the slips that put those patches at their
+// strength, and corrects the guess until no patch objects (block principal pivoting).
+import parallel
+import ./elastic { Field }
+import ./friction { Condition, State }
+import ./linear
+import ./model { Model }
+import ./patches { Patch }
+import ./vector { Vector }
+
+pub data Problem { patches: List<Patch>, conditions: List<Condition>, shear_modulus_gpa: F64 }
+  where conditions.size == patches.size
+
+pub fn Problem.new(model: Model, take patches: List<Patch>) -> Problem {
+  background = Vector { x: model.background.shear_xz_mpa, y: model.background.shear_yz_mpa }
+  conditions = patches.map(patch => Condition {
+    imposed_m: if model.imposed.covers(patch.leg) { model.imposed.slip_m } else { none },
+    strength_mpa: model.faults[patch.leg.fault].strength_mpa,
+    initial_mpa: background.dot(patch.normal()),
+  })
+
+  Problem { patches, conditions, shear_modulus_gpa: model.shear_modulus_gpa }
+}
+
+// What became of a patch, and the shear stress that it's left with.
+pub data Outcome { state: State, shear_mpa: F64 }
+
+// The search broke down at this patch.
+pub data NoEquilibrium { patch: Int }
+
+pub fn solve(problem: Problem) -> List<Outcome> {
+  claim if succeeds {
+    result.size == problem.conditions.size and every at, outcome in result {
+      problem.conditions[at].allows(outcome.state, outcome.shear_mpa)
+    }
+  }
+
+  outcomes = search(problem)
+  if outcomes.size != problem.conditions.size { panic("each patch has one outcome") }
+  for at, outcome in outcomes {
+    if not problem.conditions[at].allows(outcome.state, outcome.shear_mpa) {
+      fail NoEquilibrium { patch: at }
+    }
+  }
+
+  outcomes
+}
+
+// An imposed patch is always held, at its given slip.
+table Guess | sign: F64 {
+  held      | 0.0
+  forward   | 1.0
+  backward  | -1.0
+}
+
+fn search(problem: Problem) -> List<Outcome> {
+  held_slips = problem.conditions.map(condition => condition.imposed_m else 0.0)
+  held_shears = problem.shears_after(held_slips)
+  var guesses = List.filled(problem.patches.size, Guess.held), history = History {}
+  loop {
+    slips = problem.slips_for(guesses, held_slips, held_shears)
+    shears = problem.shears_after(slips)
+    corrected = List.filled_by(
+      guesses.size,
+      at => correct(guesses[at], problem.conditions[at], slips[at], shears[at]),
+    )
+
+    first_wrong = positions_of(guesses).find_where(at => corrected[at] != guesses[at])
+      else return List.filled_by(slips.size, at => Outcome {
+        state: state_of(problem.conditions[at], slips[at]),
+        shear_mpa: shears[at],
+      })
+
+    match history.next_step(guesses) {
+      :correct_all => guesses = corrected
+      :correct_first => guesses[first_wrong] = corrected[first_wrong]
+      :give_up => fail NoEquilibrium { patch: first_wrong }
+    }
+  }
+}
+
+fn positions_of(guesses: [Guess]) -> List<Int> { List.filled_by(guesses.size, at => at) }
+
+// A held patch that's above its strength lets go, and one that slid against its stress is held.
+// With no strength, the way that it slides makes no difference.
+fn correct(guess: Guess, condition: Condition, slip_m: F64, shear_mpa: F64) -> Guess {
+  if guess != :held {
+    return if slip_m * guess.sign < 0.0 and condition.strength_mpa > 0.0 { :held } else { guess }
+  }
+
+  if condition.imposed_m is not none or condition.allows(:stuck, shear_mpa) { return :held }
+  if shear_mpa > 0.0 { :forward } else { :backward }
+}
+
+fn state_of(condition: Condition, slip_m: F64) -> State {
+  if condition.imposed_m is some(imposed_m) { return :imposed(imposed_m) }
+  if slip_m == 0.0 { :stuck } else { :sliding(slip_m) }
+}
+
+// Correcting every patch at once is quick, but can go in circles. Correcting only the first can't
+// if the system is stable (Murty's rule), so that's the step to take from a guess that comes back.
+type Step = correct_all | correct_first | give_up
+type History { seen: Set<List<Guess>> = Set(), repeated_in_a_row: Set<List<Guess>> = Set() }
+
+fn History.next_step(edit self, guesses: List<Guess>) -> Step {
+  if not @seen.has(guesses) {
+    @seen.add(guesses)
+    @repeated_in_a_row.clear()
+    return :correct_all
+  }
+
+  if @repeated_in_a_row.has(guesses) { return :give_up }
+  @repeated_in_a_row.add(guesses)
+  :correct_first
+}
+
+fn Problem.shears_after(self, slips_m: [F64]) -> List<F64> {
+  field = Field(@patches, slips_m, @shear_modulus_gpa)
+  parallel.filled_by(
+    @patches.size,
+    at => @conditions[at].initial_mpa + field.shear_on(@patches[at]),
+  )
+}
+
+// Returns every patch's slip, given the slips and stresses that there are when all are held.
+fn Problem.slips_for(self, guesses: [Guess], held_slips: [F64], held_shears: [F64]) -> List<F64> {
+  moving = positions_of(guesses).filter(at => guesses[at] != :held)
+  rows = parallel.map(moving, at => {
+    excess_mpa = held_shears[at] - guesses[at].sign * @conditions[at].strength_mpa
+    List.filled_by(moving.size + 1, column => {
+      source = moving.get(column) else return excess_mpa
+      -elastic.shear_per_meter(@patches[source], @patches[at], @shear_modulus_gpa)
+    })
+  })
+
+  found = linear.solve(rows) catch e { fail NoEquilibrium { patch: moving[e.row] } }
+  var slips = copy held_slips
+  for row, at in moving { slips[at] = found[row] }
+  slips
+}

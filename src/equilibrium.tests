@@ -1,0 +1,185 @@
+import math { pi }
+import random
+import ./model { Background, Fault, Imposed }
+import ./samples { Trace, network_in_km }
+
+// Slip is imposed on the first trace, and every fault has the same strength.
+data Setup {
+  traces: List<Trace>,
+  slip_m: F64 = 0.0,
+  shear_xz_mpa: F64 = 0.0,
+  shear_yz_mpa: F64 = 0.0,
+  strength_mpa: F64 = 10.0,
+  patch_length_km: F64 = 0.5,
+}
+
+fn Setup.problem(self) -> Problem {
+  model = Model {
+    shear_modulus_gpa: 30.0,
+    patch_length_km: @patch_length_km,
+    background: Background {
+      shear_xz_mpa: @shear_xz_mpa,
+      shear_yz_mpa: @shear_yz_mpa,
+      normal_mpa: 0.0,
+    },
+    faults: @traces.map(_ => Fault { name: "fault", strength_mpa: @strength_mpa }),
+    network: network_in_km(@traces),
+    imposed: Imposed { fault: 0, leg: none, slip_m: @slip_m },
+  }
+
+  Problem(model, patches.divide(model.network, @patch_length_km, 10_000))
+}
+
+const far_away: Trace = [(900.0, 900.0), (900.1, 900.0)]
+
+fn gamma_ratio(k: Int) -> F64 { (F64(k) + 0.5).gamma() / F64(k).gamma() }
+
+test "a crack with a uniform stress drop takes the textbook's ellipse, in any direction" {
+  (cos, sin) = each((1.0, 0.0), (0.6, 0.8), (-1.0, 0.0))
+  sense = each(1.0, -1.0)
+  problem = Setup {
+    traces: [far_away, [(-5.0 * cos, -5.0 * sin), (5.0 * cos, 5.0 * sin)]],
+    shear_xz_mpa: -13.0 * sin * sense,
+    shear_yz_mpa: 13.0 * cos * sense,
+    patch_length_km: 0.1,
+  }.problem()
+
+  outcomes = solve(problem)
+  for at in 1..outcomes.size {
+    // Equal patches have an exact answer in gamma functions, which tends to the ellipse.
+    slip_m = sense * outcomes[at].state.slip_m()
+    exact_m = 2.0 * 3.0 / 30.0 * 0.1 * gamma_ratio(at) * gamma_ratio(101 - at)
+    expect slip_m.is_near(exact_m, 1e-10)
+
+    x = problem.patches[at].center().length()
+    if x < 4.0 {
+      expect (slip_m / (2.0 * 3.0 / 30.0 * (25.0 - x * x).sqrt())).is_near(1.0, 0.015)
+    }
+
+    expect outcomes[at].state is :sliding(_)
+  }
+}
+
+// Slip on |x| < a spreads to |x| < c, where the stress is no longer singular. If the fault starts m
+// below its strength, the gradient of slip between them is (2 m / modulus) times
+// sqrt((c^2 - x^2) / (x^2 - a^2)), and its integral is the imposed slip.
+test "slip spreads along its own fault as far as the closed form says" {
+  (a, c) = (2.0, 4.0)
+
+  var integral = 0.0
+  for step in 0..1000 {
+    angle = (F64(step) + 0.5) / 1000.0 * pi / 2.0
+    x = (a * a + (c * c - a * a) * angle.sin().powi(2)).sqrt()
+    integral += (c * c - x * x) / x * pi / 2.0 / 1000.0
+  }
+
+  problem = Setup {
+    traces: [[(-a, 0.0), (a, 0.0)], [(a, 0.0), (6.0, 0.0)], [(-6.0, 0.0), (-a, 0.0)]],
+    slip_m: 2.0 * 3.0 / 30.0 * integral,
+    shear_yz_mpa: 7.0,
+    patch_length_km: 0.05,
+  }.problem()
+
+  for at, outcome in solve(problem) {
+    x = problem.patches[at].center().x.abs()
+    if x < a { expect outcome.state is :imposed(_) }
+    if a < x < c - 0.05 { expect outcome.state is :sliding(_) }
+    if x > c + 0.05 { expect outcome.state == :stuck }
+  }
+}
+
+test "a fault in the stress shadow stays stuck, though the background alone would move it" {
+  traces: List<Trace> = [[(-5.0, 0.0), (5.0, 0.0)], [(-1.0, 2.0), (1.0, 2.0)]]
+  expect solve(Setup { traces, shear_yz_mpa: 10.5 }.problem())[20..]
+    .all(outcome => outcome.state is :sliding(_))
+  expect solve(Setup { traces, shear_yz_mpa: 10.5, slip_m: 1.0 }.problem())[20..]
+    .all(outcome => outcome.state == :stuck)
+}
+
+test "a patch that's exactly at its strength stays stuck" {
+  outcomes =
+    solve(Setup { traces: [far_away, [(0.0, 0.0), (2.0, 0.0)]], shear_yz_mpa: 10.0 }.problem())
+  expect outcomes[1..].all(outcome => outcome.state == :stuck)
+}
+
+test "faults that enclose a block are solved" {
+  ring: Trace = [(0.0, 0.0), (3.0, 0.0), (1.0, 2.0), (0.0, 0.0)]
+  problem = Setup { traces: [far_away, ring], shear_xz_mpa: 20.0, shear_yz_mpa: 40.0 }.problem()
+  expect_same_as_relaxing(problem)
+}
+
+test "a guess that comes back is corrected by one patch, and a circle of those is given up" {
+  var history = History {}
+  order: List<Guess> = [:held, :forward, :held, :backward, :held, :forward, :held]
+  expect order.map(guess => history.next_step([guess])) == [
+    :correct_all,
+    :correct_all,
+    :correct_first,
+    :correct_all,
+    :correct_first,
+    :correct_first,
+    :give_up,
+  ]
+}
+
+// A slow model, with formulas of its own: each patch in turn slips just enough to be within its
+// strength, until nothing moves. Returns the slips and the shear stresses.
+fn relax(problem: Problem) -> (List<F64>, List<F64>) {
+  influence = problem.patches.map(on => problem.patches.map(of => {
+    (x, y) = ((on.start.x + on.end.x) / 2.0, (on.start.y + on.end.y) / 2.0)
+    strike = (on.end.y - on.start.y).atan2(on.end.x - on.start.x)
+    pulls = [of.end, of.start].map(
+      tip => ((y - tip.y).atan2(x - tip.x) - strike).cos() / (x - tip.x).hypot(y - tip.y)
+    )
+    problem.shear_modulus_gpa / (2.0 * pi) * (pulls[0] - pulls[1])
+  }))
+
+  var slips = problem.conditions.map(condition => condition.imposed_m else 0.0)
+  var shears = problem.conditions.map(_ => 0.0)
+  loop {
+    var largest_move = 0.0
+    for at, condition in problem.conditions {
+      shears[at] = condition.initial_mpa + math.dot(influence[at], slips)
+      if condition.imposed_m is not none { continue }
+      stiffness = -influence[at][at]
+      if_stuck = shears[at] + stiffness * slips[at]
+      slip = if_stuck.sign() * max(if_stuck.abs() - condition.strength_mpa, 0.0) / stiffness
+      largest_move = max(largest_move, (slip - slips[at]).abs())
+      slips[at] = slip
+    }
+
+    if largest_move < 1e-11 { return (slips, shears) }
+  }
+}
+
+fn expect_same_as_relaxing(problem: Problem) {
+  outcomes = solve(problem)
+  (slips, shears) = relax(problem)
+  for at, outcome in outcomes {
+    expect outcome.state.slip_m().is_near(slips[at], 1e-6)
+    expect outcome.shear_mpa.is_near(shears[at], 1e-5)
+  }
+}
+
+// Four bent traces, each in a band of its own.
+fn random_setup(seed: u32) -> Setup {
+  var rng = random.new(seed), traces = List<Trace>()
+  for band in 0..4 {
+    left = 4.0 * rng.float()
+    trace = List.filled_by(3, at => (left + 2.0 * F64(at), 2.5 * F64(band) + 1.5 * rng.float()))
+    traces.push(if rng.chance(0.5) { trace } else { trace.reversed() })
+  }
+
+  rng.shuffle(edit traces)
+  Setup {
+    traces,
+    slip_m: 2.0 * rng.normal(),
+    shear_xz_mpa: rng.normal(),
+    shear_yz_mpa: rng.normal(),
+    strength_mpa: if rng.chance(0.1) { 0.0 } else { 3.0 * rng.float() },
+  }
+}
+
+test "matches a slow model on random faults" (seed: u32) {
+  expect_same_as_relaxing(random_setup(seed).problem())
+}
