@@ -41,7 +41,9 @@ pub fn solve(problem: Problem) -> List<Outcome> {
   if outcomes.size != problem.conditions.size { panic("each patch has one outcome") }
   for at, outcome in outcomes {
     if not problem.conditions[at].allows(outcome.state, outcome.shear_mpa) {
-      fail NoEquilibrium { patch: at }
+      // Slip that runs away spoils every patch's stress by rounding, so name the patch that ran.
+      furthest = outcomes.find_max_by(each => each.state.slip_m().abs())
+      fail NoEquilibrium { patch: furthest else panic("there's at least this patch") }
     }
   }
 

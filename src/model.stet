@@ -115,9 +115,7 @@ fn read_network(entries: [FaultEntry]) -> Network {
   }
 }
 
-pub fn describe_leg(leg: Leg, fault_name: Str) -> Text {
-  "segment {leg.index + 1} of \"{fault_name}\""
-}
+fn describe_leg(leg: Leg, fault_name: Str) -> Text { "segment {leg.index + 1} of \"{fault_name}\"" }
 
 fn ImposedEntry.resolve(self, entries: [FaultEntry]) -> Imposed {
   fault = entries.find_where(entry => entry.name == @fault)

@@ -12,6 +12,11 @@ pub fn Patch.center(self) -> Vector { @start.toward(@end, 0.5) }
 // The unit vector that points to the left, seen along the trace.
 pub fn Patch.normal(self) -> Vector { @end.minus(@start).turned_left().times(1.0 / @length_km()) }
 
+// The distance in kilometers from the point to the nearer of the patch's ends.
+pub fn Patch.distance_to_end(self, point: Vector) -> F64 {
+  min(point.distance_to(@start), point.distance_to(@end))
+}
+
 pub data TooManyPatches {}
 
 // Returns the patches fault by fault, in order along each trace.

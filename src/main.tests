@@ -1,0 +1,134 @@
+// These tests run the real main on a simulated machine.
+import csv
+import math { pi }
+import server/scenarios { CommandResult, read_file, run_command, write_file }
+
+// Three patches in a row, each 2 km long. The first is imposed, and the second is weak.
+const row_of_three = """
+  \{
+    "patch_length_km": 2,
+    "background": \{ "shear_xz_mpa": 7, "shear_yz_mpa": 4, "normal_mpa": 10 },
+    "faults": [
+      \{ "name": "野島", "trace_km": [[0, 0], [2, 0], [4, 0]], "friction": 0.5 },
+      \{ "name": "B, east", "trace_km": [[4, 0], [6, 0]], "friction": 0.6, "cohesion_mpa": 1 }
+    ],
+    "imposed": \{ "fault": "野島", "segment": 1, "slip_m": 1 }
+  }
+  """
+
+fn with_model(text: Str, scene: fn()) {
+  scenarios.run(main, autostart: false, files: [("model.json", text.bytes)], scene)
+}
+
+fn read_table(path: Str) -> List<List<Text>> {
+  csv.rows(read_file(path) else panic("{path} wasn't written"), ',')
+}
+
+fn expect_numbers(cells: [Text], expected: [F64]) {
+  expect cells.size == expected.size
+  for at, cell in cells {
+    expect (cell.to_float() else F64.nan()).is_near(expected[at], 1e-12)
+  }
+}
+
+// A meter of slip changes the stress by -30 / pi on its own patch, 10 / pi on the next, and 2 / pi
+// on the one after. The second patch slips until it's back down to 5 MPa.
+const second_slip_m = (4.0 + 10.0 / pi - 5.0) / (30.0 / pi)
+
+test "a model that can be solved by hand" with scenarios {
+  with_model(row_of_three, () => {
+    summary = """
+      fault    imposed  sliding  stuck  peak slip (m)
+      野島           1        1      0              1
+      B, east        0        0      1              0
+
+      """
+    expect run_command("model.json out") == CommandResult { stdout: summary }
+
+    rows = read_table("out/patches.csv")
+    expect rows.map(row => row[..7].join("|")) == [
+      "fault|segment|along_km|x_km|y_km|length_km|state",
+      "野島|1|1|1|0|2|imposed",
+      "野島|2|3|3|0|2|sliding",
+      "B, east|1|1|5|0|2|stuck",
+    ]
+    expect rows[0][7..].join("|")
+      == "slip_m|initial_shear_mpa|shear_change_mpa|final_shear_mpa|strength_mpa"
+    first_change = (10.0 * second_slip_m - 30.0) / pi
+    third_change = (10.0 * second_slip_m + 2.0) / pi
+    expect_numbers(rows[1][7..], [1.0, 4.0, first_change, 4.0 + first_change, 5.0])
+    expect_numbers(rows[2][7..], [second_slip_m, 4.0, 1.0, 5.0, 5.0])
+    expect_numbers(rows[3][7..], [0.0, 4.0, third_change, 4.0 + third_change, 7.0])
+    expect rows[3][7] == "0"
+  })
+}
+
+test "a fault that the background alone overloads gets one warning" with scenarios {
+  with_model(row_of_three.replace(`"shear_yz_mpa": 4`, `"shear_yz_mpa": -6`), () => {
+    ran = run_command("model.json out")
+    expect ran.exit_code == 0
+    expect ran.stderr
+      == "faultslip: warning: the background stress alone is above the strength "
+        + "of \"野島\", so its slip isn't all due to the imposed slip\n"
+  })
+}
+
+test "patches that are too coarse for a gap get a warning, until they're shortened" with scenarios {
+  close = row_of_three.replace("[[4, 0], [6, 0]]", "[[3, 0.5], [3, 6]]")
+  with_model(close, () => {
+    ran = run_command("model.json out")
+    expect ran.exit_code == 0
+    expect ran.stderr.starts_with(`faultslip: warning: the patches of "野島" are too coarse`)
+    expect ran.stderr.count("\n") == 1
+
+    write_file("model.json", close.replace(`"patch_length_km": 2`, `"patch_length_km": 1`))
+    expect run_command("model.json out").stderr == ""
+  })
+}
+
+fn failure(exit_code: u8, message: Str) -> CommandResult {
+  CommandResult { exit_code, stderr: "faultslip: {message}\n" }
+}
+
+test "crossing traces are refused, and nothing is written" with scenarios {
+  with_model(row_of_three.replace("[[4, 0], [6, 0]]", "[[3, -1], [3, 1]]"), () => {
+    expect run_command("model.json out") == failure(
+      1,
+      `segment 2 of "野島" crosses segment 1 of "B, east"; traces may only meet where one of them ends`,
+    )
+    expect read_file("out/patches.csv") is none
+  })
+}
+
+test "the limit on patches can be changed" with scenarios {
+  with_model(row_of_three, () => {
+    expect run_command("model.json out --max-patches 2")
+      == failure(1, "there would be more than 2 patches; raise patch_length_km or --max-patches")
+    expect run_command("model.json out --max-patches 3").exit_code == 0
+  })
+}
+
+test "a ring with no strength can't hold what pushes it" with scenarios {
+  ring = `[[3, 1], [6, 1], [3, 3], [3, 1]], "friction": 0`
+  with_model(
+    row_of_three.replace(`[[4, 0], [6, 0]], "friction": 0.6, "cohesion_mpa": 1`, ring),
+    () => {
+      ran = run_command("model.json out")
+      expect ran.exit_code == 4
+      expect ran.stderr.starts_with(`faultslip: no stable equilibrium was found on "B, east"; `)
+      expect read_file("out/patches.csv") is none
+    },
+  )
+}
+
+test "files that can't be read or written" with scenarios {
+  with_model(row_of_three, () => {
+    expect run_command("missing out") == failure(2, `"missing": no such file or folder`)
+    expect run_command("model.json model.json").exit_code == 3
+
+    write_file("patches.csv", row_of_three)
+    expect run_command("patches.csv .")
+      == failure(2, "the model would be overwritten by patches.csv")
+    expect read_file("patches.csv") == row_of_three
+  })
+}

@@ -1,0 +1,60 @@
+// The results as CSV files, and as a summary for the terminal.
+import csv
+import printf
+import unicode
+import ./equilibrium { Outcome, Problem }
+import ./friction { State }
+import ./model { Model }
+
+// The shortest text that reads back as the same number. Adding zero turns -0 into 0.
+fn number(value: F64) -> Text { "{value + 0.0}" }
+
+const patch_columns: List<Text> = [
+  "fault", "segment", "along_km", "x_km", "y_km", "length_km", "state", "slip_m",
+  "initial_shear_mpa", "shear_change_mpa", "final_shear_mpa", "strength_mpa",
+]
+
+pub fn patches_csv(model: Model, problem: Problem, outcomes: [Outcome]) -> Text {
+  var out = csv.Writer.for_programs(',', line_ending: :lf)
+  out.write_row(patch_columns)
+  for at, outcome in outcomes {
+    patch = problem.patches[at]
+    condition = problem.conditions[at]
+    out.write_row([
+      model.faults[patch.leg.fault].name,
+      "{patch.leg.index + 1}",
+      number(patch.along_km + patch.length_km() / 2.0),
+      number(patch.center().x),
+      number(patch.center().y),
+      number(patch.length_km()),
+      outcome.state.label(),
+      number(outcome.state.slip_m()),
+      number(condition.initial_mpa),
+      number(outcome.shear_mpa - condition.initial_mpa),
+      number(outcome.shear_mpa),
+      number(condition.strength_mpa),
+    ])
+  }
+
+  out.take_text()
+}
+
+// One line for each fault, with its counts of patches and the slip that's furthest from zero.
+pub fn summary(model: Model, problem: Problem, outcomes: [Outcome]) -> Text {
+  var states = model.faults.map(_ => List<State>())
+  for at, outcome in outcomes { states[problem.patches[at].leg.fault].push(outcome.state) }
+
+  var rows: List<List<Text>> = [["fault", "imposed", "sliding", "stuck", "peak slip (m)"]]
+  for fault, own in states {
+    peak = own.max_by(state => state.slip_m().abs()) else panic("every fault has a patch")
+    rows.push([
+      model.faults[fault].name,
+      "{own.count(state => state is :imposed(_))}",
+      "{own.count(state => state is :sliding(_))}",
+      "{own.count(state => state is :stuck)}",
+      printf.format_double(peak.slip_m() + 0.0, 'g', 4),
+    ])
+  }
+
+  unicode.format_table(rows, [:left, :right, :right, :right, :right])
+}
