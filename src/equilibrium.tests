@@ -1,6 +1,6 @@
 import math { pi }
 import random
-import ./model { Background, Fault, Imposed }
+import ./model { Background, Fault, Imposed, MapOptions }
 import ./samples { Trace, network_in_km }
 
 // Slip is imposed on the first trace, and every fault has the same strength.
@@ -25,6 +25,7 @@ fn Setup.problem(self) -> Problem {
     faults: @traces.map(_ => Fault { name: "fault", strength_mpa: @strength_mpa }),
     network: network_in_km(@traces),
     imposed: Imposed { fault: 0, leg: none, slip_m: @slip_m },
+    map: MapOptions { x_km: none, y_km: none },
   }
 
   Problem(model, patches.divide(model.network, @patch_length_km, 10_000))

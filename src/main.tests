@@ -12,7 +12,8 @@ const row_of_three = """
       \{ "name": "野島", "trace_km": [[0, 0], [2, 0], [4, 0]], "friction": 0.5 },
       \{ "name": "B, east", "trace_km": [[4, 0], [6, 0]], "friction": 0.6, "cohesion_mpa": 1 }
     ],
-    "imposed": \{ "fault": "野島", "segment": 1, "slip_m": 1 }
+    "imposed": \{ "fault": "野島", "segment": 1, "slip_m": 1 },
+    "map": \{ "x_km": [0, 2], "y_km": [0, 1], "points": 3 }
   }
   """
 
@@ -60,6 +61,21 @@ test "a model that can be solved by hand" with scenarios {
     expect_numbers(rows[2][7..], [second_slip_m, 4.0, 1.0, 5.0, 5.0])
     expect_numbers(rows[3][7..], [0.0, 4.0, third_change, 4.0 + third_change, 7.0])
     expect rows[3][7] == "0"
+  })
+}
+
+test "the map's file has a row for each point, with empty cells at a patch's end" with scenarios {
+  with_model(row_of_three, () => {
+    expect run_command("model.json out").exit_code == 0
+    rows = read_table("out/stress_map.csv")
+    expect rows[0].join(",")
+      == "x_km,y_km,shear_xz_change_mpa,shear_yz_change_mpa,coulomb_change_mpa"
+    expect rows.size == 7
+    expect rows[1] == ["0", "0", "", "", ""] and rows[3] == ["2", "0", "", "", ""]
+
+    xz = 30.0 / pi * second_slip_m * 0.2
+    yz = 30.0 / pi * (second_slip_m * 0.1 - 0.5)
+    expect_numbers(rows[5], [1.0, 1.0, xz, yz, yz])
   })
 }
 

@@ -27,12 +27,21 @@ data FaultEntry {
 
 data ImposedEntry { fault: Name, segment: Int?, slip_m: Signed }
 
+pub type Range = (F64, F64)
+  where -1e9 <= it.0 and it.0 + 1e-7 <= it.1 <= 1e9, "must be [low, high], within 1e9 km"
+
+pub type PointCount = Int where 2 <= it <= 1_000_000_000
+
+// `points` is how many the map has along its longer side.
+pub data MapOptions { x_km: Range?, y_km: Range?, points: PointCount = 201 }
+
 data ModelFile {
   shear_modulus_gpa: Positive = 30.0,
   patch_length_km: Positive,
   background: Background,
   faults: List<FaultEntry>,
   imposed: ImposedEntry,
+  map: MapOptions = MapOptions { x_km: none, y_km: none },
 }
 
 ModelFile is Json
@@ -53,6 +62,7 @@ pub data Model {
   faults: List<Fault>,
   network: Network,
   imposed: Imposed,
+  map: MapOptions,
 }
 
 pub data InvalidModel { message: Text }
@@ -74,6 +84,7 @@ pub fn parse(source: [u8]) -> Model {
     faults: file.faults.map(entry => entry.to_fault(file.background)),
     network: read_network(file.faults),
     imposed: file.imposed.resolve(file.faults),
+    map: file.map,
   }
 }
 

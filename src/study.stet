@@ -2,6 +2,7 @@
 import ./equilibrium { Problem }
 import ./model
 import ./patches
+import ./stress_map { StressMap }
 import ./tables
 import ./warnings
 
@@ -28,9 +29,11 @@ pub fn run(source: [u8], max_patches: Int) -> Results {
     fail Failure.unsolved("no stable equilibrium was found on \"{name}\"; {unsolved_advice}")
   }
 
+  map = StressMap(given, problem, outcomes)
   Results {
     files: [
       ResultFile { name: "patches.csv", contents: tables.patches_csv(given, problem, outcomes) },
+      ResultFile { name: "stress_map.csv", contents: tables.map_csv(map) },
     ],
     summary: tables.summary(given, problem, outcomes),
     warnings: warnings.find(given, problem),

@@ -5,6 +5,7 @@ import unicode
 import ./equilibrium { Outcome, Problem }
 import ./friction { State }
 import ./model { Model }
+import ./stress_map { Change, StressMap }
 
 // The shortest text that reads back as the same number. Adding zero turns -0 into 0.
 fn number(value: F64) -> Text { "{value + 0.0}" }
@@ -37,6 +38,24 @@ pub fn patches_csv(model: Model, problem: Problem, outcomes: [Outcome]) -> Text 
   }
 
   out.take_text()
+}
+
+// A blank point keeps its row, with empty cells for the stresses.
+pub fn map_csv(map: StressMap) -> Text {
+  var out = "x_km,y_km,shear_xz_change_mpa,shear_yz_change_mpa,coulomb_change_mpa\n"
+  for row, changes in map.rows {
+    for column, change in changes {
+      stresses = match change {
+        some(Change { shear_mpa, coulomb_mpa }) =>
+          "{number(shear_mpa.x)},{number(shear_mpa.y)},{number(coulomb_mpa)}"
+        none => ",,"
+      }
+
+      out.add("{number(map.x.at(column))},{number(map.y.at(row))},{stresses}\n")
+    }
+  }
+
+  out
 }
 
 // One line for each fault, with its counts of patches and the slip that's furthest from zero.

@@ -1,0 +1,90 @@
+// The change in stress on a grid of points, from the imposed slip and all that it set off.
+import parallel
+import ./elastic { Field }
+import ./equilibrium { Outcome, Problem }
+import ./model { MapOptions, Model, Range }
+import ./patches { Patch }
+import ./vector { Vector }
+
+// A point is blank if it's nearer to a patch's end than this fraction of the patch's length.
+const blank_fraction = 0.25
+
+// Unless the model says otherwise, the map goes beyond the faults by this fraction of their extent.
+const margin_fraction = 0.2
+
+// `coulomb_mpa` is the change in shear stress on a plane that's parallel to the imposed segment,
+// in the sense of its slip. The normal stress doesn't change, so that's the whole Coulomb change.
+pub data Change { shear_mpa: Vector, coulomb_mpa: F64 }
+
+// Evenly spaced coordinates, which include both ends of the range.
+pub data Axis { range: Range, count: Int } where count >= 2
+
+pub fn Axis.at(self, index: Int) -> F64 {
+  // Rounding far below a millimeter lets a grid of tenths print as 0.3, and not
+  // 0.30000000000000004.
+  (@range.0 + @step() * F64(index)).round_to(10)
+}
+
+pub fn Axis.step(self) -> F64 { span(@range) / F64(@count - 1) }
+
+pub fn span(range: Range) -> F64 { range.1 - range.0 }
+
+// `rows` goes up in y, and each row goes up in x. A blank point is none.
+pub data StressMap { x: Axis, y: Axis, rows: List<List<Change?>> }
+
+pub fn StressMap.new(model: Model, problem: Problem, outcomes: [Outcome]) -> StressMap {
+  slips_m = outcomes.map(outcome => outcome.state.slip_m())
+  field = Field(problem.patches, slips_m, problem.shear_modulus_gpa)
+  receiver = receiver_normal(model, problem.patches)
+  (x, y) = axes(model.map, problem.patches)
+  rows = parallel.filled_by(y.count, row => List.filled_by(x.count, column => {
+    change_at(Vector { x: x.at(column), y: y.at(row) }, problem.patches, field, receiver)
+  }))
+
+  StressMap { x, y, rows }
+}
+
+fn change_at(point: Vector, patches: [Patch], field: Field, receiver: Vector) -> Change? {
+  claim (result is none)
+    == any patch in patches { patch.distance_to_end(point) < 0.25 * patch.length_km() }
+
+  if patches.any(patch => patch.distance_to_end(point) < blank_fraction * patch.length_km()) {
+    return none
+  }
+
+  shear_mpa = field.stress_at(point)
+  Change { shear_mpa, coulomb_mpa: shear_mpa.dot(receiver) }
+}
+
+// The normal of the line from the imposed slip's first point to its last, reversed if the slip is
+// negative. If it goes around a closed trace there's no such line, so the first patch stands in.
+fn receiver_normal(model: Model, patches: [Patch]) -> Vector {
+  imposed = patches.filter(patch => model.imposed.covers(patch.leg))
+  first = imposed[0]
+  chord = Patch { ..first, end: imposed[imposed.size - 1].end }
+  normal = if chord.end == chord.start { first.normal() } else { chord.normal() }
+  normal.times(if model.imposed.slip_m < 0.0 { -1.0 } else { 1.0 })
+}
+
+fn axes(options: MapOptions, patches: [Patch]) -> (Axis, Axis) {
+  ends = patches.flat_map(patch => [patch.start, patch.end])
+  (left, right) = extent(ends.map(end => end.x))
+  (bottom, top) = extent(ends.map(end => end.y))
+  margin = margin_fraction * max(right - left, top - bottom)
+  x: Range = options.x_km else (left - margin, right + margin)
+  y: Range = options.y_km else (bottom - margin, top + margin)
+  step = max(span(x), span(y)) / F64(options.points - 1)
+  (axis_with_step(x, step), axis_with_step(y, step))
+}
+
+fn extent(values: [F64]) -> (F64, F64) {
+  var low = values[0], high = values[0]
+  for value in values { (low, high) = (min(low, value), max(high, value)) }
+  (low, high)
+}
+
+// The spacing is the nearest to `step` that divides the range.
+fn axis_with_step(range: Range, step: F64) -> Axis {
+  steps = (span(range) / step).round().to_int() else panic("no more than the longer side has")
+  Axis { range, count: max(steps, 1) + 1 }
+}

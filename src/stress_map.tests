@@ -1,0 +1,79 @@
+import math { pi }
+
+// One patch slips, from (-2, 0) to (2, 0). A short one that's too strong to slip is above it.
+const sample = """
+  \{
+    "patch_length_km": 4,
+    "background": \{ "shear_xz_mpa": 1, "shear_yz_mpa": 2, "normal_mpa": 1000 },
+    "faults": [
+      \{ "name": "A", "trace_km": [[-2, 0], [2, 0]], "friction": 0.6 },
+      \{ "name": "B", "trace_km": [[0, 3], [1, 3]], "friction": 0.6 }
+    ],
+    "imposed": \{ "fault": "A", "slip_m": 2 },
+    "map": \{ "x_km": [-5, 5], "y_km": [-4, 4], "points": 41 }
+  }
+  """
+
+fn map_of(text: Str) -> StressMap {
+  given = model.parse(text)
+  problem = Problem(given, patches.divide(given.network, given.patch_length_km, 1000))
+  StressMap(given, problem, equilibrium.solve(problem))
+}
+
+test "the points near each end are blank, even a stuck patch's, and the rest have the closed form" {
+  map = map_of(sample)
+  expect (map.x.count, map.y.count) == (41, 33)
+  for row, changes in map.rows {
+    for column, change in changes {
+      (i, j) = (column - 20, row - 16)  // In quarters of a kilometer.
+      is_near_a = (i.abs() - 8).pow(2) + j * j < 16
+      is_on_b = j == 12 and (i == 0 or i == 4)
+      expect (change is none) == (is_near_a or is_on_b)
+
+      // yz + i xz = (modulus * slip * a / pi) / (z^2 - a^2), for the half length a.
+      found = change else continue
+      (x, y) = (F64(i) / 4.0, F64(j) / 4.0)
+      (real, imaginary) = (x * x - y * y - 4.0, 2.0 * x * y)
+      scale = 30.0 * 2.0 * 2.0 / pi / (real * real + imaginary * imaginary)
+      expect found.shear_mpa.distance_to(Vector { x: -scale * imaginary, y: scale * real }) < 1e-12
+      expect found.coulomb_mpa == found.shear_mpa.y
+    }
+  }
+}
+
+test "the Coulomb change is a shadow beside the slip and a load ahead, however it's drawn" {
+  trace = each("[[-2, 0], [2, 0]]", "[[2, 0], [-2, 0]]", "[[-2, 0], [-1, 1], [2, 0]]")
+  slip = each(`"slip_m": 2`, `"slip_m": -2`)
+  map = map_of(sample.replace("[[-2, 0], [2, 0]]", trace).replace(`"slip_m": 2`, slip))
+  expect map.rows[0][20] is some(beside) and beside.coulomb_mpa < -1.0
+  expect map.rows[16][40] is some(ahead) and ahead.coulomb_mpa > 1.0
+}
+
+test "at a patch's center, the map has the stress that the solver left there" {
+  weak = sample.replace("1000", "1").replace(`"points": 41`, `"points": 21`)
+  change = map_of(weak).rows[14][11] else panic("B's center isn't blank")
+  expect (2.0 + change.shear_mpa.y).is_near(-0.6, 1e-9)
+}
+
+test "slip around a closed trace moves the block, and changes no stress" {
+  map = map_of(sample.replace("[[-2, 0], [2, 0]]", "[[-2, 0], [2, 0], [0, -2], [-2, 0]]"))
+  expect map.rows.all(row => row.all(change => (change?.coulomb_mpa else 0.0).abs() < 1e-12))
+}
+
+test "by default the map has a margin around the faults" {
+  map = map_of(sample.replace(`"x_km": [-5, 5], "y_km": [-4, 4], "points": 41`, ""))
+  expect (map.x.at(0), map.x.at(200), map.x.count) == (-2.8, 2.8, 201)
+  expect (map.y.at(0), map.y.at(164), map.y.count) == (-0.8, 3.8, 165)
+}
+
+test "a thin map still has both of its edges" {
+  map = map_of(sample.replace("[-4, 4]", "[1, 1.001]"))
+  expect (map.y.at(0), map.y.at(1), map.rows.size) == (1.0, 1.001, 2)
+}
+
+test "a range that's backward or empty, or a single point, is refused" {
+  expect model.parse(
+    sample.replace("[-4, 4]", each("[4, -4]", "[4, 4]"))
+  ) fails model.InvalidModel { .. }
+  expect model.parse(sample.replace("41", "1")) fails model.InvalidModel { .. }
+}
