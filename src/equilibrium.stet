@@ -27,6 +27,18 @@ pub fn Problem.new(model: Model, take patches: List<Patch>) -> Problem {
 // What became of a patch, and the shear stress that it's left with.
 pub data Outcome { state: State, shear_mpa: F64 }
 
+pub data PatchOutcome { patch: Patch, outcome: Outcome }
+pub data FaultOutcomes { name: Text, patches: List<PatchOutcome> }
+
+pub fn by_fault(model: Model, problem: Problem, outcomes: [Outcome]) -> List<FaultOutcomes> {
+  var faults = model.faults.map(fault => FaultOutcomes { name: fault.name, patches: [] })
+  for at, patch in problem.patches {
+    faults[patch.leg.fault].patches.push(PatchOutcome { patch, outcome: outcomes[at] })
+  }
+
+  faults
+}
+
 // The search broke down at this patch.
 pub data NoEquilibrium { patch: Int }
 

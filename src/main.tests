@@ -79,6 +79,19 @@ test "the map's file has a row for each point, with empty cells at a patch's end
   })
 }
 
+test "the profiles have a panel for each fault, with each state in its own pen" with scenarios {
+  with_model(row_of_three, () => {
+    expect run_command("model.json out").exit_code == 0
+    picture = read_file("out/slip_profiles.svg") else panic("it's written")
+    expect picture.contains(">野島</text>") and picture.contains(">B, east</text>")
+
+    // The first panel's slip runs from -0.1 m at 200 pixels to 1.1 m at 75.
+    expect picture.contains(`"80.00,85.42 435.00,85.42" fill="none" stroke="#f0b400"`)
+    expect picture.contains(`"435.00,165.77 790.00,165.77" fill="none" stroke="#00a067"`)
+    expect picture.contains(`"80.00,337.50 790.00,337.50" fill="none" stroke="#222222"`)
+  })
+}
+
 test "a fault that the background alone overloads gets one warning" with scenarios {
   with_model(row_of_three.replace(`"shear_yz_mpa": 4`, `"shear_yz_mpa": -6`), () => {
     ran = run_command("model.json out")

@@ -2,6 +2,7 @@
 import ./equilibrium { Problem }
 import ./model
 import ./patches
+import ./profile_picture
 import ./stress_map { StressMap }
 import ./tables
 import ./warnings
@@ -29,13 +30,15 @@ pub fn run(source: [u8], max_patches: Int) -> Results {
     fail Failure.unsolved("no stable equilibrium was found on \"{name}\"; {unsolved_advice}")
   }
 
+  faults = equilibrium.by_fault(given, problem, outcomes)
   map = StressMap(given, problem, outcomes)
   Results {
     files: [
       ResultFile { name: "patches.csv", contents: tables.patches_csv(given, problem, outcomes) },
+      ResultFile { name: "slip_profiles.svg", contents: profile_picture.draw(faults) },
       ResultFile { name: "stress_map.csv", contents: tables.map_csv(map) },
     ],
-    summary: tables.summary(given, problem, outcomes),
+    summary: tables.summary(faults),
     warnings: warnings.find(given, problem),
   }
 }

@@ -2,8 +2,7 @@
 import csv
 import printf
 import unicode
-import ./equilibrium { Outcome, Problem }
-import ./friction { State }
+import ./equilibrium { FaultOutcomes, Outcome, Problem }
 import ./model { Model }
 import ./stress_map { Change, StressMap }
 
@@ -59,18 +58,16 @@ pub fn map_csv(map: StressMap) -> Text {
 }
 
 // One line for each fault, with its counts of patches and the slip that's furthest from zero.
-pub fn summary(model: Model, problem: Problem, outcomes: [Outcome]) -> Text {
-  var states = model.faults.map(_ => List<State>())
-  for at, outcome in outcomes { states[problem.patches[at].leg.fault].push(outcome.state) }
-
+pub fn summary(faults: [FaultOutcomes]) -> Text {
   var rows: List<List<Text>> = [["fault", "imposed", "sliding", "stuck", "peak slip (m)"]]
-  for fault, own in states {
-    peak = own.max_by(state => state.slip_m().abs()) else panic("every fault has a patch")
+  for fault in faults {
+    states = fault.patches.map(each => each.outcome.state)
+    peak = states.max_by(state => state.slip_m().abs()) else panic("every fault has a patch")
     rows.push([
-      model.faults[fault].name,
-      "{own.count(state => state is :imposed(_))}",
-      "{own.count(state => state is :sliding(_))}",
-      "{own.count(state => state is :stuck)}",
+      fault.name,
+      "{states.count(state => state is :imposed(_))}",
+      "{states.count(state => state is :sliding(_))}",
+      "{states.count(state => state is :stuck)}",
       printf.format_double(peak.slip_m() + 0.0, 'g', 4),
     ])
   }
