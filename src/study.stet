@@ -1,5 +1,6 @@
 // One whole run, from a model's bytes to the results. It uses no ports.
 import ./equilibrium { Problem }
+import ./map_picture
 import ./model
 import ./patches
 import ./profile_picture
@@ -37,6 +38,7 @@ pub fn run(source: [u8], max_patches: Int) -> Results {
       ResultFile { name: "patches.csv", contents: tables.patches_csv(given, problem, outcomes) },
       ResultFile { name: "slip_profiles.svg", contents: profile_picture.draw(faults) },
       ResultFile { name: "stress_map.csv", contents: tables.map_csv(map) },
+      ResultFile { name: "stress_map.svg", contents: map_picture.draw(map, faults) },
     ],
     summary: tables.summary(faults),
     warnings: warnings.find(given, problem),
