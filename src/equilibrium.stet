@@ -49,6 +49,22 @@ pub fn solve(problem: Problem) -> List<Outcome> {
     }
   }
 
+  // The same again without `allows`, as the harm that it's there to rule out.
+  claim if succeeds {
+    every at, outcome in result {
+      condition = problem.conditions[at]
+      match outcome.state {
+        :imposed(slip_m) => condition.imposed_m == slip_m
+        :stuck =>
+          condition.imposed_m is none and outcome.shear_mpa.abs() <= condition.strength_mpa + 1e-6
+        :sliding(slip_m) => condition.imposed_m is none
+          and slip_m != 0.0
+          and (if slip_m > 0.0 { outcome.shear_mpa } else { -outcome.shear_mpa })
+            >= condition.strength_mpa - 1e-6
+      }
+    }
+  }
+
   outcomes = search(problem)
   if outcomes.size != problem.conditions.size { panic("each patch has one outcome") }
   for at, outcome in outcomes {

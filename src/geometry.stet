@@ -58,3 +58,65 @@ pub fn contact(a: Segment, b: Segment) -> Contact {
   if a.separates(b) and b.separates(a) { return :cross }
   Contact.apart.with_end(a.start, b).with_end(a.end, b).with_end(b.start, a).with_end(b.end, a)
 }
+
+// The point that's p / n of the way along `a` is also q / n of the way along `b`, and is an end of
+// neither. Ends are whole numbers, so if two segments have such a point, some fractions name one.
+pub spec fn share_inner_point(a: Segment, b: Segment, p: Int, q: Int, n: Int) -> Bool {
+  0 < p < n
+    and 0 < q < n
+    and a.start.x * (n - p) + a.end.x * p == b.start.x * (n - q) + b.end.x * q
+    and a.start.y * (n - p) + a.end.y * p == b.start.y * (n - q) + b.end.y * q
+}
+
+pub proof fn inner_point_is_found(a: Segment, b: Segment, p: Int, q: Int, n: Int) {
+  require share_inner_point(a, b, p, q, n)
+
+  claim contact(a, b) is :cross | :overlap
+
+  // The shared point is on each line, so the other segment's ends balance about that line.
+  prove a.side_of(b.start) * (n - q) + a.side_of(b.end) * q == 0
+  prove b.side_of(a.start) * (n - p) + b.side_of(a.end) * p == 0
+  prove a.separates(b) or (a.side_of(b.start) == 0 and a.side_of(b.end) == 0)
+  prove b.separates(a) or (b.side_of(a.start) == 0 and b.side_of(a.end) == 0)
+  prove a.side_of(b.start) - a.side_of(b.end) == b.side_of(a.end) - b.side_of(a.start)
+
+  // Unless they cross, they're on one line, and either coordinate shows the overlap.
+  if not a.separates(b) {
+    same_axes(a, b)
+    ranges_overlap(a.start.x, a.end.x, b.start.x, b.end.x, p, q, n)
+    ranges_overlap(a.start.y, a.end.y, b.start.y, b.end.y, p, q, n)
+    one_coordinate_decides(a, b.start)
+    one_coordinate_decides(a, b.end)
+    one_coordinate_decides(b, a.start)
+    one_coordinate_decides(b, a.end)
+  }
+}
+
+proof fn same_axes(a: Segment, b: Segment) {
+  require a.side_of(b.start) == 0, a.side_of(b.end) == 0
+
+  claim (a.start.x == a.end.x) == (b.start.x == b.end.x)
+  claim (a.start.y == a.end.y) == (b.start.y == b.end.y)
+
+  prove (a.end.x - a.start.x) * (b.end.y - b.start.y)
+    == (a.end.y - a.start.y) * (b.end.x - b.start.x)
+}
+
+proof fn ranges_overlap(a0: Int, a1: Int, b0: Int, b1: Int, p: Int, q: Int, n: Int) {
+  require 0 < p < n, 0 < q < n, a0 * (n - p) + a1 * p == b0 * (n - q) + b1 * q
+
+  claim a0 == a1 or (min(a0, a1) < max(b0, b1) and min(b0, b1) < max(a0, a1))
+}
+
+proof fn one_coordinate_decides(segment: Segment, point: Point) {
+  require segment.side_of(point) == 0
+
+  spec (from, to) = (segment.start, segment.end)
+  claim if from.x != to.x and min(from.x, to.x) <= point.x <= max(from.x, to.x) {
+    segment.contains(point)
+  }
+
+  claim if from.y != to.y and min(from.y, to.y) <= point.y <= max(from.y, to.y) {
+    segment.contains(point)
+  }
+}
