@@ -78,7 +78,6 @@ pub proof fn inner_point_is_found(a: Segment, b: Segment, p: Int, q: Int, n: Int
   prove b.side_of(a.start) * (n - p) + b.side_of(a.end) * p == 0
   prove a.separates(b) or (a.side_of(b.start) == 0 and a.side_of(b.end) == 0)
   prove b.separates(a) or (b.side_of(a.start) == 0 and b.side_of(a.end) == 0)
-  prove a.side_of(b.start) - a.side_of(b.end) == b.side_of(a.end) - b.side_of(a.start)
 
   // Unless they cross, they're on one line, and either coordinate shows the overlap.
   if not a.separates(b) {
@@ -97,9 +96,6 @@ proof fn same_axes(a: Segment, b: Segment) {
 
   claim (a.start.x == a.end.x) == (b.start.x == b.end.x)
   claim (a.start.y == a.end.y) == (b.start.y == b.end.y)
-
-  prove (a.end.x - a.start.x) * (b.end.y - b.start.y)
-    == (a.end.y - a.start.y) * (b.end.x - b.start.x)
 }
 
 proof fn ranges_overlap(a0: Int, a1: Int, b0: Int, b1: Int, p: Int, q: Int, n: Int) {
