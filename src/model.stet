@@ -70,7 +70,7 @@ pub data InvalidModel { message: Text }
 fn invalid(take message: Text) -> InvalidModel { InvalidModel { message } }
 
 pub fn parse(source: [u8]) -> Model {
-  file = json.decode_strict<ModelFile>(source) catch e { fail invalid("{e}") }
+  file = json.decode_strict<ModelFile>(source) catch e { fail invalid(with_line(e, source)) }
   var names = Set<Text>()
   for entry in file.faults {
     if names.has(entry.name) { fail invalid("two faults are named \"{entry.name}\"") }
@@ -86,6 +86,11 @@ pub fn parse(source: [u8]) -> Model {
     imposed: file.imposed.resolve(file.faults),
     map: file.map,
   }
+}
+
+fn with_line(error: json.Error, source: [u8]) -> Text {
+  offset = error.offset else return "{error}"
+  "line {source[..offset].count(byte => byte == '\n') + 1}: {error}"
 }
 
 // Slip out of the plane doesn't change the normal stress, so Coulomb's strength is a constant.

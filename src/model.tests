@@ -50,11 +50,15 @@ test "each mistake in a model is named" {
 }
 
 test "a value out of range or a misspelled field is refused" {
-  expect refusal("0.25", "-0.25") == `"faults[1].friction": must be from 0 to 1e9`
+  expect refusal("0.25", "-0.25") == `line 6: "faults[1].friction": must be from 0 to 1e9`
   expect refusal(": 0.5,", ": 0,").contains("patch_length_km")
   expect refusal("1.5", each("1e999", `"NaN"`)).contains("slip_m")
   expect refusal(`"B"`, each(`" "`, `"a\nb"`)).contains("can't be blank")
   expect refusal("cohesion_mpa", "cohesion").contains("cohesion")
+}
+
+test "a mistake in the JSON is given its line" {
+  expect refusal("20 },", "20 }").starts_with("line 4: ")
 }
 
 test "damaged input is read or refused, without a panic" (position: u16, new_byte: u8?) {
