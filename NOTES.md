@@ -15,3 +15,17 @@
 5. A map point is blank if it's too close to a patch's end, and only then.
 6. Slips and stresses are those of antiplane elasticity, with the right signs and units.
 7. A model that's refused, or that has no answer, leaves no results.
+
+## Other rules
+- Coordinates are rounded to the millimeter, and must be within 100,000 km of the origin. Crossings are judged exactly on the rounded points.
+- A trace can't repeat a point twice in a row, cross itself or double back. It may end on itself.
+- Fault names are unique, aren't blank and have no control characters.
+- Stresses, friction, slip, the modulus and the patch length are at most 1e9 in size, and the last two are at least 0.000001.
+- A patch that's exactly at its strength, and needs no slip to stay there, is stuck.
+- A closed ring of faults with little or no strength may have no answer, since nothing holds the block inside it.
+- The warning about coarse patches is given when another patch's end is within 0.4 of a patch's length from its center, unless that patch is imposed.
+- By default the map goes beyond the faults on every side, by a fifth of their longer extent.
+- If a bent trace is imposed whole, the map's planes are parallel to the line from its first point to its last.
+- Each slip profile has a scale of its own. The map's colors are logarithmic, and their scale follows the results.
+- A run that fails before writing leaves an earlier run's files as they were. Each file is replaced whole, but after exit code 3 some may be old and some new.
+- The command refuses to overwrite the model with a result, and exits with 2.
