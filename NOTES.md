@@ -2,6 +2,7 @@
 
 ## Open questions about the spec
 - **Is touching a kind of crossing?** Taken as no: a trace may end on another, so faults can branch or join end to end. Any other contact is refused, including a shared stretch, or a shared point that both traces go on from.
+- **Does a closed trace have ends?** Taken as no: it goes on from its first point as from any other, or a trace could cross it there. So another trace may end on a ring, but a ring can't end on another trace. To hang a loop on a fault, give it as two traces.
 - **What is "one segment"?** Either one straight piece of a trace or a whole trace, as the model chooses. The slip on it is uniform.
 - **Does friction drop once a patch slides?** Taken as no. There's one coefficient, so the answer doesn't depend on the order in which patches fail.
 - **What if the background stress alone is above a fault's strength?** The fault slides under it, and the command warns that this slip isn't all due to the imposed slip.

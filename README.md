@@ -38,7 +38,7 @@ A model is a JSON file such as [examples/stepover.json](examples/stepover.json).
 | `imposed` | A `fault` by name, a uniform `slip_m`, and a `segment`. Segment 1 joins the trace's first two points. Leave it out to slip the whole trace |
 | `map` | Optional, as are its fields: `x_km` and `y_km` as `[low, high]`, and `points`, the number along the longer side (201) |
 
-Traces that cross or overlap are refused, but one may end on another. For a branch, list the junction as a point of both traces.
+Traces that cross or overlap are refused, but one may end on another. For a branch, list the junction as a point of both traces. A trace whose last point is its first is a ring, which has no ends.
 
 ## The physics
 - The solid is uniform, elastic and unbounded, with no free surface. A patch has uniform slip, so it acts as a pair of screw dislocations, and its stress is taken at its center.

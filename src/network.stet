@@ -1,19 +1,28 @@
 // The fault traces taken together, and the rule that they don't cross.
 import ./geometry { Point, Segment, contact }
 
-// One straight piece of a trace. `fault` and `index` count from 0.
-pub data Leg { fault: Size, index: Size, is_last: Bool, segment: Segment }
+// One straight piece of a trace. `fault` and `index` count from 0. A ring is a trace whose last
+// point is its first.
+pub data Leg { fault: Size, index: Size, is_last: Bool, is_in_ring: Bool, segment: Segment }
 
-// Whether the leg's trace starts or stops at this point of the leg.
+// Whether the leg's trace starts or stops at this point of the leg. A ring goes on from every
+// point, so it has no tips, and can't cross another trace at the point that it's listed from.
 pub fn Leg.has_tip_at(self, point: Point) -> Bool {
-  (@index == 0 and point == @segment.start) or (@is_last and point == @segment.end)
+  not @is_in_ring
+    and ((@index == 0 and point == @segment.start) or (@is_last and point == @segment.end))
+}
+
+fn Leg.leads_into(self, next: Leg) -> Bool {
+  @fault == next.fault
+    and (next.index - @index == 1 or (@is_in_ring and @is_last and next.index == 0))
 }
 
 // Two legs may touch where one follows the other in a trace, or where a trace ends.
 fn may_coexist(earlier: Leg, later: Leg) -> Bool {
   match contact(earlier.segment, later.segment) {
     :apart => true
-    :touch(point) => (earlier.fault == later.fault and later.index - earlier.index == 1)
+    :touch(point) => earlier.leads_into(later)
+      or later.leads_into(earlier)
       or earlier.has_tip_at(point)
       or later.has_tip_at(point)
     :cross | :overlap => false
@@ -47,12 +56,13 @@ pub type TraceError = too_short | repeated_point(index: Int)
 
 pub fn legs_of_trace(fault: Size, points: [Point]) -> List<Leg> {
   if points.size < 2 { fail TraceError.too_short }
+  is_in_ring = points[0] == points[points.size - 1]
   var legs = List<Leg>()
   for index in 0..points.size - 1 {
     (start, end) = (points[index], points[index + 1])
     if start == end { fail TraceError.repeated_point(index + 1) }
     is_last = index == points.size - 2
-    legs.push(Leg { fault, index, is_last, segment: Segment { start, end } })
+    legs.push(Leg { fault, index, is_last, is_in_ring, segment: Segment { start, end } })
   }
 
   legs

@@ -20,6 +20,22 @@ test "a crossing can't hide at a listed point" {
   expect network_of([[(0, 0), (2, 0), (4, 0)], bent]) fails Crossing { .. }
 }
 
+// A triangle, listed from one of its corners.
+fn ring_from(corner: Int) -> List<(Int, Int)> {
+  corners = [(0, 0), (2, -2), (2, 2)]
+  List.filled_by(4, at => corners[(corner + at) % 3])
+}
+
+test "a trace can't pass into a ring at a corner, wherever the ring is listed from" {
+  ring = ring_from(each(0..3))
+  expect network_of([[(-2, 0), (1, 0)], ring]) fails Crossing { .. }
+  expect network_of([ring, [(-2, 0), (0, 0), (1, 0)]]) fails Crossing { .. }
+}
+
+test "a trace may end on a ring, wherever the ring is listed from" {
+  expect network_of([[(each(-2, 1), 0), (0, 0)], ring_from(each(0..3))]).legs.size == 4
+}
+
 test "traces can't share a stretch, or a point that both go on from" {
   expect network_of([[(0, 0), (4, 0)], [(3, 0), (6, 0)]]) fails Crossing { .. }
   expect network_of([[(0, 0), (4, 0)], [(0, 0), (4, 0)]]) fails Crossing { .. }
