@@ -1,7 +1,7 @@
 // The model that a researcher writes, as JSON, and its checks.
 import json { Json }
 import ./geometry { Point }
-import ./network { Crossing, Leg, Network, TraceError }
+import ./network { Leg, Network, Trace }
 
 // These ranges are far beyond any rock's. They keep every product in the formulas finite.
 pub type Signed = F64 where -1e9 <= it <= 1e9, "must be from -1e9 to 1e9"
@@ -99,7 +99,7 @@ fn FaultEntry.to_fault(self, background: Background) -> Fault {
   Fault { name: @name, strength_mpa: @cohesion_mpa + @friction * normal_mpa }
 }
 
-fn FaultEntry.legs(self, fault: Size) -> List<Leg> {
+fn FaultEntry.trace(self) -> Trace {
   var points = List<Point>()
   for (x, y) in @trace_km {
     point = Point.from_km(x, y)
@@ -107,7 +107,7 @@ fn FaultEntry.legs(self, fault: Size) -> List<Leg> {
     points.push(point)
   }
 
-  network.legs_of_trace(fault, points) catch e {
+  network.trace_through(points) catch e {
     fail invalid(match e {
       :too_short => "\"{@name}\" needs at least two points"
       :repeated_point(index) => "point {index + 1} of \"{@name}\" repeats the one before it"
@@ -116,9 +116,9 @@ fn FaultEntry.legs(self, fault: Size) -> List<Leg> {
 }
 
 fn read_network(entries: [FaultEntry]) -> Network {
-  var legs = List<Leg>()
-  for fault, entry in entries { legs.append(entry.legs(fault)) }
-  Network(legs) catch e {
+  var traces = List<Trace>()
+  for entry in entries { traces.push(entry.trace()) }
+  Network(traces) catch e {
     earlier = describe_leg(e.earlier, entries[e.earlier.fault].name)
     later = describe_leg(e.later, entries[e.later.fault].name)
     verb = match geometry.contact(e.earlier.segment, e.later.segment) {

@@ -1,6 +1,23 @@
 // The fault traces taken together, and the rule that they don't cross.
 import ./geometry { Point, Segment, contact }
 
+// A trace has at least two points, and doesn't give the same one twice in a row.
+pub type Trace = List<Point> where it.size >= 2 and every at in 1..it.size { it[at - 1] != it[at] }
+pub type TraceError = too_short | repeated_point(index: Int)
+
+pub fn trace_through(points: [Point]) -> Trace {
+  claim if succeeds { result == points }
+  claim succeeds
+    == (points.size >= 2 and every at in 1..points.size { points[at - 1] != points[at] })
+
+  if points.size < 2 { fail TraceError.too_short }
+  for at in 1..points.size {
+    if points[at - 1] == points[at] { fail TraceError.repeated_point(at) }
+  }
+
+  copy points
+}
+
 // One straight piece of a trace. `fault` and `index` count from 0. A ring is a trace whose last
 // point is its first.
 pub data Leg { fault: Size, index: Size, is_last: Bool, is_in_ring: Bool, segment: Segment }
@@ -29,40 +46,84 @@ fn may_coexist(earlier: Leg, later: Leg) -> Bool {
   }
 }
 
-pub type Network { pub readonly legs: List<Leg> }
+// The legs are the traces' segments: all of them, each once, in order, and nothing else.
+pub type Network { pub readonly traces: List<Trace>, pub readonly legs: List<Leg> }
+  claim are_legs_of(@legs, @traces)
   claim every j in 0..@legs.size {
     every i in 0..j { may_coexist(@legs[i], @legs[j]) }
   }
 
+pub spec fn are_legs_of(legs: [Leg], traces: [Trace]) -> Bool {
+  (every leg in legs { is_leg_of(leg, traces) })
+    and (every fault, trace in traces {
+      every index in 0..trace.size - 1 { has_leg(legs, fault, index) }
+    })
+    and every j in 0..legs.size {
+      every i in 0..j { comes_before(legs[i], legs[j]) }
+    }
+}
+
+pub spec fn is_leg_of(leg: Leg, traces: [Trace]) -> Bool {
+  points = traces.get(leg.fault) else return false
+  leg.index + 1 < points.size
+    and leg.segment.start == points[leg.index]
+    and leg.segment.end == points[leg.index + 1]
+    and leg.is_last == (leg.index + 2 == points.size)
+    and leg.is_in_ring == (points[0] == points[points.size - 1])
+}
+
+pub spec fn has_leg(legs: [Leg], fault: Int, index: Int) -> Bool {
+  any leg in legs { leg.fault == fault and leg.index == index }
+}
+
+spec fn comes_before(a: Leg, b: Leg) -> Bool {
+  a.fault < b.fault or (a.fault == b.fault and a.index < b.index)
+}
+
 pub data Crossing { earlier: Leg, later: Leg }
 
-pub fn Network.new(take legs: List<Leg>) -> Network {
-  claim if succeeds { result.legs == old legs }
-  claim succeeds == every j in 0..(old legs).size {
-    every i in 0..j { may_coexist((old legs)[i], (old legs)[j]) }
+pub fn Network.new(take traces: List<Trace>) -> Network {
+  claim if succeeds { result.traces == old traces }
+  claim succeeds == every j in 0..legs_of(old traces).size {
+    every i in 0..j { may_coexist(legs_of(old traces)[i], legs_of(old traces)[j]) }
   }
 
+  legs = legs_of(traces)
   for j in 0..legs.size {
     for i in 0..j {
       if not may_coexist(legs[i], legs[j]) { fail Crossing { earlier: legs[i], later: legs[j] } }
     }
   }
 
-  Network { legs }
+  Network { traces, legs }
 }
 
-// A trace has at least two points, and doesn't give the same one twice in a row.
-pub type TraceError = too_short | repeated_point(index: Int)
+fn legs_of(traces: [Trace]) -> List<Leg> {
+  claim are_legs_of(result, traces)
 
-pub fn legs_of_trace(fault: Size, points: [Point]) -> List<Leg> {
-  if points.size < 2 { fail TraceError.too_short }
-  is_in_ring = points[0] == points[points.size - 1]
   var legs = List<Leg>()
-  for index in 0..points.size - 1 {
-    (start, end) = (points[index], points[index + 1])
-    if start == end { fail TraceError.repeated_point(index + 1) }
-    is_last = index == points.size - 2
-    legs.push(Leg { fault, index, is_last, is_in_ring, segment: Segment { start, end } })
+  for fault, points in traces {
+    invariant every leg in legs { leg.fault < fault and is_leg_of(leg, traces) }
+    invariant every done in 0..fault {
+      every index in 0..traces[done].size - 1 { has_leg(legs, done, index) }
+    }
+
+    invariant every j in 0..legs.size {
+      every i in 0..j { comes_before(legs[i], legs[j]) }
+    }
+
+    spec before = legs
+    legs.append(List.filled_by(points.size - 1, index => Leg {
+      fault,
+      index,
+      is_last: index == points.size - 2,
+      is_in_ring: points[0] == points[points.size - 1],
+      segment: Segment { start: points[index], end: points[index + 1] },
+    }))
+
+    prove every index in 0..points.size - 1 {
+      legs[before.size + index].index == index and has_leg(legs, fault, index)
+    }
   }
 
   legs

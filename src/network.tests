@@ -1,10 +1,5 @@
 fn network_of(traces: List<List<(Int, Int)>>) -> Network {
-  var legs = List<Leg>()
-  for fault, trace in traces {
-    legs.append(legs_of_trace(fault, trace.map(((x, y)) => Point { x, y })))
-  }
-
-  Network(legs)
+  Network(traces.map(trace => trace_through(trace.map(((x, y)) => Point { x, y }))))
 }
 
 test "traces that cross are refused, and the two legs are named" {
