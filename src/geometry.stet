@@ -1,5 +1,6 @@
 // Points and straight segments in whole millimeters, so that no rounding decides whether two
 // segments meet.
+part proofs/geometry
 
 pub const max_km = 100_000  // More than twice around the Earth.
 const mm_per_km = 1_000_000
@@ -68,51 +69,9 @@ pub spec fn share_inner_point(a: Segment, b: Segment, p: Int, q: Int, n: Int) ->
     and a.start.y * (n - p) + a.end.y * p == b.start.y * (n - q) + b.end.y * q
 }
 
-pub proof fn inner_point_is_found(a: Segment, b: Segment, p: Int, q: Int, n: Int) {
-  require share_inner_point(a, b, p, q, n)
-
-  claim contact(a, b) is :cross | :overlap
-
-  // The shared point is on each line, so the other segment's ends balance about that line.
-  prove a.side_of(b.start) * (n - q) + a.side_of(b.end) * q == 0
-  prove b.side_of(a.start) * (n - p) + b.side_of(a.end) * p == 0
-  prove a.separates(b) or (a.side_of(b.start) == 0 and a.side_of(b.end) == 0)
-  prove b.separates(a) or (b.side_of(a.start) == 0 and b.side_of(a.end) == 0)
-
-  // Unless they cross, they're on one line, and either coordinate shows the overlap.
-  if not a.separates(b) {
-    same_axes(a, b)
-    ranges_overlap(a.start.x, a.end.x, b.start.x, b.end.x, p, q, n)
-    ranges_overlap(a.start.y, a.end.y, b.start.y, b.end.y, p, q, n)
-    one_coordinate_decides(a, b.start)
-    one_coordinate_decides(a, b.end)
-    one_coordinate_decides(b, a.start)
-    one_coordinate_decides(b, a.end)
-  }
+// The coordinates, times n, of the spot that's p / n of the way from one point to another.
+pub spec fn between(from: Point, to: Point, p: Int, n: Int) -> (Int, Int) {
+  (from.x * (n - p) + to.x * p, from.y * (n - p) + to.y * p)
 }
 
-proof fn same_axes(a: Segment, b: Segment) {
-  require a.side_of(b.start) == 0, a.side_of(b.end) == 0
-
-  claim (a.start.x == a.end.x) == (b.start.x == b.end.x)
-  claim (a.start.y == a.end.y) == (b.start.y == b.end.y)
-}
-
-proof fn ranges_overlap(a0: Int, a1: Int, b0: Int, b1: Int, p: Int, q: Int, n: Int) {
-  require 0 < p < n, 0 < q < n, a0 * (n - p) + a1 * p == b0 * (n - q) + b1 * q
-
-  claim a0 == a1 or (min(a0, a1) < max(b0, b1) and min(b0, b1) < max(a0, a1))
-}
-
-proof fn one_coordinate_decides(segment: Segment, point: Point) {
-  require segment.side_of(point) == 0
-
-  spec (from, to) = (segment.start, segment.end)
-  claim if from.x != to.x and min(from.x, to.x) <= point.x <= max(from.x, to.x) {
-    segment.contains(point)
-  }
-
-  claim if from.y != to.y and min(from.y, to.y) <= point.y <= max(from.y, to.y) {
-    segment.contains(point)
-  }
-}
+pub spec fn Segment.at(self, p: Int, n: Int) -> (Int, Int) { between(@start, @end, p, n) }

@@ -1,6 +1,8 @@
 // The fault traces taken together, and the rule that they don't cross.
 import ./geometry { Point, Segment, contact }
 
+part proofs/network
+
 // A trace has at least two points, and doesn't give the same one twice in a row.
 pub type Trace = List<Point> where it.size >= 2 and every at in 1..it.size { it[at - 1] != it[at] }
 pub type TraceError = too_short | repeated_point(index: Int)
@@ -80,6 +82,43 @@ spec fn comes_before(a: Leg, b: Leg) -> Bool {
   a.fault < b.fault or (a.fault == b.fault and a.index < b.index)
 }
 
+// What it means for traces to cross, in terms of their points alone: some spot is passed through
+// twice, by two traces or by one. Ending at a spot isn't passing through it.
+pub spec fn have_crossing(traces: [Trace]) -> Bool {
+  any meeting: Meeting { is_crossing(traces, meeting) }
+}
+
+// A place on a trace is `part / whole` of the way along one of its segments. Ends are whole
+// numbers, so if two segments share any spot, or any inner one, they share one that's named so.
+pub spec data Place { fault: Int, index: Int, part: Int }
+pub spec data Meeting { first: Place, second: Place, whole: Int }
+
+pub spec fn is_crossing(traces: [Trace], meeting: Meeting) -> Bool {
+  Meeting { first, second, whole } = meeting
+  first != second
+    and passes_through(traces, first, whole)
+    and passes_through(traces, second, whole)
+    and spot_of(traces, first, whole) == spot_of(traces, second, whole)
+}
+
+// A listed point belongs to the segment that starts there, so that each place has one name. That
+// leaves out a trace's last point, and its first only counts if the trace comes back to it.
+spec fn passes_through(traces: [Trace], place: Place, whole: Int) -> Bool {
+  if not (0 <= place.fault < traces.size) { return false }
+  points = traces[place.fault]
+  0 <= place.index < points.size - 1
+    and 0 <= place.part < whole
+    and (place.part > 0 or place.index > 0 or points[0] == points[points.size - 1])
+}
+
+// The place's coordinates, times `whole`.
+spec fn spot_of(traces: [Trace], place: Place, whole: Int) -> (Int, Int) {
+  require passes_through(traces, place, whole)
+
+  points = traces[place.fault]
+  geometry.between(points[place.index], points[place.index + 1], place.part, whole)
+}
+
 pub data Crossing { earlier: Leg, later: Leg }
 
 pub fn Network.new(take traces: List<Trace>) -> Network {
@@ -127,6 +166,17 @@ fn legs_of(traces: [Trace]) -> List<Leg> {
   }
 
   legs
+}
+
+// No network has a crossing, whether inside its segments or at a listed point.
+pub proof fn traces_never_cross(network: Network) {
+  claim not have_crossing(network.traces)
+
+  prove every meeting: Meeting { not is_crossing(network.traces, meeting) } by {
+    if is_crossing(network.traces, meeting) {
+      crossing_is_found(network.traces, network.legs, meeting)
+    }
+  }
 }
 
 // No two legs of a network pass through each other or run along each other.
