@@ -127,13 +127,20 @@ pub fn Network.new(take traces: List<Trace>) -> Network {
     every i in 0..j { may_coexist(legs_of(old traces)[i], legs_of(old traces)[j]) }
   }
 
+  // The same again without `may_coexist`. Traces are refused if they cross, and only then.
+  claim succeeds == not have_crossing(old traces)
+
   legs = legs_of(traces)
   for j in 0..legs.size {
     for i in 0..j {
-      if not may_coexist(legs[i], legs[j]) { fail Crossing { earlier: legs[i], later: legs[j] } }
+      if not may_coexist(legs[i], legs[j]) {
+        proof conflict_is_crossing(traces, legs[i], legs[j])
+        fail Crossing { earlier: legs[i], later: legs[j] }
+      }
     }
   }
 
+  proof coexisting_legs_never_cross(traces, legs)
   Network { traces, legs }
 }
 
@@ -172,11 +179,7 @@ fn legs_of(traces: [Trace]) -> List<Leg> {
 pub proof fn traces_never_cross(network: Network) {
   claim not have_crossing(network.traces)
 
-  prove every meeting: Meeting { not is_crossing(network.traces, meeting) } by {
-    if is_crossing(network.traces, meeting) {
-      crossing_is_found(network.traces, network.legs, meeting)
-    }
-  }
+  coexisting_legs_never_cross(network.traces, network.legs)
 }
 
 // No two legs of a network pass through each other or run along each other.

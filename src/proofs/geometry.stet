@@ -75,3 +75,108 @@ proof fn one_coordinate_decides(segment: Segment, point: Point) {
     segment.contains(point)
   }
 }
+
+// Returns (p, q, n), for a spot that's p / n of the way along `a` and q / n of the way along `b`.
+pub spec fn shared_spot(a: Segment, b: Segment) -> (Int, Int, Int) {
+  opaque
+
+  if contact(a, b) is :cross { return crossing_spot(a, b) }
+  (u, v) = shared_ends(a, b)
+  (a_size, b_size) = (blocks(a.start, a.end), blocks(b.start, b.end))
+  (
+    (blocks(a.start, u) + blocks(a.start, v)) * b_size,
+    (blocks(b.start, u) + blocks(b.start, v)) * a_size,
+    2 * a_size * b_size,
+  )
+}
+
+pub proof fn spot_is_shared(a: Segment, b: Segment, p: Int, q: Int, n: Int) {
+  require contact(a, b) != :apart, (p, q, n) == shared_spot(a, b)
+
+  claim n > 0 and 0 <= p <= n and 0 <= q <= n and a.at(p, n) == b.at(q, n)
+  claim if contact(a, b) is :touch(point) {
+    (if p == 0 { point == a.start })
+      and (if p == n { point == a.end })
+      and (if q == 0 { point == b.start })
+      and (if q == n { point == b.end })
+  } else {
+    0 < p < n and 0 < q < n
+  }
+
+  if contact(a, b) is :cross {
+    crossing_spot_is_shared(a, b, p, q, n)
+  } else {
+    spec (u, v) = shared_ends(a, b)
+    ends_are_shared(a, b, u, v)
+    midpoint_is_on(a, u, v, blocks(b.start, b.end))
+    midpoint_is_on(b, u, v, blocks(a.start, a.end))
+  }
+}
+
+spec fn crossing_spot(a: Segment, b: Segment) -> (Int, Int, Int) {
+  (p, q) = (Int(b.side_of(a.start)), -Int(a.side_of(b.start)))
+  n = p - b.side_of(a.end)
+  if n > 0 { (p, q, n) } else { (-p, -q, -n) }
+}
+
+proof fn crossing_spot_is_shared(a: Segment, b: Segment, p: Int, q: Int, n: Int) {
+  require a.separates(b), b.separates(a), (p, q, n) == crossing_spot(a, b)
+
+  claim 0 < p < n and 0 < q < n and a.at(p, n) == b.at(q, n)
+
+  prove b.side_of(a.start) - b.side_of(a.end) == a.side_of(b.end) - a.side_of(b.start)
+}
+
+// Two ends that are on both segments. They're the same point only if there's no other.
+spec fn shared_ends(a: Segment, b: Segment) -> (Point, Point) {
+  u = if b.contains(a.start) {
+    a.start
+  } else if b.contains(a.end) {
+    a.end
+  } else if a.contains(b.start) {
+    b.start
+  } else {
+    b.end
+  }
+
+  if b.contains(a.end) and a.end != u { return (u, a.end) }
+  if a.contains(b.start) and b.start != u { return (u, b.start) }
+  (u, if a.contains(b.end) { b.end } else { u })
+}
+
+proof fn ends_are_shared(a: Segment, b: Segment, u: Point, v: Point) {
+  require contact(a, b) is :touch(_) | :overlap, (u, v) == shared_ends(a, b)
+
+  claim a.contains(u) and a.contains(v) and b.contains(u) and b.contains(v)
+  claim if contact(a, b) is :touch(point) { u == point and v == point } else { u != v }
+
+  contact_has_each_end(a, b)
+}
+
+// The distance along the grid's lines, which is a whole number.
+spec fn blocks(from: Point, to: Point) -> Int { (to.x - from.x).abs() + (to.y - from.y).abs() }
+
+proof fn midpoint_is_on(segment: Segment, u: Point, v: Point, scale: Int) {
+  require segment.contains(u), segment.contains(v), scale > 0
+
+  spec size = blocks(segment.start, segment.end)
+  spec p = (blocks(segment.start, u) + blocks(segment.start, v)) * scale
+  spec n = 2 * size * scale
+  claim n > 0 and 0 <= p <= n
+  claim segment.at(p, n) == ((u.x + v.x) * size * scale, (u.y + v.y) * size * scale)
+  claim if p == 0 { u == segment.start and v == segment.start }
+  claim if p == n { u == segment.end and v == segment.end }
+
+  point_is_at_fraction(segment, u)
+  point_is_at_fraction(segment, v)
+}
+
+proof fn point_is_at_fraction(segment: Segment, point: Point) {
+  require segment.contains(point)
+
+  spec (p, n) = (blocks(segment.start, point), blocks(segment.start, segment.end))
+  claim n > 0 and 0 <= p <= n
+  claim segment.at(p, n) == (point.x * n, point.y * n)
+  claim if p == 0 { point == segment.start }
+  claim if p == n { point == segment.end }
+}

@@ -1,5 +1,18 @@
-// Why the rule about pairs of legs refuses the traces that cross.
+// Why the rule about pairs of legs refuses the traces that cross, and no others.
 part of network
+
+proof fn coexisting_legs_never_cross(traces: [Trace], legs: [Leg]) {
+  require are_legs_of(legs, traces)
+  require every j in 0..legs.size {
+    every i in 0..j { may_coexist(legs[i], legs[j]) }
+  }
+
+  claim not have_crossing(traces)
+
+  prove every meeting: Meeting { not is_crossing(traces, meeting) } by {
+    if is_crossing(traces, meeting) { crossing_is_found(traces, legs, meeting) }
+  }
+}
 
 proof fn crossing_is_found(traces: [Trace], legs: [Leg], meeting: Meeting) {
   require are_legs_of(legs, traces), is_crossing(traces, meeting)
@@ -40,4 +53,38 @@ proof fn passing_legs_conflict(traces: [Trace], a: Leg, b: Leg, p: Int, q: Int, 
       geometry.point_at_fraction(a.segment, b.segment.start, p, n)
     }
   }
+}
+
+proof fn conflict_is_crossing(traces: [Trace], a: Leg, b: Leg) {
+  require is_leg_of(a, traces), is_leg_of(b, traces), comes_before(a, b), not may_coexist(a, b)
+
+  claim have_crossing(traces)
+
+  spec (p, q, n) = geometry.shared_spot(a.segment, b.segment)
+  geometry.spot_is_shared(a.segment, b.segment, p, q, n)
+  place_is_passed(traces, a, p, n)
+  place_is_passed(traces, b, q, n)
+  prove place_on(a, p, n) != place_on(b, q, n)
+  is_witness(traces, Meeting { first: place_on(a, p, n), second: place_on(b, q, n), whole: n })
+}
+
+// A leg's end is named by the leg that follows it.
+spec fn place_on(leg: Leg, part: Int, whole: Int) -> Place {
+  if part < whole { return Place { fault: leg.fault, index: leg.index, part } }
+  Place { fault: leg.fault, index: if leg.is_last { 0 } else { leg.index + 1 }, part: 0 }
+}
+
+proof fn place_is_passed(traces: [Trace], leg: Leg, p: Int, n: Int) {
+  require is_leg_of(leg, traces), 0 <= p <= n, n > 0
+  require if p == 0 { not leg.has_tip_at(leg.segment.start) }
+  require if p == n { not leg.has_tip_at(leg.segment.end) }
+
+  claim passes_through(traces, place_on(leg, p, n), n)
+    and spot_of(traces, place_on(leg, p, n), n) == leg.segment.at(p, n)
+}
+
+proof fn is_witness(traces: [Trace], meeting: Meeting) {
+  require is_crossing(traces, meeting)
+
+  claim have_crossing(traces)
 }
