@@ -12,6 +12,12 @@ pub data Segment { start: Point, end: Point } where start != end
 
 // Rounds to the nearest millimeter. Returns none if a coordinate is out of range.
 pub fn Point.from_km(x: F64, y: F64) -> Point? {
+  claim if result is some(point) {
+    (F64(point.x) - x * 1e6).abs() <= 0.501 and (F64(point.y) - y * 1e6).abs() <= 0.501
+  }
+
+  claim if x.abs() <= 100_000.0 and y.abs() <= 100_000.0 { result is not none }
+
   Point { x: try to_millimeters(x), y: try to_millimeters(y) }
 }
 

@@ -70,21 +70,85 @@ pub data InvalidModel { message: Text }
 fn invalid(take message: Text) -> InvalidModel { InvalidModel { message } }
 
 pub fn parse(source: [u8]) -> Model {
-  file = json.decode_strict<ModelFile>(source) catch e { fail invalid(with_line(e, source)) }
-  var names = Set<Text>()
-  for entry in file.faults {
-    if names.has(entry.name) { fail invalid("two faults are named \"{entry.name}\"") }
-    names.add(entry.name)
+  claim if succeeds { decode(source) returns file and is_model_of(result, file) }
+
+  decode(source).to_model()
+}
+
+fn decode(source: [u8]) -> ModelFile {
+  json.decode_strict<ModelFile>(source) catch e { fail invalid(with_line(e, source)) }
+}
+
+// The model says what the file does: the same faults with the same points and strengths, and slip
+// on the fault and the segment that the file names.
+spec fn is_model_of(model: Model, file: ModelFile) -> Bool {
+  model.faults.size == file.faults.size
+    and model.network.traces.size == file.faults.size
+    and (every at, entry in file.faults {
+      is_fault_of(model.faults[at], entry, file.background)
+        and is_trace_of(model.network.traces[at], entry)
+    })
+    and is_imposed_of(model.imposed, file.imposed, file.faults)
+    and identical(model.background, file.background)
+    and identical(model.shear_modulus_gpa, file.shear_modulus_gpa)
+    and identical(model.patch_length_km, file.patch_length_km)
+    and identical(model.map, file.map)
+}
+
+spec fn is_fault_of(fault: Fault, entry: FaultEntry, background: Background) -> Bool {
+  normal_mpa = entry.normal_mpa else background.normal_mpa
+  fault.name == entry.name
+    and identical(fault.strength_mpa, entry.cohesion_mpa + entry.friction * normal_mpa)
+}
+
+spec fn is_trace_of(trace: [Point], entry: FaultEntry) -> Bool {
+  trace.size == entry.trace_km.size
+    and every at, km in entry.trace_km { Point.from_km(km.0, km.1) == trace[at] }
+}
+
+// The file counts segments from 1.
+spec fn is_imposed_of(imposed: Imposed, named: ImposedEntry, entries: [FaultEntry]) -> Bool {
+  imposed.fault < entries.size
+    and (every at, entry in entries { (entry.name == named.fault) == (at == imposed.fault) })
+    and identical(imposed.slip_m, named.slip_m)
+    and match imposed.leg {
+      some(leg) => named.segment is some(number)
+        and number == leg + 1
+        and number < entries[imposed.fault].trace_km.size
+      none => named.segment is none
+    }
+}
+
+fn ModelFile.to_model(self) -> Model {
+  claim if succeeds { is_model_of(result, self) }
+
+  check_names(@faults)
+  Model {
+    shear_modulus_gpa: @shear_modulus_gpa,
+    patch_length_km: @patch_length_km,
+    background: @background,
+    faults: @faults.map(entry => entry.to_fault(@background)),
+    network: read_network(@faults),
+    imposed: @imposed.resolve(@faults),
+    map: @map,
+  }
+}
+
+fn check_names(entries: [FaultEntry]) {
+  claim succeeds == every j in 0..entries.size {
+    every i in 0..j { entries[i].name != entries[j].name }
   }
 
-  Model {
-    shear_modulus_gpa: file.shear_modulus_gpa,
-    patch_length_km: file.patch_length_km,
-    background: file.background,
-    faults: file.faults.map(entry => entry.to_fault(file.background)),
-    network: read_network(file.faults),
-    imposed: file.imposed.resolve(file.faults),
-    map: file.map,
+  var names = Set<Text>()
+  for at, entry in entries {
+    invariant every name in names {
+      any i in 0..at { entries[i].name == name }
+    }
+
+    invariant every i in 0..at { names.has(entries[i].name) }
+
+    if names.has(entry.name) { fail invalid("two faults are named \"{entry.name}\"") }
+    names.add(entry.name)
   }
 }
 
@@ -100,6 +164,8 @@ fn FaultEntry.to_fault(self, background: Background) -> Fault {
 }
 
 fn FaultEntry.trace(self) -> Trace {
+  claim if succeeds { is_trace_of(result, self) }
+
   var points = List<Point>()
   for (x, y) in @trace_km {
     point = Point.from_km(x, y)
@@ -116,6 +182,11 @@ fn FaultEntry.trace(self) -> Trace {
 }
 
 fn read_network(entries: [FaultEntry]) -> Network {
+  claim if succeeds {
+    result.traces.size == entries.size
+      and every at, entry in entries { is_trace_of(result.traces[at], entry) }
+  }
+
   var traces = List<Trace>()
   for entry in entries { traces.push(entry.trace()) }
   Network(traces) catch e {
