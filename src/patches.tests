@@ -41,3 +41,49 @@ test "patches cover a segment with no gap, and none is too long" (x: i8, y: i8, 
 
   expect reached == end
 }
+
+// Where a branch leaves a bent trace, in fifths of one of its segments, so that it's on the line.
+type Fifths = Int where 0 <= it <= 5
+
+test "patches run the whole length of each trace in order, and meet at each junction" (
+  branches: [(Bool, Fifths); 3],
+  tenths: u8,
+) {
+  var traces: List<samples.Trace> = [[(15.0, 5.0), (0.0, 0.0), (-10.0, -5.0)]]
+  for (is_on_first, fifths) in branches {
+    (dx, dy) = if is_on_first { (3.0, 1.0) } else { (-2.0, -1.0) }
+    (x, y) = (dx * F64(fifths), dy * F64(fifths))
+    traces.push_unique([(x, y + 2.0), (x, y + 0.5), (x, y)])
+  }
+
+  max_length_km = F64(Int(tenths) + 1) / 10.0
+  patches = divide(network_in_km(traces), max_length_km, 10_000)
+  var next = 0
+  for fault, trace in traces {
+    var along_km = 0.0
+    for index in 0..trace.size - 1 {
+      (start, end) = (as_vector(trace[index]), as_vector(trace[index + 1]))
+      var reached = start, covered_km = 0.0
+      while reached != end {
+        patch = patches[next]
+        expect (patch.leg.fault, patch.leg.index, patch.start) == (fault, index, reached)
+        expect 0.0 < patch.length_km() <= max_length_km * (1.0 + 1e-8)
+        expect patch.along_km.is_near(along_km + covered_km, 1e-9)
+        (reached, covered_km, next) = (patch.end, covered_km + patch.length_km(), next + 1)
+      }
+
+      // Any patch that left the straight line would make the path longer.
+      expect covered_km.is_near(start.distance_to(end), 1e-9)
+      along_km += covered_km
+    }
+  }
+
+  expect next == patches.size
+  for branch in traces[1..] {
+    expect patches.any(
+      patch => patch.leg.fault == 0 and patch.distance_to_end(as_vector(branch[2])) == 0.0
+    )
+  }
+}
+
+fn as_vector(km: (F64, F64)) -> Vector { Vector { x: km.0, y: km.1 } }
