@@ -23,14 +23,40 @@ pub fn shear_per_meter(source: Patch, receiver: Patch, shear_modulus_gpa: F64) -
   stress_per_meter(source, receiver.center(), shear_modulus_gpa).dot(receiver.normal())
 }
 
+// The stress change at a point is the sum over every patch that slipped, taken in order.
+pub spec fn stress_from(
+  patches: [Patch],
+  slips_m: [F64],
+  point: Vector,
+  modulus_gpa: F64,
+) -> Vector {
+  if patches.is_empty() or slips_m.is_empty() { return Vector { x: 0.0, y: 0.0 } }
+  (patch, slip_m) = (patches[patches.size - 1], slips_m[slips_m.size - 1])
+  earlier =
+    stress_from(patches[..patches.size - 1], slips_m[..slips_m.size - 1], point, modulus_gpa)
+  if slip_m == 0.0 { return earlier }
+  earlier.plus(stress_per_meter(patch, point, modulus_gpa).times(slip_m))
+}
+
 // The stress change that some slip causes throughout the plane.
 pub type Field { slipped: List<(Patch, F64)>, shear_modulus_gpa: F64 }
 
 pub fn Field.new(patches: [Patch], slips_m: [F64], shear_modulus_gpa: F64) -> Field {
   require slips_m.size == patches.size
 
+  claim every point: Vector {
+    identical(result.stress_at(point), stress_from(patches, slips_m, point, shear_modulus_gpa))
+  }
+
   var slipped = List<(Patch, F64)>()
   for at, slip_m in slips_m {
+    invariant every point: Vector {
+      identical(
+        total_of(slipped, point, shear_modulus_gpa),
+        stress_from(patches[..at], slips_m[..at], point, shear_modulus_gpa),
+      )
+    }
+
     if slip_m != 0.0 { slipped.push((patches[at], slip_m)) }
   }
 
@@ -38,12 +64,22 @@ pub fn Field.new(patches: [Patch], slips_m: [F64], shear_modulus_gpa: F64) -> Fi
 }
 
 pub fn Field.stress_at(self, point: Vector) -> Vector {
+  claim identical(result, total_of(@slipped, point, @shear_modulus_gpa))
+
   var total = Vector { x: 0.0, y: 0.0 }
-  for (patch, slip_m) in @slipped {
+  for at, (patch, slip_m) in @slipped {
+    invariant identical(total, total_of(@slipped[..at], point, @shear_modulus_gpa))
+
     total = total.plus(stress_per_meter(patch, point, @shear_modulus_gpa).times(slip_m))
   }
 
   total
+}
+
+spec fn total_of(slipped: [(Patch, F64)], point: Vector, modulus_gpa: F64) -> Vector {
+  (patch, slip_m) = slipped.last() else return Vector { x: 0.0, y: 0.0 }
+  total_of(slipped[..slipped.size - 1], point, modulus_gpa)
+    .plus(stress_per_meter(patch, point, modulus_gpa).times(slip_m))
 }
 
 pub fn Field.shear_on(self, patch: Patch) -> F64 { @stress_at(patch.center()).dot(patch.normal()) }

@@ -27,6 +27,25 @@ pub fn Problem.new(model: Model, take patches: List<Patch>) -> Problem {
 // What became of a patch, and the shear stress that it's left with.
 pub data Outcome { state: State, shear_mpa: F64 }
 
+// Each patch's stress is its initial one, plus the change from the slips that these same outcomes
+// report.
+pub spec fn are_consistent(problem: Problem, outcomes: [Outcome]) -> Bool {
+  outcomes.size == problem.patches.size and every at, outcome in outcomes {
+    identical(
+      outcome.shear_mpa,
+      shear_after(problem, outcomes.map(each => each.state.slip_m()), at),
+    )
+  }
+}
+
+spec fn shear_after(problem: Problem, slips_m: [F64], at: Int) -> F64 {
+  require 0 <= at < problem.patches.size
+
+  patch = problem.patches[at]
+  change = elastic.stress_from(problem.patches, slips_m, patch.center(), problem.shear_modulus_gpa)
+  problem.conditions[at].initial_mpa + change.dot(patch.normal())
+}
+
 pub data PatchOutcome { patch: Patch, outcome: Outcome }
 pub data FaultOutcomes { name: Text, patches: List<PatchOutcome> }
 
@@ -43,6 +62,7 @@ pub fn by_fault(model: Model, problem: Problem, outcomes: [Outcome]) -> List<Fau
 pub data NoEquilibrium { patch: Int }
 
 pub fn solve(problem: Problem) -> List<Outcome> {
+  claim if succeeds { are_consistent(problem, result) }
   claim if succeeds {
     result.size == problem.conditions.size and every at, outcome in result {
       problem.conditions[at].allows(outcome.state, outcome.shear_mpa)
@@ -66,7 +86,6 @@ pub fn solve(problem: Problem) -> List<Outcome> {
   }
 
   outcomes = search(problem)
-  if outcomes.size != problem.conditions.size { panic("each patch has one outcome") }
   for at, outcome in outcomes {
     if not problem.conditions[at].allows(outcome.state, outcome.shear_mpa) {
       // Slip that runs away spoils every patch's stress by rounding, so name the patch that ran.
@@ -86,22 +105,29 @@ table Guess | sign: F64 {
 }
 
 fn search(problem: Problem) -> List<Outcome> {
+  claim if succeeds { are_consistent(problem, result) }
+
   held_slips = problem.conditions.map(condition => condition.imposed_m else 0.0)
   held_shears = problem.shears_after(held_slips)
   var guesses = List.filled(problem.patches.size, Guess.held), history = History {}
   loop {
-    slips = problem.slips_for(guesses, held_slips, held_shears)
+    found = problem.slips_for(guesses, held_slips, held_shears)
+
+    // The stresses come from the states, so that they're those of the slips that get reported.
+    states = List.filled_by(problem.patches.size, at => state_of(problem.conditions[at], found[at]))
+    slips = states.map(state => state.slip_m())
     shears = problem.shears_after(slips)
     corrected = List.filled_by(
       guesses.size,
       at => correct(guesses[at], problem.conditions[at], slips[at], shears[at]),
     )
 
-    first_wrong = positions_of(guesses).find_where(at => corrected[at] != guesses[at])
-      else return List.filled_by(slips.size, at => Outcome {
-        state: state_of(problem.conditions[at], slips[at]),
-        shear_mpa: shears[at],
-      })
+    first_wrong = positions_of(guesses).find_where(at => corrected[at] != guesses[at]) else {
+      outcomes =
+        List.filled_by(states.size, at => Outcome { state: states[at], shear_mpa: shears[at] })
+      prove identical(outcomes.map(each => each.state.slip_m()), slips)
+      return outcomes
+    }
 
     match history.next_step(guesses) {
       :correct_all => guesses = corrected
@@ -147,6 +173,9 @@ fn History.next_step(edit self, guesses: List<Guess>) -> Step {
 }
 
 fn Problem.shears_after(self, slips_m: [F64]) -> List<F64> {
+  claim result.size == @patches.size
+    and every at, shear_mpa in result { identical(shear_mpa, shear_after(self, slips_m, at)) }
+
   field = Field(@patches, slips_m, @shear_modulus_gpa)
   parallel.filled_by(
     @patches.size,

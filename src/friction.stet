@@ -8,6 +8,7 @@ pub type State = imposed(F64) | stuck | sliding(F64)
 
 pub fn State.slip_m(self) -> F64 {
   claim if self is :stuck { identical(result, 0.0) }
+  claim if self is :imposed(slip_m) | :sliding(slip_m) { identical(result, slip_m) }
 
   match self {
     :imposed(slip_m) | :sliding(slip_m) => slip_m
