@@ -13,7 +13,32 @@ import ./vector { Vector }
 pub data Problem { patches: List<Patch>, conditions: List<Condition>, shear_modulus_gpa: F64 }
   where conditions.size == patches.size
 
+// Each patch has the conditions that the model gives its own fault and segment.
+pub spec fn is_problem_of(problem: Problem, model: Model) -> Bool {
+  identical(problem.shear_modulus_gpa, model.shear_modulus_gpa)
+    and every at, patch in problem.patches { is_condition_of(problem.conditions[at], patch, model) }
+}
+
+spec fn is_condition_of(condition: Condition, patch: Patch, model: Model) -> Bool {
+  fault = model.faults.get(patch.leg.fault) else return false
+  (background, normal) = (model.background, patch.normal())
+  is_named = patch.leg.fault == model.imposed.fault
+    and patch.leg.index == (model.imposed.leg else patch.leg.index)
+  identical(condition.strength_mpa, fault.strength_mpa)
+    and identical(
+      condition.initial_mpa,
+      background.shear_xz_mpa * normal.x + background.shear_yz_mpa * normal.y,
+    )
+    and match condition.imposed_m {
+      some(slip_m) => is_named and identical(slip_m, F64(model.imposed.slip_m))
+      none => not is_named
+    }
+}
+
 pub fn Problem.new(model: Model, take patches: List<Patch>) -> Problem {
+  claim identical(result.patches, old patches)
+  claim is_problem_of(result, model)
+
   background = Vector { x: model.background.shear_xz_mpa, y: model.background.shear_yz_mpa }
   conditions = patches.map(patch => Condition {
     imposed_m: if model.imposed.covers(patch.leg) { model.imposed.slip_m } else { none },
@@ -79,6 +104,7 @@ pub fn solve(problem: Problem) -> List<Outcome> {
           condition.imposed_m is none and outcome.shear_mpa.abs() <= condition.strength_mpa + 1e-6
         :sliding(slip_m) => condition.imposed_m is none
           and slip_m != 0.0
+          and outcome.shear_mpa.abs() <= condition.strength_mpa + 1e-6
           and (if slip_m > 0.0 { outcome.shear_mpa } else { -outcome.shear_mpa })
             >= condition.strength_mpa - 1e-6
       }

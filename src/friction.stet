@@ -24,8 +24,10 @@ pub fn State.label(self) -> Str {
   }
 }
 
+pub type Strength = F64 where it >= 0.0
+
 // What the model says of one patch. `initial_mpa` is the shear stress before any slip.
-pub data Condition { imposed_m: F64?, strength_mpa: F64, initial_mpa: F64 }
+pub data Condition { imposed_m: F64?, strength_mpa: Strength, initial_mpa: F64 }
 
 // Whether the patch may be in this state, under this final shear stress.
 pub fn Condition.allows(self, state: State, shear_mpa: F64) -> Bool {

@@ -1,5 +1,6 @@
 // The model that a researcher writes, as JSON, and its checks.
 import json { Json }
+import ./friction { Strength }
 import ./geometry { Point }
 import ./network { Leg, Network, Trace }
 
@@ -46,7 +47,7 @@ data ModelFile {
 
 ModelFile is Json
 
-pub data Fault { name: Text, strength_mpa: F64 }
+pub data Fault { name: Text, strength_mpa: Strength }
 
 // `leg` counts from 0 along the fault's trace, and is none if the whole trace slips.
 pub data Imposed { fault: Size, leg: Size?, slip_m: Signed }

@@ -1,9 +1,10 @@
 // One whole run, from a model's bytes to the results. It uses no ports.
-import ./equilibrium { Problem }
+import ./equilibrium
 import ./map_picture
 import ./model
 import ./patches
 import ./profile_picture
+import ./solution { Solution }
 import ./stress_map { StressMap }
 import ./tables
 import ./warnings
@@ -17,20 +18,27 @@ pub type Failure = refused(Text) | unsolved(Text)
 const unsolved_advice = "shorten patch_length_km where faults run close together or meet at a "
   + "sharp angle, and give a closed ring of faults some strength"
 
-pub fn run(source: [u8], max_patches: Int) -> Results {
+fn solve(source: [u8], max_patches: Int) -> Solution {
+  claim if succeeds {
+    model.parse(source) returns given and identical(result.model, given)
+  }
+
   given = model.parse(source) catch e { fail Failure.refused(e.message) }
-  divided = patches.divide(given.network, given.patch_length_km, max_patches) catch _ {
-    fail Failure.refused(
-      "there would be more than {max_patches} patches; raise patch_length_km or --max-patches"
-    )
+  Solution(given, max_patches) catch e {
+    fail match e {
+      patches.TooManyPatches(_) => Failure.refused(
+        "there would be more than {max_patches} patches; raise patch_length_km or --max-patches"
+      )
+      solution.Unsolved(unsolved) => Failure.unsolved(
+        "no stable equilibrium was found on \"{unsolved.fault_name}\"; {unsolved_advice}"
+      )
+    }
   }
+}
 
-  problem = Problem(given, divided)
-  outcomes = equilibrium.solve(problem) catch e {
-    name = given.faults[problem.patches[e.patch].leg.fault].name
-    fail Failure.unsolved("no stable equilibrium was found on \"{name}\"; {unsolved_advice}")
-  }
-
+pub fn run(source: [u8], max_patches: Int) -> Results {
+  solved = solve(source, max_patches)
+  (given, problem, outcomes) = (solved.model, solved.problem, solved.outcomes)
   faults = equilibrium.by_fault(given, problem, outcomes)
   map = StressMap(given, problem, outcomes)
   Results {

@@ -1,0 +1,46 @@
+// A solved model, and the rules that tie its answer to what the model says.
+import ./equilibrium { Outcome, Problem }
+import ./model { Model }
+import ./patches { Patch }
+
+// `outcomes[at]` is what became of `problem.patches[at]`.
+pub type Solution {
+  pub readonly model: Model,
+  pub readonly problem: Problem,
+  pub readonly outcomes: List<Outcome>,
+}
+  claim patches.are_patches_of(@problem.patches, @model.network.legs)
+  claim equilibrium.is_problem_of(@problem, @model)
+  claim equilibrium.are_consistent(@problem, @outcomes)
+  claim @outcomes.size == @problem.patches.size
+    and every at, outcome in @outcomes { obeys_model(@problem.patches[at], outcome, @model) }
+
+// The rules for one patch, taken straight from the model and not from the solver's conditions.
+spec fn obeys_model(patch: Patch, outcome: Outcome, given: Model) -> Bool {
+  fault = given.faults.get(patch.leg.fault) else return false
+  is_named = patch.leg.fault == given.imposed.fault
+    and (given.imposed.leg is none or given.imposed.leg == patch.leg.index)
+  is_within_strength = outcome.shear_mpa.abs() <= fault.strength_mpa + 1e-6
+  match outcome.state {
+    :imposed(slip_m) => is_named and slip_m == given.imposed.slip_m
+    :stuck => not is_named and is_within_strength
+    :sliding(slip_m) => not is_named
+      and is_within_strength
+      and ((slip_m > 0.0 and outcome.shear_mpa >= fault.strength_mpa - 1e-6)
+        or (slip_m < 0.0 and -outcome.shear_mpa >= fault.strength_mpa - 1e-6))
+  }
+}
+
+// The search broke down on this fault.
+pub data Unsolved { fault_name: Text }
+
+pub fn Solution.new(take given: Model, max_patches: Int) -> Solution {
+  claim if succeeds { identical(result.model, old given) }
+
+  problem = Problem(given, patches.divide(given.network, given.patch_length_km, max_patches))
+  outcomes = equilibrium.solve(problem) catch e {
+    fail Unsolved { fault_name: given.faults[problem.patches[e.patch].leg.fault].name }
+  }
+
+  Solution { model: given, problem, outcomes }
+}
