@@ -43,7 +43,7 @@ pub fn run(source: [u8], max_patches: Int) -> Results {
   map = StressMap(given, problem, outcomes)
   Results {
     files: [
-      ResultFile { name: "patches.csv", contents: tables.patches_csv(given, problem, outcomes) },
+      ResultFile { name: "patches.csv", contents: tables.patches_csv(solved) },
       ResultFile { name: "slip_profiles.svg", contents: profile_picture.draw(faults) },
       ResultFile { name: "stress_map.csv", contents: tables.map_csv(map) },
       ResultFile { name: "stress_map.svg", contents: map_picture.draw(map, faults) },

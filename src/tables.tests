@@ -1,0 +1,9 @@
+test "a number reads back exactly" (bits: u64) {
+  value = F64.from_bits(bits)
+  if value.is_finite() { expect number(value).to_float() == value }
+}
+
+test "only zero is written as 0" {
+  expect number(each(0.0, -0.0)) == "0"
+  expect number(each(5e-324, -1e-300, 1e-17)).to_float() is some(tiny) and tiny != 0.0
+}
