@@ -1,9 +1,9 @@
 // The change in stress on a grid of points, from the imposed slip and all that it set off.
 import parallel
 import ./elastic { Field }
-import ./equilibrium { Outcome, Problem }
 import ./model { MapOptions, Model, Range }
 import ./patches { Patch }
+import ./solution { Solution }
 import ./vector { Vector }
 
 // A point is blank if it's nearer to a patch's end than this fraction of the patch's length.
@@ -32,8 +32,59 @@ pub fn span(range: Range) -> F64 { range.1 - range.0 }
 // `rows` goes up in y, and each row goes up in x. A blank point is none.
 pub data StressMap { x: Axis, y: Axis, rows: List<List<Change?>> }
 
-pub fn StressMap.new(model: Model, problem: Problem, outcomes: [Outcome]) -> StressMap {
-  slips_m = outcomes.map(outcome => outcome.state.slip_m())
+// The map has every point of its grid. Each is blank if it's too close to an end of any patch, and
+// otherwise has the stress that all of the reported slips cause there.
+pub spec fn is_map_of(map: StressMap, solved: Solution) -> Bool {
+  map.rows.size == map.y.count and every row, changes in map.rows {
+    changes.size == map.x.count and every column, change in changes {
+      is_change_at(change, Vector { x: map.x.at(column), y: map.y.at(row) }, solved)
+    }
+  }
+}
+
+spec fn is_change_at(change: Change?, point: Vector, solved: Solution) -> Bool {
+  patches = solved.problem.patches
+  is_blank = any patch in patches { is_too_close(point, patch) }
+  found = change else return is_blank
+  slips_m = solved.outcomes.map(outcome => outcome.state.slip_m())
+  not is_blank
+    and identical(
+      found.shear_mpa,
+      elastic.stress_from(patches, slips_m, point, solved.model.shear_modulus_gpa),
+    )
+}
+
+// These spell out the distances, so that they share nothing with the code.
+spec fn is_too_close(point: Vector, patch: Patch) -> Bool {
+  limit_km = 0.25 * distance(patch.start, patch.end)
+  min(distance(point, patch.start), distance(point, patch.end)) < limit_km
+}
+
+spec fn distance(from: Vector, to: Vector) -> F64 {
+  (dx, dy) = (to.x - from.x, to.y - from.y)
+  (dx * dx + dy * dy).sqrt()
+}
+
+// The harm that blanking is there to rule out: a stress is given right on a patch's end, where the
+// formulas divide by zero.
+pub proof fn ends_are_too_close(patch: Patch, point: Vector) {
+  require is_in_range(patch.start), is_in_range(patch.end), distance(patch.start, patch.end) >= 1e-9
+  require point == patch.start or point == patch.end
+
+  claim is_too_close(point, patch)
+
+  prove distance(point, patch.start) >= 0.0 and distance(point, patch.end) >= 0.0
+  prove if point == patch.start { distance(point, patch.start) <= 1e-12 }
+  prove if point == patch.end { distance(point, patch.end) <= 1e-12 }
+}
+
+spec fn is_in_range(point: Vector) -> Bool { point.x.abs() <= 1e6 and point.y.abs() <= 1e6 }
+
+pub fn StressMap.new(solved: Solution) -> StressMap {
+  claim is_map_of(result, solved)
+
+  (model, problem) = (solved.model, solved.problem)
+  slips_m = solved.outcomes.map(outcome => outcome.state.slip_m())
   field = Field(problem.patches, slips_m, problem.shear_modulus_gpa)
   receiver = receiver_normal(model, problem.patches)
   (x, y) = axes(model.map, problem.patches)
@@ -45,8 +96,8 @@ pub fn StressMap.new(model: Model, problem: Problem, outcomes: [Outcome]) -> Str
 }
 
 fn change_at(point: Vector, patches: [Patch], field: Field, receiver: Vector) -> Change? {
-  claim (result is none)
-    == any patch in patches { patch.distance_to_end(point) < 0.25 * patch.length_km() }
+  claim (result is none) == any patch in patches { is_too_close(point, patch) }
+  claim if result is some(change) { identical(change.shear_mpa, field.stress_at(point)) }
 
   if patches.any(patch => patch.distance_to_end(point) < blank_fraction * patch.length_km()) {
     return none

@@ -14,11 +14,7 @@ const sample = """
   }
   """
 
-fn map_of(text: Str) -> StressMap {
-  given = model.parse(text)
-  problem = Problem(given, patches.divide(given.network, given.patch_length_km, 1000))
-  StressMap(given, problem, equilibrium.solve(problem))
-}
+fn map_of(text: Str) -> StressMap { StressMap(Solution(model.parse(text), 1000)) }
 
 test "the points near each end are blank, even a stuck patch's, and the rest have the closed form" {
   map = map_of(sample)

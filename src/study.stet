@@ -40,7 +40,7 @@ pub fn run(source: [u8], max_patches: Int) -> Results {
   solved = solve(source, max_patches)
   (given, problem, outcomes) = (solved.model, solved.problem, solved.outcomes)
   faults = equilibrium.by_fault(given, problem, outcomes)
-  map = StressMap(given, problem, outcomes)
+  map = StressMap(solved)
   Results {
     files: [
       ResultFile { name: "patches.csv", contents: tables.patches_csv(solved) },
