@@ -31,12 +31,13 @@ pub fn span(range: Range) -> F64 { range.1 - range.0 }
 
 // `rows` goes up in y, and each row goes up in x. A blank point is none.
 pub data StressMap { x: Axis, y: Axis, rows: List<List<Change?>> }
+  where rows.size == y.count and every row in rows { row.size == x.count }
 
-// The map has every point of its grid. Each is blank if it's too close to an end of any patch, and
+// Each point of the grid is blank if it's too close to an end of any patch, and
 // otherwise has the stress that all of the reported slips cause there.
 pub spec fn is_map_of(map: StressMap, solved: Solution) -> Bool {
-  map.rows.size == map.y.count and every row, changes in map.rows {
-    changes.size == map.x.count and every column, change in changes {
+  every row, changes in map.rows {
+    every column, change in changes {
       is_change_at(change, Vector { x: map.x.at(column), y: map.y.at(row) }, solved)
     }
   }

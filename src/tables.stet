@@ -4,7 +4,7 @@ import printf
 import unicode
 import ./equilibrium { FaultOutcomes }
 import ./solution { Solution }
-import ./stress_map { Change, StressMap }
+import ./stress_map { StressMap }
 
 // The shortest text that reads back as the same number. Zero has no sign.
 fn number(value: F64) -> Text {
@@ -90,22 +90,69 @@ fn patch_row(solved: Solution, at: Int) -> List<Text> {
   ]
 }
 
-// A blank point keeps its row, with empty cells for the stresses.
-pub fn map_csv(map: StressMap) -> Text {
-  var out = "x_km,y_km,shear_xz_change_mpa,shear_yz_change_mpa,coulomb_change_mpa\n"
-  for row, changes in map.rows {
-    for column, change in changes {
-      stresses = match change {
-        some(Change { shear_mpa, coulomb_mpa }) =>
-          "{number(shear_mpa.x)},{number(shear_mpa.y)},{number(coulomb_mpa)}"
-        none => ",,"
-      }
+const map_columns: List<Text> = [
+  "x_km", "y_km", "shear_xz_change_mpa", "shear_yz_change_mpa", "coulomb_change_mpa",
+]
 
-      out.add("{number(map.x.at(column))},{number(map.y.at(row))},{stresses}\n")
+// Read as CSV, the text has a heading, and then one row for each point, with x running fastest.
+pub spec fn lists_points(text: [u8], map: StressMap) -> Bool {
+  rows = csv.table_of(text, ',')
+  rows.size == map.y.count * map.x.count + 1
+    and rows[0].size == 5
+    and (every column in 0..5 { rows[0][column] == map_columns[column] })
+    and every at in 0..rows.size - 1 {
+      is_row_of_point(rows[at + 1], map, at / map.x.count, at % map.x.count)
     }
+}
+
+// A blank point keeps its row, with empty cells for the stresses.
+spec fn is_row_of_point(cells: [List<u8>], map: StressMap, row: Int, column: Int) -> Bool {
+  0 <= row < map.y.count
+    and 0 <= column < map.x.count
+    and cells.size == 5
+    and cells[0] == number(map.x.at(column))
+    and cells[1] == number(map.y.at(row))
+    and match map.rows[row][column] {
+      some(change) => cells[2] == number(change.shear_mpa.x)
+        and cells[3] == number(change.shear_mpa.y)
+        and cells[4] == number(change.coulomb_mpa)
+      none => cells[2] == "" and cells[3] == "" and cells[4] == ""
+    }
+}
+
+pub fn map_csv(map: StressMap) -> Text {
+  claim lists_points(result, map)
+
+  var out = csv.Writer.for_programs(',', line_ending: :lf)
+  out.write_row(map_columns)
+  spec var written: List<List<Text>> = [map_columns]
+  proof csv.written_table_grows(out.pending_text(), "", written, 0, out)
+  for at in 0..map.y.count * map.x.count {
+    invariant not out.escapes_formulas() and out.separator_byte() == ',' and out.is_between_rows()
+    invariant written.size == at + 1 and written[0] == map_columns
+    invariant every i in 0..at {
+      is_row_of_point(written[i + 1].map(cell => cell.bytes), map, i / map.x.count, i % map.x.count)
+    }
+
+    invariant csv.is_written_table(out.pending_text(), written, ',', false)
+
+    row = point_row(map, at / map.x.count, at % map.x.count)
+    spec before = out.pending_text()
+    out.write_row(row)
+    spec written += [row]
+    proof csv.written_table_grows(out.pending_text(), before, written, at + 1, out)
   }
 
-  out
+  proof csv.written_table_reads_back(out.pending_text(), written, ',', false)
+  out.take_text()
+}
+
+fn point_row(map: StressMap, row: Int, column: Int) -> List<Text> {
+  claim is_row_of_point(result.map(cell => cell.bytes), map, row, column)
+
+  (x, y) = (number(map.x.at(column)), number(map.y.at(row)))
+  change = map.rows[row][column] else return [x, y, "", "", ""]
+  [x, y, number(change.shear_mpa.x), number(change.shear_mpa.y), number(change.coulomb_mpa)]
 }
 
 // One line for each fault, with its counts of patches and the slip that's furthest from zero.
