@@ -26,21 +26,55 @@ table Exit  | code: u8 {
 
 data Stop { exit: Exit, message: Text }
 
+// Nothing is written for a model that's refused or has no answer, by these calls or by any other.
+claim before io.save(_, _) { study.run returned _ }
+claim before io.make_folders(_, _) { study.run returned _ }
+claim never uses files except [files.read, io.save, io.make_folders]
+
+fn path_of(file: ResultFile, folder: Path) -> Path { "{folder}/{file.name}" }
+
+spec fn is_saved(file: ResultFile, folder: Path) -> Bool {
+  any io.save(path, contents, _) returned _ {
+    path == path_of(file, folder) and contents == file.contents
+  }
+}
+
 fn save(files: [ResultFile], folder: Path, model_path: Path) {
+  claim if succeeds {
+    every file in files { is_saved(file, folder) }
+  }
+
+  // No result is saved over the model.
+  claim before io.save(path, _, _) { io.is_same_file(path, model_path) returned false }
+
   io.make_folders(folder)
   for file in files {
-    if io.is_same_file("{folder}/{file.name}", model_path) {
+    if io.is_same_file(path_of(file, folder), model_path) {
       fail Stop { exit: :misused, message: "the model would be overwritten by {file.name}" }
     }
   }
 
-  for file in files { io.save("{folder}/{file.name}", file.contents) }
+  for file in files { io.save(path_of(file, folder), file.contents) }
 }
 
 fn run(options: Options) {
-  // Nothing is written for a model that's refused or has no answer.
-  claim before io.save(_, _) { study.run returned _ }
-  claim before io.make_folders(_, _) { study.run returned _ }
+  claim before study.run(source, _) {
+    any io.read(path, _) returned contents { path == options.model.path() and contents == source }
+  }
+
+  // What's saved is one of the results, under its own name, and a run that succeeds saves them all.
+  claim before io.save(path, contents, _) {
+    any study.run(_, _) returned results {
+      any file in results.files {
+        path == path_of(file, options.out.path()) and contents == file.contents
+      }
+    }
+  }
+
+  claim if succeeds {
+    last study.run returned results
+      and every file in results.files { is_saved(file, options.out.path()) }
+  }
 
   source = io.read(options.model.path()) catch e { fail Stop { exit: :misused, message: "{e}" } }
   results = study.run(source, options.max_patches) catch failure {

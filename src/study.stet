@@ -37,7 +37,25 @@ fn solve(source: [u8], max_patches: Int) -> Solution {
 }
 
 pub fn run(source: [u8], max_patches: Int) -> Results {
-  solved = solve(source, max_patches)
+  claim if succeeds {
+    solve(source, max_patches) returns solved and result == report(solved)
+  }
+
+  report(solve(source, max_patches))
+}
+
+// Every file shows the same solution, and both of the map's files show the same map.
+fn report(solved: Solution) -> Results {
+  claim result.files.map(file => file.name)
+    == ["patches.csv", "slip_profiles.svg", "stress_map.csv", "stress_map.svg"]
+  claim tables.lists_patches(result.files[0].contents, solved)
+  claim tables.lists_points(result.files[2].contents, StressMap(solved))
+
+  spec grouped = equilibrium.by_fault(solved.model, solved.problem, solved.outcomes)
+  claim result.files[1].contents == profile_picture.draw(grouped)
+  claim result.files[3].contents == map_picture.draw(StressMap(solved), grouped)
+  claim result.summary == tables.summary(grouped)
+
   (given, problem, outcomes) = (solved.model, solved.problem, solved.outcomes)
   faults = equilibrium.by_fault(given, problem, outcomes)
   map = StressMap(solved)
