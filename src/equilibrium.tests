@@ -123,6 +123,48 @@ test "a guess that comes back is corrected by one patch, and a circle of those i
   ]
 }
 
+// Two traces that are close together for their patches, beyond the end of the imposed one.
+fn close_pair(lower: Trace, upper: Trace) -> List<Trace> {
+  [[(-4.0, 0.0), (-2.0, 0.0)], lower, upper]
+}
+
+test "a search that goes in a circle still finds the answer" {
+  problem = Setup {
+    traces: close_pair([(0.0, 0.0), (1.8, 0.15)], [(0.0, 0.2), (2.8, 0.35)]),
+    slip_m: 1.0,
+    strength_mpa: 0.5,
+    patch_length_km: 2.0,
+  }.problem()
+
+  expect_same_as_relaxing(problem)
+}
+
+test "faults with no strength are solved, whichever way they first seem to slide" {
+  problem = Setup {
+    traces: close_pair([(0.2, 0.0), (2.2, 0.1)], [(1.0, 0.1), (2.6, 0.2)]),
+    slip_m: 4.0,
+    shear_xz_mpa: 1.0,
+    shear_yz_mpa: 1.0,
+    strength_mpa: 0.0,
+    patch_length_km: 2.0,
+  }.problem()
+
+  expect solve(problem)[1..].all(outcome => outcome.shear_mpa.abs() < 1e-9)
+}
+
+test "an unstable pair is refused at one of its own patches, and shorter patches cure it" {
+  coarse = Setup {
+    traces: close_pair([(0.1, 0.0), (1.8, 0.0)], [(0.9, 0.1), (2.2, 0.1)]),
+    slip_m: 1.0,
+    strength_mpa: 0.0,
+    patch_length_km: 1.0,
+  }
+
+  // Each trace has two patches.
+  expect solve(coarse.problem()) fails NoEquilibrium { patch: 4 | 5 }
+  expect_same_as_relaxing(Setup { ..coarse, patch_length_km: 0.1 }.problem())
+}
+
 // A slow model, with formulas of its own: each patch in turn slips just enough to be within its
 // strength, until nothing moves. Returns the slips and the shear stresses.
 fn relax(problem: Problem) -> (List<F64>, List<F64>) {
