@@ -45,6 +45,27 @@ test "the Coulomb change is a shadow beside the slip and a load ahead, however i
   expect map.rows[16][40] is some(ahead) and ahead.coulomb_mpa > 1.0
 }
 
+test "the Coulomb change is on planes along the imposed segment, or a whole trace's chord" {
+  (segment, normal) = each(
+    (`"segment": 1,`, Vector { x: -0.8, y: 0.6 }),
+    (`"segment": 2,`, Vector { x: 1.0, y: 0.0 }),
+    ("", Vector { x: 0.8, y: 0.6 }),
+  )
+
+  sense = each(1.0, -1.0)
+  map = map_of(
+    sample
+      .replace("[[-2, 0], [2, 0]]", "[[-5, -2], [-2, 2], [-2, -6]]")
+      .replace(`"slip_m": 2`, "{segment} \"slip_m\": {sense}")
+  )
+
+  changes = map.rows.flat_map(row => row.filter_map(change => change))
+  expect changes.size > 1000
+  for change in changes {
+    expect change.coulomb_mpa.is_near(sense * change.shear_mpa.dot(normal), 1e-12)
+  }
+}
+
 test "at a patch's center, the map has the stress that the solver left there" {
   weak = sample.replace("1000", "1").replace(`"points": 41`, `"points": 21`)
   change = map_of(weak).rows[14][11] else panic("B's center isn't blank")
@@ -60,6 +81,13 @@ test "by default the map has a margin around the faults" {
   map = map_of(sample.replace(`"x_km": [-5, 5], "y_km": [-4, 4], "points": 41`, ""))
   expect (map.x.at(0), map.x.at(200), map.x.count) == (-2.8, 2.8, 201)
   expect (map.y.at(0), map.y.at(164), map.y.count) == (-0.8, 3.8, 165)
+}
+
+test "the margin follows the faults' height if that's their longer extent" {
+  tall = sample.replace("[[0, 3], [1, 3]]", "[[0, 3], [1, 10]]")
+  map = map_of(tall.replace(`"x_km": [-5, 5], "y_km": [-4, 4], "points": 41`, `"points": 15`))
+  expect (map.x.range, map.x.count) == ((-4.0, 4.0), 9)
+  expect (map.y.range, map.y.count) == ((-2.0, 12.0), 15)
 }
 
 test "a thin map still has both of its edges" {

@@ -1,6 +1,7 @@
 #!/usr/bin/env python3
 """Runs the built program, $PROGRAM, and checks its files against formulas that share no code with it."""
 import csv
+import itertools
 import json
 import math
 import os
@@ -15,6 +16,7 @@ FAULTS = {
     "splay": ([[17, -6], [6, 0]], 0.55),
     "shadowed": ([[-8, 7], [3, 8]], 0.56),
 }
+PENS = {"#f0b400": "imposed", "#00a067": "sliding", "#222222": "stuck"}
 
 
 def run(patch_length_km, points):
@@ -80,6 +82,73 @@ def check_point(point, patches):
     else:
         found = complex(float(point["shear_yz_change_mpa"]), float(point["shear_xz_change_mpa"]))
         assert abs(found - stress_change(patches, z)) < 1e-7, point
+        assert float(point["coulomb_change_mpa"]) == found.real, point  # The imposed segment runs along x.
+
+
+def shapes(picture, tag):
+    return list(xml.etree.ElementTree.parse("out/" + picture).iterfind(".//{*}" + tag))
+
+
+def corners(line):
+    return [complex(*map(float, pair.split(","))) for pair in line.get("points").split()]
+
+
+def state_lines(lines):
+    """Returns each line that's drawn in a state's pen, but for the three in the key."""
+    return [(PENS[line.get("stroke")], corners(line)) for line in lines if line.get("stroke") in PENS][3:]
+
+
+def runs_of(patches):
+    return [list(run) for _, run in itertools.groupby(patches, lambda p: (p["fault"], p["state"]))]
+
+
+def map_pixel(z):
+    """The map is 30 km and 720 pixels wide, and its top left corner is (-10, 5)."""
+    return complex(80, 90) + 24 * (z - complex(-10, 5)).conjugate()
+
+
+def check_map_picture(patches, points):
+    """Blank points show the white page, the rest have their sign's color, and each patch has its state's pen."""
+    assert shapes("stress_map.svg", "rect")[0].get("fill") == "#ffffff"
+    cells = [
+        ([float(cell.get(name)) for name in ["x", "y", "width", "height"]], cell.get("fill"))
+        for cell in shapes("stress_map.svg", "g[@shape-rendering]/{*}rect")
+    ]
+    for point in points:
+        at = map_pixel(position(point))
+        fills = [fill for (x, y, width, height), fill in cells if x < at.real < x + width and y < at.imag < y + height]
+        if point["coulomb_change_mpa"] == "":
+            assert fills == [], point
+            continue
+        assert len(fills) == 1 and fills[0] != "#ffffff", point
+        change = float(point["coulomb_change_mpa"])
+        red, _, blue = bytes.fromhex(fills[0][1:])
+        assert abs(change) < 0.1 or (red - blue) * math.copysign(1, change) > 20, point
+
+    drawn = state_lines(shapes("stress_map.svg", "polyline"))
+    for (state, line), run in zip(drawn, runs_of(patches), strict=True):
+        assert state == run[0]["state"], run[0]
+        ends = [run[0]["ends"][0]] + [patch["ends"][1] for patch in run]
+        assert all(abs(corner - map_pixel(end)) < 0.01 for corner, end in zip(line, ends, strict=True)), run[0]
+
+
+def check_profiles(patches):
+    """Each patch is one step, in its state's pen, inside its fault's frame, as far from the zero line as it slipped."""
+    lines = shapes("slip_profiles.svg", "polyline")
+    steps = [(state, line[at], line[at + 1]) for state, line in state_lines(lines) for at in range(0, len(line), 2)]
+    zero_lines = [corners(line)[0].imag for line in lines if line.get("stroke") == "#cccccc"]
+    frames = shapes("slip_profiles.svg", "rect[@fill='none']")
+    for name, zero, frame in zip(FAULTS, zero_lines, frames, strict=True):
+        own = [(patch, step) for patch, step in zip(patches, steps, strict=True) if patch["fault"] == name]
+        left, top, width, height = (float(frame.get(side)) for side in ["x", "y", "width", "height"])
+        per_km = width / sum(float(patch["length_km"]) for patch, _ in own)
+        peak_m, peak_step = max(((float(patch["slip_m"]), step) for patch, step in own), key=lambda pair: abs(pair[0]))
+        per_m = (zero - peak_step[1].imag) / peak_m if peak_m else 1
+        assert per_m > 0, name
+        for patch, (state, start, end) in own:
+            center = complex(left + per_km * float(patch["along_km"]), zero - per_m * float(patch["slip_m"]))
+            assert state == patch["state"] and abs((start + end) / 2 - center) < 0.03, patch
+            assert top < start.imag == end.imag < top + height, patch
 
 
 def potency(patches, fault):
@@ -93,6 +162,8 @@ for patch in coarse:
     check_patch(patch, coarse)
 for point in points:
     check_point(point, coarse)
+check_map_picture(coarse, points)
+check_profiles(coarse)
 
 # A large model, of which a sample is checked. Shorter patches should change the answer only a little.
 fine, points = run(0.015, 601)
