@@ -115,6 +115,32 @@ test "patches that are too coarse for a gap get a warning, until they're shorten
   })
 }
 
+test "the coarse warning starts at 0.4 of a patch's length, and spares an imposed patch"
+    with scenarios {
+  (x, y, is_warned) = each((3, 0.79, true), (3, 0.81, false), (1, 0.5, false))
+  with_model(row_of_three.replace("[[4, 0], [6, 0]]", "[[{x}, {y}], [{x}, 6]]"), () => {
+    ran = run_command("model.json out")
+    expect ran.exit_code == 0
+    expect ran.stderr.contains("too coarse") == is_warned
+  })
+}
+
+test "the summary counts each state, and its peak keeps the slip's sign" with scenarios {
+  backward = row_of_three
+    .replace(`"patch_length_km": 2`, `"patch_length_km": 0.4`)
+    .replace(`"shear_yz_mpa": 4`, `"shear_yz_mpa": 0`)
+    .replace(`"slip_m": 1`, `"slip_m": -1`)
+
+  with_model(backward, () => {
+    ran = run_command("model.json out")
+    states = read_table("out/patches.csv")[1..11].map(row => row[6])
+    counts = ["imposed", "sliding", "stuck"].map(label => states.count(state => state == label))
+    expect Set.of(counts).size == 3  // So that no column can pass for another.
+    expect ran.stdout.lines()[1].words().list().join(" ")
+      == "野島 {counts[0]} {counts[1]} {counts[2]} -1"
+  })
+}
+
 fn failure(exit_code: u8, message: Str) -> CommandResult {
   CommandResult { exit_code, stderr: "faultslip: {message}\n" }
 }
@@ -134,6 +160,12 @@ test "the limit on patches can be changed" with scenarios {
     expect run_command("model.json out --max-patches 2")
       == failure(1, "there would be more than 2 patches; raise patch_length_km or --max-patches")
     expect run_command("model.json out --max-patches 3").exit_code == 0
+  })
+}
+
+test "by default, more than 20,000 patches are refused" with scenarios {
+  with_model(row_of_three.replace(`"patch_length_km": 2`, `"patch_length_km": 0.0003`), () => {
+    expect run_command("model.json out").stderr.contains("more than 20000 patches;")
   })
 }
 
@@ -159,5 +191,46 @@ test "files that can't be read or written" with scenarios {
     expect run_command("patches.csv .")
       == failure(2, "the model would be overwritten by patches.csv")
     expect read_file("patches.csv") == row_of_three
+  })
+}
+
+const result_names: List<Text> = [
+  "patches.csv", "slip_profiles.svg", "stress_map.csv", "stress_map.svg",
+]
+
+fn read_results(folder: Str) -> List<Text> {
+  result_names.map(name => read_file("{folder}/{name}") else panic("{name} is missing"))
+}
+
+test "a model that's refused or has no answer leaves earlier results as they were" with scenarios {
+  (trace, exit_code) = each(("[[3, -1], [3, 1]]", 1), ("[[3, 1], [6, 1], [3, 3], [3, 1]]", 4))
+  with_model(row_of_three, () => {
+    expect run_command("model.json out").exit_code == 0
+    earlier = read_results("out")
+    write_file(
+      "model.json",
+      row_of_three.replace(
+        `[[4, 0], [6, 0]], "friction": 0.6, "cohesion_mpa": 1`,
+        "{trace}, \"friction\": 0",
+      ),
+    )
+
+    expect run_command("model.json out").exit_code == exit_code
+    expect read_results("out") == earlier
+  })
+}
+
+test "whatever fails, each file is whole, and all are new if the run succeeded" with scenarios {
+  with_model(row_of_three, () => {
+    write_file("next.json", row_of_three.replace(`"slip_m": 1`, `"slip_m": 3`))
+    expect run_command("model.json out").exit_code == 0
+    expect run_command("next.json fresh").exit_code == 0
+    (earlier, fresh) = (read_results("out"), read_results("fresh"))
+
+    ran = simulate(() => run_command("next.json out"))
+    for at, contents in read_results("out") {
+      expect earlier[at] != fresh[at]
+      expect contents == fresh[at] or (ran.exit_code != 0 and contents == earlier[at])
+    }
   })
 }

@@ -57,6 +57,21 @@ test "a value out of range or a misspelled field is refused" {
   expect refusal("cohesion_mpa", "cohesion").contains("cohesion")
 }
 
+test "a number is accepted at each end of its range, and refused just beyond it" {
+  (field, inside, beyond) = each(
+    (`"patch_length_km": 0.5`, "1e-6", "0.99e-6"),
+    (`"patch_length_km": 0.5`, "1e9", "1.01e9"),
+    (`"friction": 0.25`, "0", "-1e-9"),
+    (`"normal_mpa": 20`, "1e9", "1.01e9"),
+    (`"shear_xz_mpa": 1`, "1e9", "1.01e9"),
+    (`"slip_m": 1.5`, "-1e9", "-1.01e9"),
+  )
+
+  (name, _) = field.cut(':')
+  expect refusal(field, "{name}: {inside}") == "accepted"
+  expect refusal(field, "{name}: {beyond}").contains("must be from")
+}
+
 test "a mistake in the JSON is given its line" {
   expect refusal("20 },", "20 }").starts_with("line 4: ")
 }
