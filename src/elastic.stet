@@ -67,9 +67,7 @@ pub fn Field.stress_at(self, point: Vector) -> Vector {
   claim identical(result, total_of(@slipped, point, @shear_modulus_gpa))
 
   var total = Vector { x: 0.0, y: 0.0 }
-  for at, (patch, slip_m) in @slipped {
-    invariant identical(total, total_of(@slipped[..at], point, @shear_modulus_gpa))
-
+  for (patch, slip_m) in @slipped {
     total = total.plus(stress_per_meter(patch, point, @shear_modulus_gpa).times(slip_m))
   }
 

@@ -149,16 +149,6 @@ fn legs_of(traces: [Trace]) -> List<Leg> {
 
   var legs = List<Leg>()
   for fault, points in traces {
-    invariant every leg in legs { leg.fault < fault and is_leg_of(leg, traces) }
-    invariant every done in 0..fault {
-      every index in 0..traces[done].size - 1 { has_leg(legs, done, index) }
-    }
-
-    invariant every j in 0..legs.size {
-      every i in 0..j { comes_before(legs[i], legs[j]) }
-    }
-
-    spec before = legs
     legs.append(List.filled_by(points.size - 1, index => Leg {
       fault,
       index,
@@ -166,10 +156,6 @@ fn legs_of(traces: [Trace]) -> List<Leg> {
       is_in_ring: points[0] == points[points.size - 1],
       segment: Segment { start: points[index], end: points[index + 1] },
     }))
-
-    prove every index in 0..points.size - 1 {
-      legs[before.size + index].index == index and has_leg(legs, fault, index)
-    }
   }
 
   legs

@@ -42,7 +42,6 @@ pub fn divide(network: Network, max_length_km: F64, max_patches: Int) -> List<Pa
     if leg.index == 0 { along_km = 0.0 }
     stops = stops_along(leg.segment, network).map(Vector.of_point)
     for at in 1..stops.size {
-      invariant patches.size >= before.size + at - 1
       invariant every i in 0..before.size { patches[i].leg == before[i].leg }
       invariant every i in before.size..patches.size { patches[i].leg == leg }
 
@@ -50,10 +49,6 @@ pub fn divide(network: Network, max_length_km: F64, max_patches: Int) -> List<Pa
       count = patch_count(from.distance_to(to), max_length_km)
       if count > max_patches - patches.size { fail TooManyPatches {} }
       for k in 0..count {
-        invariant patches.size >= before.size + at - 1 + k
-        invariant every i in 0..before.size { patches[i].leg == before[i].leg }
-        invariant every i in before.size..patches.size { patches[i].leg == leg }
-
         start = from.toward(to, F64(k) / F64(count))
         end = from.toward(to, F64(k + 1) / F64(count))
         patches.push(Patch { leg, start, end, along_km })
@@ -74,11 +69,7 @@ fn stops_along(segment: Segment, network: Network) -> List<Point> {
   claim if any leg in network.legs { leg.segment == segment } { result.size >= 2 }
 
   var stops = List<Point>()
-  for done, leg in network.legs {
-    invariant every i in 0..done {
-      if network.legs[i].segment == segment { stops.has(segment.start) and stops.has(segment.end) }
-    }
-
+  for leg in network.legs {
     for point in [leg.segment.start, leg.segment.end] {
       if segment.contains(point) { stops.push_unique(point) }
     }

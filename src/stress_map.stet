@@ -73,10 +73,6 @@ pub proof fn ends_are_too_close(patch: Patch, point: Vector) {
   require point == patch.start or point == patch.end
 
   claim is_too_close(point, patch)
-
-  prove distance(point, patch.start) >= 0.0 and distance(point, patch.end) >= 0.0
-  prove if point == patch.start { distance(point, patch.start) <= 1e-12 }
-  prove if point == patch.end { distance(point, patch.end) <= 1e-12 }
 }
 
 spec fn is_in_range(point: Vector) -> Bool { point.x.abs() <= 1e6 and point.y.abs() <= 1e6 }

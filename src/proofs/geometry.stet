@@ -37,11 +37,10 @@ pub proof fn point_at_fraction(segment: Segment, point: Point, p: Int, n: Int) {
 
   fraction_is_unique(segment, p, 0, n)
   fraction_is_unique(segment, p, n, n)
-  prove segment.side_of(point) * n == 0
 }
 
 // An end that's on the other segment is the point where they touch, unless they do more than touch.
-pub proof fn contact_has_each_end(a: Segment, b: Segment) {
+proof fn contact_has_each_end(a: Segment, b: Segment) {
   claim a.contains(a.start) and a.contains(a.end) and b.contains(b.start) and b.contains(b.end)
   claim every end in [a.start, a.end, b.start, b.end] {
     if a.contains(end) and b.contains(end) {
@@ -77,6 +76,7 @@ proof fn one_coordinate_decides(segment: Segment, point: Point) {
 }
 
 // Returns (p, q, n), for a spot that's p / n of the way along `a` and q / n of the way along `b`.
+// Unless they cross, it's halfway between two shared ends, so it's inside any shared stretch.
 pub spec fn shared_spot(a: Segment, b: Segment) -> (Int, Int, Int) {
   opaque
 
@@ -103,9 +103,7 @@ pub proof fn spot_is_shared(a: Segment, b: Segment, p: Int, q: Int, n: Int) {
     0 < p < n and 0 < q < n
   }
 
-  if contact(a, b) is :cross {
-    crossing_spot_is_shared(a, b, p, q, n)
-  } else {
+  if contact(a, b) is not :cross {
     spec (u, v) = shared_ends(a, b)
     ends_are_shared(a, b, u, v)
     midpoint_is_on(a, u, v, blocks(b.start, b.end))
@@ -113,18 +111,11 @@ pub proof fn spot_is_shared(a: Segment, b: Segment, p: Int, q: Int, n: Int) {
   }
 }
 
+// Where the lines meet, by Cramer's rule.
 spec fn crossing_spot(a: Segment, b: Segment) -> (Int, Int, Int) {
   (p, q) = (Int(b.side_of(a.start)), -Int(a.side_of(b.start)))
   n = p - b.side_of(a.end)
   if n > 0 { (p, q, n) } else { (-p, -q, -n) }
-}
-
-proof fn crossing_spot_is_shared(a: Segment, b: Segment, p: Int, q: Int, n: Int) {
-  require a.separates(b), b.separates(a), (p, q, n) == crossing_spot(a, b)
-
-  claim 0 < p < n and 0 < q < n and a.at(p, n) == b.at(q, n)
-
-  prove b.side_of(a.start) - b.side_of(a.end) == a.side_of(b.end) - a.side_of(b.start)
 }
 
 // Two ends that are on both segments. They're the same point only if there's no other.

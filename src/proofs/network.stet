@@ -25,12 +25,11 @@ proof fn crossing_is_found(traces: [Trace], legs: [Leg], meeting: Meeting) {
   prove has_leg(legs, first.fault, first.index) and has_leg(legs, second.fault, second.index)
   spec i = legs.find_where(leg => leg.fault == first.fault and leg.index == first.index) else 0
   spec j = legs.find_where(leg => leg.fault == second.fault and leg.index == second.index) else 0
-  prove is_leg_of(legs[i], traces) and is_leg_of(legs[j], traces)
   geometry.fraction_is_unique(legs[i].segment, first.part, second.part, whole)
-  prove i != j
+
+  // The places differ, so they're on different legs, and either of those may be the earlier.
   passing_legs_conflict(traces, legs[i], legs[j], first.part, second.part, whole)
   passing_legs_conflict(traces, legs[j], legs[i], second.part, first.part, whole)
-  prove not may_coexist(legs[min(i, j)], legs[max(i, j)])
 }
 
 proof fn passing_legs_conflict(traces: [Trace], a: Leg, b: Leg, p: Int, q: Int, n: Int) {
@@ -43,15 +42,10 @@ proof fn passing_legs_conflict(traces: [Trace], a: Leg, b: Leg, p: Int, q: Int, 
 
   if p > 0 and q > 0 {
     geometry.inner_point_is_found(a.segment, b.segment, p, q, n)
+  } else if p == 0 {
+    geometry.point_at_fraction(b.segment, a.segment.start, q, n)
   } else {
-    prove if a.leads_into(b) { a.segment.end == b.segment.start }
-    prove if b.leads_into(a) { b.segment.end == a.segment.start }
-    geometry.contact_has_each_end(a.segment, b.segment)
-    if p == 0 {
-      geometry.point_at_fraction(b.segment, a.segment.start, q, n)
-    } else {
-      geometry.point_at_fraction(a.segment, b.segment.start, p, n)
-    }
+    geometry.point_at_fraction(a.segment, b.segment.start, p, n)
   }
 }
 
