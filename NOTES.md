@@ -9,12 +9,12 @@
 - **How close is "too close to a patch's end"?** Less than a quarter of that patch's length, whether or not the patch slipped.
 
 ## Rules that must always hold
-1. Every patch is labeled exactly one of imposed, stuck or sliding. The imposed ones are those that I named, and have the slip that I gave.
+1. Every patch is in the results once, and is labeled exactly one of imposed, stuck or sliding. The imposed ones are those that I named, and have the slip that I gave.
 2. A stuck patch has exactly zero slip.
 3. No patch but an imposed one is left above its strength. A sliding patch is at its strength, and slips the way that its stress pushes it.
-4. Crossing traces are refused.
+4. Crossing traces are refused, even if they cross at a listed point.
 5. A map point is blank if it's too close to a patch's end, and only then.
-6. Slips and stresses are those of antiplane elasticity, with the right signs and units.
+6. Slips and stresses are those of antiplane elasticity, with the right signs and units. The stresses that are reported come from the slips that are reported.
 7. A model that's refused, or that has no answer, leaves no results.
 
 ## Other rules

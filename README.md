@@ -50,16 +50,24 @@ Traces that cross or overlap are refused, but one may end on another. For a bran
 Time grows as the cube of the number of sliding patches. On four cores, 1,800 take a quarter of a second, and 11,000 take a minute and 1 GB. In case the patch length is a typo, a model of more than 20,000 patches is refused unless you raise `--max-patches`.
 
 ## How sure it is
-**Proved**
-- A stuck patch's slip is exactly zero. Its label is one of three by construction.
-- In an accepted set of traces, no two segments pass through each other or run along each other. Refusing a crossing that falls exactly on a listed point is only tested.
-- A map point is blank exactly when its computed distance from a patch's end is under the limit. The distances themselves are only tested.
-- Nothing is written until the model has been accepted and solved.
+**Proved,** for any run that gives results
+- **The model** has every fault and every point that the decoded JSON lists, to the nearest millimeter, and each fault's strength. Slip is imposed on the fault and segment that it names. Decoding the JSON is only tested.
+- **Crossings.** The check for crossings sees every segment of every trace. It refuses the traces exactly when some spot is passed through twice, by two traces or by one, whether that's inside a segment or at a listed point. Ending at a spot isn't passing through it.
+- **Patches.** Each belongs to a segment of a trace, and no segment is left without one. Where they lie on it, and that they cover it just once, is only tested.
+- **Stresses.** Each patch's final stress is the background's, plus the change from every slip that's reported. What one patch's slip causes, and the patches' centers and normals, are only tested.
+- **patches.csv** reads back as one row for each patch, with its own fault, segment, center, label, slip, final stress and strength. The label is one of three, and a stuck patch's slip is written as `0`. The other four columns, and the digits of any number but zero, are only tested.
+- **stress_map.csv** reads back as one row for each point of the grid, with its own coordinates. A point is blank exactly when it's nearer to an end of any patch than a quarter of that patch's length, as worked out in floating point. Any other has the xz and yz change from all of the reported slips. The grid's range and spacing, and the Coulomb column's value, are only tested.
+- **The pictures and the summary** are made from that same map, and from each fault's own patches, each once and in order. What they show is only tested.
 
-**Checked on every run,** with a proof that the solver can't skip the check
-- Each imposed patch has its given slip, and no other is labeled imposed. Each stuck patch is within its strength. Each sliding patch is at its strength, and has slipped the way that it's pushed. The check takes the computed stresses, strengths and choice of imposed patches as given.
+**Proved** of every run
+- Nothing is written until the model has been accepted and solved. All that's saved is those results, each under its own name, and a run that succeeds has saved all four. No file is saved until the system has said that it isn't the model.
 
-**Only tested**
+**Checked on every run,** with a proof that no results can skip the check
+- The patches of the named fault and segment are labeled imposed and have the given slip, and no others are. No other patch is above its own fault's strength. Each sliding patch is at that strength, and has slipped the way that it's pushed. Stresses are compared to within 1 Pa.
+
+**Only tested,** besides what's named above
+- That a valid model is accepted and gets an answer, with no panic. The solver is tested against closed forms for a crack and for slip that spreads along a fault, and against a slow model on random faults.
 - The elastic formulas and their units, against the gradient of the displacement.
-- The solver, against closed forms for a crack and for slip that spreads along a fault, and against a slow model on random faults. That it finds an answer isn't proved.
-- Reading the model, dividing the traces, the warnings, and what's in the four files. test/run.py recomputes the stresses in the built program's files with formulas of its own.
+- The limits on numbers, the messages, the warnings and the exit codes.
+- That each file is the old one or the new one, and whole, after a kill, a power loss or a failing disk.
+- test/run.py recomputes the stresses in the built program's files with formulas of its own, and checks both pictures against the tables.
