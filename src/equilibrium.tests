@@ -109,6 +109,50 @@ test "faults that enclose a block are solved" {
   expect_same_as_relaxing(problem)
 }
 
+const source_trace: Trace = [(-5.0, 0.0), (0.0, 0.0)]
+
+test "a distant ring with no strength slips by centimeters" {
+  problem = Setup {
+    traces: [source_trace, [(50.0, 1.0), (52.0, 1.0), (52.0, 3.0), (50.0, 3.0), (50.0, 1.0)]],
+    slip_m: 1.0,
+    shear_yz_mpa: 1.0,
+    strength_mpa: 0.0,
+    patch_length_km: 1.0,
+  }.problem()
+
+  for outcome in solve(problem)[5..] { expect outcome.state.slip_m().abs() < 0.1 }
+}
+
+test "two weak blocks side by side are solved" {
+  problem = Setup {
+    traces: [
+      source_trace,
+      [(2.0, 0.0), (3.0, 2.0), (7.0, 1.0), (6.0, -3.0), (2.0, 0.0)],
+      [(2.0, 0.0), (7.0, 1.0)],
+    ],
+    slip_m: 2.0,
+    strength_mpa: 0.1,
+    patch_length_km: 1.0,
+  }.problem()
+
+  expect_same_as_relaxing(problem)
+}
+
+test "a weak ring of a few hundred patches is solved in good time" {
+  problem = Setup {
+    traces: [
+      [(-10.0, 0.0), (0.0, 0.0)],
+      [(5.4, 3.0), (2.4, 2.9), (1.6, 0.0), (4.1, -1.6), (6.4, 0.2), (5.4, 3.0)],
+    ],
+    slip_m: 2.4,
+    shear_yz_mpa: 11.0,
+    strength_mpa: 0.2,
+    patch_length_km: 0.04,
+  }.problem()
+
+  expect solve(problem).any(outcome => outcome.state == :stuck)
+}
+
 test "a guess that comes back is corrected by one patch, and a circle of those is given up" {
   var history = History {}
   order: List<Guess> = [:held, :forward, :held, :backward, :held, :forward, :held]
