@@ -270,3 +270,49 @@ fn random_setup(seed: u32) -> Setup {
 test "matches a slow model on random faults" (seed: u32) {
   expect_same_as_relaxing(random_setup(seed).problem())
 }
+
+// Three to eight corners around a point on the x axis, and then the first again.
+fn random_ring(edit rng: random.Rng, x_km: F64) -> Trace {
+  (count, turn, radius_km) = (3 + rng.below(6), rng.float(), 1.0 + 2.0 * rng.float())
+  List.filled_by(count + 1, at => {
+    angle = 2.0 * pi * (turn + F64(at % count) / F64(count))
+    (x_km + radius_km * angle.cos(), radius_km * angle.sin())
+  })
+}
+
+// Moving a whole block changes no stress, so the friction check can't see it. But the forces on a
+// block balance, so its ring can't slip one way all around.
+test "a block is never carried away, however weak its ring" (seed: u32) {
+  var rng = random.new(seed)
+  x_km = 4.0 * F64(100).pow(rng.float())
+  setup = Setup {
+    traces: [source_trace, random_ring(edit rng, x_km)],
+    slip_m: 2.0 * rng.normal(),
+    shear_yz_mpa: rng.normal(),
+    strength_mpa: if rng.chance(0.3) { 0.0 } else { F64(10).pow(-10.0 * rng.float()) },
+  }
+
+  outcomes = solve(setup.problem()) catch _ {
+    expect setup.strength_mpa < 0.1  // Only a ring with little or no strength may have no answer.
+    return
+  }
+
+  slips = outcomes[10..].map(outcome => outcome.state.slip_m())
+  expect slips.any(slip_m => slip_m <= 0.0) and slips.any(slip_m => slip_m >= 0.0)
+}
+
+test "weak faults around one block or two always get an answer" (seed: u32) {
+  var rng = random.new(seed)
+  ring = random_ring(edit rng, 5.0)
+  var traces: List<Trace> = [source_trace, ring]
+  if ring.size > 4 and rng.chance(0.5) { traces.push([ring[0], ring[ring.size / 2]]) }
+  problem = Setup {
+    traces,
+    slip_m: 5.0 * rng.float(),
+    shear_yz_mpa: 10.0 * rng.float(),
+    strength_mpa: 0.1 + 0.1 * rng.float(),
+    patch_length_km: 0.07 + 0.1 * rng.float(),
+  }.problem()
+
+  expect solve(problem).size == problem.patches.size
+}
