@@ -47,7 +47,7 @@ Traces that cross or overlap are refused, but one may end on another. For a bran
 - **The map's Coulomb change** is the change in shear stress on planes parallel to the imposed segment, in the sense of its slip. It includes the slip that was triggered. For a fault at another angle, read `shear_change_mpa` in patches.csv.
 - **Resolution.** The error in slip shrinks with the patch length, so halve that to see whether an answer has settled. Keep patches shorter than the gap between faults. Where they're much longer, or at a branch sharper than about 10°, you may get a warning or exit code 4, and shorter patches are the remedy.
 
-Time grows as the cube of the number of sliding patches. On four cores, 1,800 take a quarter of a second, and 11,000 take a minute and 1 GB. In case the patch length is a typo, a model of more than 20,000 patches is refused unless you raise `--max-patches`.
+Time grows as the cube of the number of sliding patches. On four cores, 1,800 take a quarter of a second, and 11,000 take a minute and 1 GB. Weak faults that slide all around a block are slower, at up to 20 seconds for 2,000. In case the patch length is a typo, a model of more than 20,000 patches is refused unless you raise `--max-patches`.
 
 ## How sure it is
 **Proved,** for any run that gives results

@@ -1,7 +1,8 @@
 // Finds which patches stick and which slide.
 //
 // It guesses the way that each patch slides, solves for the slips that put those patches at their
-// strength, and corrects the guess until no patch objects (block principal pivoting).
+// strength, and corrects the guess until no patch objects (block principal pivoting). Where that
+// doesn't settle, it lets the faults creep toward the answer, in steps that do.
 import parallel
 import ./elastic { Field }
 import ./friction { Condition, State }
@@ -145,12 +146,10 @@ pub fn solve(problem: Problem) -> List<Outcome> {
   }
 
   outcomes = search(problem)
-  for at, outcome in outcomes {
-    if not problem.conditions[at].allows(outcome.state, outcome.shear_mpa) {
-      // Slip that runs away spoils every patch's stress by rounding, so name the patch that ran.
-      furthest = outcomes.find_max_by(each => each.state.slip_m().abs())
-      fail NoEquilibrium { patch: furthest else panic("there's at least this patch") }
-    }
+  if not problem.allows(outcomes) {
+    // Vast slip spoils every patch's stress by rounding, so name the patch that has it.
+    furthest = outcomes.find_max_by(each => each.state.slip_m().abs())
+    fail NoEquilibrium { patch: furthest else panic("some patch isn't allowed") }
   }
 
   outcomes
@@ -163,36 +162,100 @@ table Guess | sign: F64 {
   backward  | -1.0
 }
 
+// The way that each patch was taken to slide, and the slips and stresses that came of it.
+data Trial { guesses: List<Guess>, outcomes: List<Outcome> }
+
+// The corrections were getting nowhere, and this patch was still in doubt.
+data Unsettled { patch: Int }
+
+// Creep is held back by a spring on each patch, which pulls it toward the slip that it had before
+// the step. `ratio` is the spring's stiffness over the patch's own.
+data Drag { ratio: F64, from_m: List<F64> }
+
 fn search(problem: Problem) -> List<Outcome> {
   claim if succeeds { are_consistent(problem, result) }
 
-  held_slips = problem.conditions.map(condition => condition.imposed_m else 0.0)
-  held_shears = problem.shears_after(held_slips)
-  var guesses = List.filled(problem.patches.size, Guess.held), history = History {}
+  all_held = List.filled(problem.patches.size, Guess.held)
+  no_drag = Drag { ratio: 0.0, from_m: problem.held_slips() }
+  settled = settle(problem, all_held, no_drag) catch Unsettled(_) {
+    crept = creep(problem, all_held)
+
+    // Creep ends within the tolerance. This makes it exact, unless a block is left free to move.
+    settle(problem, crept.guesses, no_drag) catch Unsettled(_) { crept }
+  }
+
+  settled.outcomes
+}
+
+// A block that still drifts against this little drag has nothing to stop it.
+const least_drag = 1e-9
+const max_creep_steps = 100
+
+// A patch is at rest once a step moves it by no more than this fraction of its slip.
+const rest_fraction = 0.01
+
+// Faults that slide all around a block leave it free to move, so a guess that's slightly off sends
+// it far away. Drag keeps it near. A step that settles is followed by one with less drag, and one
+// that doesn't is tried again with more.
+fn creep(problem: Problem, take guesses: List<Guess>) -> Trial {
+  claim if succeeds { are_consistent(problem, result.outcomes) }
+
+  var drag = Drag { ratio: 0.1, from_m: problem.held_slips() }
+  var restless = 0  // The patch to name if there's no answer.
+  for _ in 0..max_creep_steps {
+    step = settle(problem, guesses, drag) catch Unsettled(e) {
+      restless = e.patch
+      drag.ratio *= 4.0
+      continue
+    }
+
+    // A drifting block can be within the tolerance, so the patches must have come to rest too.
+    slips = step.outcomes.map(outcome => outcome.state.slip_m())
+    moves = List.filled_by(slips.size, at => (slips[at] - drag.from_m[at]).abs())
+    is_at_rest = positions_of(guesses).all(at => moves[at] <= rest_fraction * slips[at].abs())
+    if is_at_rest and problem.allows(step.outcomes) { return step }
+
+    restless = moves.find_max_by(move_m => move_m) else panic("some patch is moving")
+    guesses = step.guesses
+    drag = Drag { ratio: drag.ratio / 3.0, from_m: slips }
+    if drag.ratio < least_drag { break }
+  }
+
+  fail NoEquilibrium { patch: restless }
+}
+
+// How many corrections in a row may fail to bring the number of wrong guesses to a new low.
+const patience = 8
+
+fn settle(problem: Problem, take guesses: List<Guess>, drag: Drag) -> Trial {
+  claim if succeeds { are_consistent(problem, result.outcomes) }
+
+  held_shears = problem.shears_after(problem.held_slips())
+  var fewest_wrong = Int.max_value(), setbacks = 0
   loop {
-    found = problem.slips_for(guesses, held_slips, held_shears)
+    found = problem.slips_for(guesses, held_shears, drag)
 
     // The stresses come from the states, so that they're those of the slips that get reported.
     states = List.filled_by(problem.patches.size, at => state_of(problem.conditions[at], found[at]))
     slips = states.map(state => state.slip_m())
     shears = problem.shears_after(slips)
-    corrected = List.filled_by(
-      guesses.size,
-      at => correct(guesses[at], problem.conditions[at], slips[at], shears[at]),
-    )
+    corrected = List.filled_by(guesses.size, at => {
+      drag_mpa = drag.ratio * problem.stiffness(at) * (slips[at] - drag.from_m[at])
+      correct(guesses[at], problem.conditions[at], slips[at], shears[at] - drag_mpa)
+    })
 
-    first_wrong = positions_of(guesses).find_where(at => corrected[at] != guesses[at]) else {
+    wrong = positions_of(guesses).filter(at => corrected[at] != guesses[at])
+    if wrong.is_empty() {
       outcomes =
         List.filled_by(states.size, at => Outcome { state: states[at], shear_mpa: shears[at] })
       prove identical(outcomes.map(each => each.state.slip_m()), slips)
-      return outcomes
+      return Trial { guesses, outcomes }
     }
 
-    match history.next_step(guesses) {
-      :correct_all => guesses = corrected
-      :correct_first => guesses[first_wrong] = corrected[first_wrong]
-      :give_up => fail NoEquilibrium { patch: first_wrong }
-    }
+    setbacks = if wrong.size < fewest_wrong { 0 } else { setbacks + 1 }
+    if setbacks > patience { fail Unsettled { patch: wrong[0] } }
+    fewest_wrong = min(fewest_wrong, wrong.size)
+    guesses = corrected
   }
 }
 
@@ -214,21 +277,25 @@ fn state_of(condition: Condition, slip_m: F64) -> State {
   if slip_m == 0.0 { :stuck } else { :sliding(slip_m) }
 }
 
-// Correcting every patch at once is quick, but can go in circles. Correcting only the first can't
-// if the system is stable (Murty's rule), so that's the step to take from a guess that comes back.
-type Step = correct_all | correct_first | give_up
-type History { seen: Set<List<Guess>> = Set(), repeated_in_a_row: Set<List<Guess>> = Set() }
+fn Problem.allows(self, outcomes: [Outcome]) -> Bool {
+  require outcomes.size == @conditions.size
+  claim result
+    == every at, outcome in outcomes { @conditions[at].allows(outcome.state, outcome.shear_mpa) }
 
-fn History.next_step(edit self, guesses: List<Guess>) -> Step {
-  if not @seen.has(guesses) {
-    @seen.add(guesses)
-    @repeated_in_a_row.clear()
-    return :correct_all
+  for at, outcome in outcomes {
+    if not @conditions[at].allows(outcome.state, outcome.shear_mpa) { return false }
   }
 
-  if @repeated_in_a_row.has(guesses) { return :give_up }
-  @repeated_in_a_row.add(guesses)
-  :correct_first
+  true
+}
+
+fn Problem.held_slips(self) -> List<F64> {
+  @conditions.map(condition => condition.imposed_m else 0.0)
+}
+
+// The stress in MPa that a patch sheds for each meter of its own slip.
+fn Problem.stiffness(self, at: Int) -> F64 {
+  -elastic.shear_per_meter(@patches[at], @patches[at], @shear_modulus_gpa)
 }
 
 fn Problem.shears_after(self, slips_m: [F64]) -> List<F64> {
@@ -242,19 +309,27 @@ fn Problem.shears_after(self, slips_m: [F64]) -> List<F64> {
   )
 }
 
-// Returns every patch's slip, given the slips and stresses that there are when all are held.
-fn Problem.slips_for(self, guesses: [Guess], held_slips: [F64], held_shears: [F64]) -> List<F64> {
+// Returns every patch's slip, given the stresses that there are when all are held.
+fn Problem.slips_for(self, guesses: [Guess], held_shears: [F64], drag: Drag) -> List<F64> {
   moving = positions_of(guesses).filter(at => guesses[at] != :held)
   rows = parallel.map(moving, at => {
+    spring = drag.ratio * @stiffness(at)
     excess_mpa = held_shears[at] - guesses[at].sign * @conditions[at].strength_mpa
     List.filled_by(moving.size + 1, column => {
-      source = moving.get(column) else return excess_mpa
-      -elastic.shear_per_meter(@patches[source], @patches[at], @shear_modulus_gpa)
+      source = moving.get(column) else return excess_mpa + spring * drag.from_m[at]
+      relief = -elastic.shear_per_meter(@patches[source], @patches[at], @shear_modulus_gpa)
+      if source == at { relief + spring } else { relief }
     })
   })
 
-  found = linear.solve(rows) catch e { fail NoEquilibrium { patch: moving[e.row] } }
-  var slips = copy held_slips
+  found = linear.solve(rows) catch e {
+    match e {
+      :loose(row) => fail Unsettled { patch: moving[row] }
+      :unstable(row) => fail NoEquilibrium { patch: moving[row] }
+    }
+  }
+
+  var slips = @held_slips()
   for row, at in moving { slips[at] = found[row] }
   slips
 }

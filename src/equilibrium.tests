@@ -153,20 +153,6 @@ test "a weak ring of a few hundred patches is solved in good time" {
   expect solve(problem).any(outcome => outcome.state == :stuck)
 }
 
-test "a guess that comes back is corrected by one patch, and a circle of those is given up" {
-  var history = History {}
-  order: List<Guess> = [:held, :forward, :held, :backward, :held, :forward, :held]
-  expect order.map(guess => history.next_step([guess])) == [
-    :correct_all,
-    :correct_all,
-    :correct_first,
-    :correct_all,
-    :correct_first,
-    :correct_first,
-    :give_up,
-  ]
-}
-
 // Two traces that are close together for their patches, beyond the end of the imposed one.
 fn close_pair(lower: Trace, upper: Trace) -> List<Trace> {
   [[(-4.0, 0.0), (-2.0, 0.0)], lower, upper]
@@ -281,17 +267,8 @@ fn random_ring(edit rng: random.Rng, x_km: F64) -> Trace {
 }
 
 // Moving a whole block changes no stress, so the friction check can't see it. But the forces on a
-// block balance, so its ring can't slip one way all around.
-test "a block is never carried away, however weak its ring" (seed: u32) {
-  var rng = random.new(seed)
-  x_km = 4.0 * F64(100).pow(rng.float())
-  setup = Setup {
-    traces: [source_trace, random_ring(edit rng, x_km)],
-    slip_m: 2.0 * rng.normal(),
-    shear_yz_mpa: rng.normal(),
-    strength_mpa: if rng.chance(0.3) { 0.0 } else { F64(10).pow(-10.0 * rng.float()) },
-  }
-
+// block balance, so its ring, which is the second trace, can't slip one way all around.
+fn expect_block_is_held(setup: Setup) {
   outcomes = solve(setup.problem()) catch _ {
     expect setup.strength_mpa < 0.1  // Only a ring with little or no strength may have no answer.
     return
@@ -299,6 +276,35 @@ test "a block is never carried away, however weak its ring" (seed: u32) {
 
   slips = outcomes[10..].map(outcome => outcome.state.slip_m())
   expect slips.any(slip_m => slip_m <= 0.0) and slips.any(slip_m => slip_m >= 0.0)
+}
+
+test "a block is never carried away, however weak its ring" (seed: u32) {
+  var rng = random.new(seed)
+  x_km = 4.0 * F64(100).pow(rng.float())
+  expect_block_is_held(Setup {
+    traces: [source_trace, random_ring(edit rng, x_km)],
+    slip_m: 2.0 * rng.normal(),
+    shear_yz_mpa: rng.normal(),
+    strength_mpa: if rng.chance(0.3) { 0.0 } else { F64(10).pow(-10.0 * rng.float()) },
+  })
+}
+
+test "a block isn't carried away by a push that's within the tolerance" {
+  expect_block_is_held(Setup {
+    traces: [
+      source_trace,
+      [
+        (27.9275, -0.6924),
+        (26.1498, 2.4701),
+        (22.9873, 0.6924),
+        (24.765, -2.4701),
+        (27.9275, -0.6924),
+      ],
+    ],
+    slip_m: -1.96,
+    shear_yz_mpa: 0.073,
+    strength_mpa: 8.5e-7,
+  })
 }
 
 test "weak faults around one block or two always get an answer" (seed: u32) {

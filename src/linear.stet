@@ -8,12 +8,11 @@ const panel_size = 32
 // A pivot this small, relative to its row's first diagonal entry, is zero but for rounding.
 const negligible = 1e-11
 
-pub data Unstable { row: Int }
+pub type BadPivot =
+  | loose(row: Int)  // Some motion meets no resistance, as when faults slide all around a block.
+  | unstable(row: Int)
 
 // Each row has its coefficients, and then its right-hand side.
-//
-// A zero pivot means that some motion meets no resistance, as when faults slide all around a block.
-// It's given a negligible stiffness, so the answer shows which way that motion runs.
 pub fn solve(take rows: List<List<F64>>) -> List<F64> {
   require rows.all(row => row.size == rows.size + 1)
 
@@ -23,8 +22,8 @@ pub fn solve(take rows: List<List<F64>>) -> List<F64> {
     last = min(first + panel_size, size)
     for at in first..last {
       eliminate(rows[first..at], first, edit rows[at])
-      if rows[at][at] < -least_pivots[at] { fail Unstable { row: at } }
-      rows[at][at] = max(rows[at][at], least_pivots[at])
+      if rows[at][at] < -least_pivots[at] { fail BadPivot.unstable(at) }
+      if rows[at][at] <= least_pivots[at] { fail BadPivot.loose(at) }
     }
 
     eliminate_all(rows[first..last], first, edit rows[last..])

@@ -18,10 +18,9 @@ test "a known answer is recovered, at sizes on both sides of a panel's edge" {
 }
 
 test "an unstable system is refused" {
-  expect solve([[1.0, 2.0, 1.0], [2.0, 1.0, 1.0]]) fails Unstable { row: 1 }
+  expect solve([[1.0, 2.0, 1.0], [2.0, 1.0, 1.0]]) fails BadPivot.unstable(1)
 }
 
-test "a motion that meets no resistance runs far, the way that it's pushed" {
-  push = each(1.0, -1.0)
-  expect solve([[1.0, -1.0, push], [-1.0, 1.0, 0.0]]).all(x => x.is_finite() and x * push > 1e9)
+test "a motion that meets no resistance is refused, however it's pushed" {
+  expect solve([[1.0, -1.0, each(1.0, -1.0, 1e-9, 0.0)], [-1.0, 1.0, 0.0]]) fails BadPivot.loose(1)
 }
