@@ -123,6 +123,16 @@ test "a distant ring with no strength slips by centimeters" {
   for outcome in solve(problem)[5..] { expect outcome.state.slip_m().abs() < 0.1 }
 }
 
+test "a fault that a moving block leaves unloaded is stuck" {
+  problem = Setup {
+    traces: [source_trace, [(-5.0, 0.0), (-2.0, 3.0), (0.0, 0.0)], [(1.0, 1.0), (5.0, 1.0)]],
+    slip_m: 1.0,
+    strength_mpa: 0.0,
+  }.problem()
+
+  for outcome in solve(problem).last_items(8) { expect outcome.state == :stuck }
+}
+
 test "two weak blocks side by side are solved" {
   problem = Setup {
     traces: [
