@@ -267,6 +267,22 @@ test "matches a slow model on random faults" (seed: u32) {
   expect_same_as_relaxing(random_setup(seed).problem())
 }
 
+test "a stuck patch stays stuck if its strength is lowered to the stress that it bears" (
+  seed: u32,
+) {
+  problem = random_setup(seed).problem()
+  outcomes = solve(problem)
+  conditions = List.filled_by(outcomes.size, at => {
+    condition = problem.conditions[at]
+    if outcomes[at].state is not :stuck { return condition }
+    Condition { ..condition, strength_mpa: outcomes[at].shear_mpa.abs() }
+  })
+
+  for at, outcome in solve(Problem { ..problem, conditions }) {
+    if outcomes[at].state is :stuck { expect outcome.state == :stuck }
+  }
+}
+
 // Three to eight corners around a point on the x axis, and then the first again.
 fn random_ring(edit rng: random.Rng, x_km: F64) -> Trace {
   (count, turn, radius_km) = (3 + rng.below(6), rng.float(), 1.0 + 2.0 * rng.float())
