@@ -309,6 +309,9 @@ fn Problem.shears_after(self, slips_m: [F64]) -> List<F64> {
   )
 }
 
+// Slip that sheds less stress than this is an error of rounding, on a patch that needs none.
+const rounding_mpa = friction.tolerance_mpa / 1000.0
+
 // Returns every patch's slip, given the stresses that there are when all are held.
 fn Problem.slips_for(self, guesses: [Guess], held_shears: [F64], drag: Drag) -> List<F64> {
   moving = positions_of(guesses).filter(at => guesses[at] != :held)
@@ -330,6 +333,10 @@ fn Problem.slips_for(self, guesses: [Guess], held_shears: [F64], drag: Drag) -> 
   }
 
   var slips = @held_slips()
-  for row, at in moving { slips[at] = found[row] }
+  for row, at in moving {
+    is_rounding = found[row].abs() * @stiffness(at) < rounding_mpa
+    slips[at] = if is_rounding { 0.0 } else { found[row] }
+  }
+
   slips
 }
