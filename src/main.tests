@@ -125,6 +125,15 @@ test "the coarse warning starts at 0.4 of a patch's length, and spares an impose
   })
 }
 
+test "a ring that misses closing by a meter gets the coarse warning" with scenarios {
+  with_model(
+    row_of_three.replace("[[4, 0], [6, 0]]", "[[6, 1], [9, 1], [9, 4], [6, 4], [6, 1.001]]"),
+    () => {
+      expect run_command("model.json out").stderr.contains(`"B, east" are too coarse`)
+    },
+  )
+}
+
 test "the summary counts each state, and its peak keeps the slip's sign" with scenarios {
   backward = row_of_three
     .replace(`"patch_length_km": 2`, `"patch_length_km": 0.4`)
