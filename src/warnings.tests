@@ -1,0 +1,34 @@
+// Whether the patches of a straight fault along the x axis, 1 km long, are called too coarse.
+fn is_warned(other_trace: Str) -> Bool {
+  given = model.parse("""
+    \{
+      "patch_length_km": 1,
+      "background": \{ "shear_xz_mpa": 0, "shear_yz_mpa": 0, "normal_mpa": 1 },
+      "faults": [
+        \{ "name": "A", "trace_km": [[0, 0], [4, 0]], "friction": 1 },
+        \{ "name": "B", "trace_km": {other_trace}, "friction": 1 }
+      ],
+      "imposed": \{ "fault": "B", "slip_m": 1 }
+    }
+    """)
+
+  problem = Problem(given, patches.divide(given.network, given.patch_length_km, 100))
+  find(given, problem).any(warning => warning.contains("too coarse"))
+}
+
+test "a trace that stops just short of a fault is warned of, anywhere along it" {
+  x = F64(each(0..=80)) / 20.0
+  gap_km = each(0.0, 0.000001, 0.01, 0.1)
+  expect is_warned("[[{x}, {gap_km}], [{x}, 3]]") == (gap_km > 0.0)
+}
+
+test "a gap from end to end is warned of, up to 0.2 of a patch's length" {
+  gap_km = each(0.0, 0.000001, 0.19, 0.21)
+  expect is_warned("[[{4.0 + gap_km}, 0], [8, 0]]") == (0.0 < gap_km < 0.2)
+  expect is_warned("[[-4, 0], [{-gap_km}, 0]]") == (0.0 < gap_km < 0.2)
+}
+
+test "short segments at a junction aren't taken for a gap" {
+  x = each(0, 2, 4)
+  expect not is_warned("[[{x}, 0], [{x}, 0.01], [{x}, 0.02], [{x}, 0.1], [{x}, 3]]")
+}
