@@ -24,7 +24,7 @@
 - Stresses, friction, slip, the modulus and the patch length are at most 1e9 in size, and the last two are at least 0.000001.
 - A patch that's exactly at its strength, and needs no slip to stay there, is stuck.
 - A closed ring of faults with little or no strength may have no answer, since nothing holds the block inside it. Where a block could rest in several places, it's left where it first comes to rest as it creeps.
-- The warning about coarse patches is given when another patch's end is within 0.4 of a patch's length from its center, unless that patch is imposed.
+- The warning about coarse patches is given when another patch's end is within 0.4 of a patch's length from its center, or within 0.2 of it from one of its ends with a gap between them. An imposed patch never gets it.
 - By default the map goes beyond the faults on every side, by a fifth of their longer extent.
 - If a bent trace is imposed whole, the map's planes are parallel to the line from its first point to its last.
 - Each slip profile has a scale of its own. The map's colors are logarithmic, and their scale follows the results.

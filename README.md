@@ -45,7 +45,7 @@ Traces that cross or overlap are refused, but one may end on another. For a bran
 - **Signs.** Looking along a trace from its first point, slip is positive if the left side moves toward +z relative to the right. A patch's shear stress is positive if it drives positive slip. So on a trace drawn toward +x, it's the yz stress.
 - **Strength** is cohesion + friction × normal stress. Antiplane slip doesn't change the normal stress, so strength is constant. A sliding patch ends at its strength, and a stuck one at or below it, to within 1 Pa. Imposed patches ignore their strength.
 - **The map's Coulomb change** is the change in shear stress on planes parallel to the imposed segment, in the sense of its slip. It includes the slip that was triggered. For a fault at another angle, read `shear_change_mpa` in patches.csv.
-- **Resolution.** The error in slip shrinks with the patch length, so halve that to see whether an answer has settled. Keep patches shorter than the gap between faults. Where they're much longer, or at a branch sharper than about 10°, you may get a warning or exit code 4, and shorter patches are the remedy.
+- **Resolution.** The error in slip shrinks with the patch length, so halve that to see whether an answer has settled. Keep patches shorter than the gap between faults. Where they're much longer, or at a branch sharper than about 10°, you may get a warning, exit code 4, or a poor answer with neither. Shorter patches are the remedy, though a branch sharper than 6° keeps its warning. Weak faults around a block need short patches too.
 
 Time grows as the cube of the number of sliding patches. On four cores, 1,800 take a quarter of a second, and 11,000 take a minute and 1 GB. Weak faults that slide all around a block are slower, at up to 20 seconds for 2,000. In case the patch length is a typo, a model of more than 20,000 patches is refused unless you raise `--max-patches`.
 

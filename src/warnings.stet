@@ -3,6 +3,7 @@ import ./equilibrium { Problem }
 import ./friction { Condition }
 import ./model { Model }
 import ./patches { Patch }
+import ./vector { Vector }
 
 // A patch's own ends are half its length from its center. Once another's end is nearer than this
 // fraction, the stress at the center is mostly that end's singularity, and not the fault's.
@@ -12,6 +13,25 @@ fn is_crowded(patch: Patch, patches: [Patch]) -> Bool {
   center = patch.center()
   reach_km = crowded_fraction * patch.length_km()
   patches.any(other => other.distance_to_end(center) < reach_km)
+}
+
+// Segments that come this near at a patch's end, as a fraction of its length, act as if they met.
+const gap_fraction = 0.2
+
+fn has_gap_at(end: Vector, reach_km: F64, patches: [Patch]) -> Bool {
+  near = patches.filter(patch => patch.distance_to_end(end) < reach_km)
+  var ends = near.flat_map(patch => [patch.start, patch.end]).sorted_by(each => (each.x, each.y))
+  ends.dedup()
+
+  // If they're all joined, each patch after the first adds at most one end.
+  ends.size > near.size + 1
+}
+
+fn is_too_coarse(patch: Patch, patches: [Patch]) -> Bool {
+  reach_km = gap_fraction * patch.length_km()
+  is_crowded(patch, patches)
+    or has_gap_at(patch.start, reach_km, patches)
+    or has_gap_at(patch.end, reach_km, patches)
 }
 
 fn starts_above_strength(condition: Condition) -> Bool {
@@ -31,7 +51,7 @@ pub fn find(model: Model, problem: Problem) -> List<Text> {
       )
     }
 
-    if condition.imposed_m is none and is_crowded(patch, problem.patches) {
+    if condition.imposed_m is none and is_too_coarse(patch, problem.patches) {
       warnings.add(
         "the patches of \"{name}\" are too coarse for how close another segment comes; "
           + "shorten patch_length_km, or join traces that are meant to meet"
