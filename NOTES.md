@@ -1,12 +1,14 @@
 # Notes
 
 ## Open questions about the spec
-- **Is touching a kind of crossing?** Taken as no: a trace may end on another, so faults can branch or join end to end. Any other contact is refused, including a shared stretch, or a shared point that both traces go on from.
+- **Is touching a kind of crossing?** Taken as no: a trace may end on another, so faults can branch or join end to end. Any other contact is refused, including a shared stretch, or a shared point that both traces go on from. So an X is accepted if one stroke is given as two traces that end on the other.
 - **Does a closed trace have ends?** Taken as no: it goes on from its first point as from any other, or a trace could cross it there. So another trace may end on a ring, but a ring can't end on another trace. To hang a loop on a fault, give it as two traces.
 - **What is "one segment"?** Either one straight piece of a trace or a whole trace, as the model chooses. The slip on it is uniform.
 - **Does friction drop once a patch slides?** Taken as no. There's one coefficient, so the answer doesn't depend on the order in which patches fail.
 - **What if the background stress alone is above a fault's strength?** The fault slides under it, and the command warns that this slip isn't all due to the imposed slip.
 - **How close is "too close to a patch's end"?** Less than a quarter of that patch's length, whether or not the patch slipped.
+- **Should a model with too coarse patches be refused?** Taken as no: it gets a warning and exit code 0, though its slip can be far off, as on a frictionless ring that just misses closing.
+- **Should the map have a limit, as the patches do?** Taken as no. A typo in `points` can fill the memory or the disk: 4,001 writes about 600 MB.
 
 ## Rules that must always hold
 1. Every patch is in the results once, and is labeled exactly one of imposed, stuck or sliding. The imposed ones are those that I named, and have the slip that I gave.

@@ -67,6 +67,8 @@ Time grows as the cube of the number of sliding patches. On four cores, 1,800 ta
 
 **Only tested,** besides what's named above
 - That a valid model is accepted and gets an answer, with no panic. The solver is tested against closed forms for a crack and for slip that spreads along a fault, and against a slow model on random faults.
+- How far a block moves when faults slide all around it. That changes no stress, so the check above can't see it.
+- That a patch which needs no slip is labeled stuck, even at its strength.
 - The elastic formulas and their units, against the gradient of the displacement.
 - The limits on numbers, the messages, the warnings and the exit codes.
 - That each file is the old one or the new one, and whole, after a kill, a power loss or a failing disk.
