@@ -1,14 +1,7 @@
 # Notes
 
 ## Open questions about the spec
-- **Is touching a kind of crossing?** Taken as no: a trace may end on another, so faults can branch or join end to end. Any other contact is refused, including a shared stretch, or a shared point that both traces go on from. So an X is accepted if one stroke is given as two traces that end on the other.
-- **Does a closed trace have ends?** Taken as no: it goes on from its first point as from any other, or a trace could cross it there. So another trace may end on a ring, but a ring can't end on another trace. To hang a loop on a fault, give it as two traces.
-- **What is "one segment"?** Either one straight piece of a trace or a whole trace, as the model chooses. The slip on it is uniform.
-- **Does friction drop once a patch slides?** Taken as no. There's one coefficient, so the answer doesn't depend on the order in which patches fail.
-- **What if the background stress alone is above a fault's strength?** The fault slides under it, and the command warns that this slip isn't all due to the imposed slip.
-- **How close is "too close to a patch's end"?** Less than a quarter of that patch's length, whether or not the patch slipped.
-- **Should a model with too coarse patches be refused?** Taken as no: it gets a warning and exit code 0, though its slip can be far off, as on a frictionless ring that just misses closing.
-- **Should the map have a limit, as the patches do?** Taken as no. A typo in `points` can fill the memory or the disk: 4,001 writes about 600 MB.
+None.
 
 ## Rules that must always hold
 1. Every patch is in the results once, and is labeled exactly one of imposed, stuck or sliding. The imposed ones are those that I named, and have the slip that I gave.
@@ -21,12 +14,17 @@
 
 ## Other rules
 - Coordinates are rounded to the millimeter, and must be within 100,000 km of the origin. Crossings are judged exactly on the rounded points.
+- A trace may end on another, so faults can branch or join end to end. Any other contact is refused, including a shared stretch, or a shared point that both traces go on from. An X is accepted if one stroke is given as two traces that end on the other.
+- A ring has no ends. Another trace may end on it, but it can't end on another trace. To hang a loop on a fault, give it as two traces.
 - A trace can't repeat a point twice in a row, cross itself or double back. It may end on itself.
 - Fault names are unique, aren't blank and have no control characters.
 - Stresses, friction, slip, the modulus and the patch length are at most 1e9 in size, and the last two are at least 0.000001.
+- Friction doesn't drop once a patch slides, so the answer doesn't depend on the order in which patches fail.
+- If the background stress alone is above a fault's strength, the fault slides under it, and the command warns that this slip isn't all due to the imposed slip.
 - A patch that's exactly at its strength, and needs no slip to stay there, is stuck.
-- A closed ring of faults with little or no strength may have no answer, since nothing holds the block inside it. Where a block could rest in several places, it's left where it first comes to rest as it creeps.
-- The warning about coarse patches is given when another patch's end is within 0.4 of a patch's length from its center, or within 0.2 of it from one of its ends with a gap between them. An imposed patch never gets it.
+- A closed ring of faults with little or no strength may have no answer, and exit with 4, since nothing holds the block inside it. Where a block could rest in several places, it's left where it first comes to rest as it creeps.
+- Coarse patches are warned of, and never refused. That warning is given when another patch's end is within 0.4 of a patch's length from its center, or within 0.2 of it from one of its ends with a gap between them. An imposed patch never gets it.
+- A map point near a patch's end is blank whether or not the patch slipped.
 - By default the map goes beyond the faults on every side, by a fifth of their longer extent.
 - If a bent trace is imposed whole, the map's planes are parallel to the line from its first point to its last.
 - Each slip profile has a scale of its own. The map's colors are logarithmic, and their scale follows the results.

@@ -54,6 +54,10 @@ test "a trace may bend, and may end on another" {
   expect network_of([[(0, 0), (4, 0), (8, 2)], others[second]]).legs.size == 3
 }
 
+test "an X is accepted if one stroke is two traces that end on the other" {
+  expect network_of([[(0, 0), (4, 0)], [(1, -1), (2, 0)], [(2, 0), (3, 1)]]).legs.size == 3
+}
+
 test "a trace needs two points, and each segment needs a length" {
   expect network_of([[(1, 1)]]) fails TraceError.too_short
   expect network_of([[(0, 0), (1, 1), (1, 1)]]) fails TraceError.repeated_point(2)
