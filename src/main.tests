@@ -164,6 +164,55 @@ test "crossing traces are refused, and nothing is written" with scenarios {
   })
 }
 
+// Main's second segment is slanted, so few of its points are whole millimeters.
+fn slanted_model(branch: Str, friction: F64, imposed_segment: Int) -> Text {
+  """
+    \{
+      "patch_length_km": 0.5,
+      "background": \{ "shear_xz_mpa": 0, "shear_yz_mpa": 11, "normal_mpa": 20 },
+      "faults": [
+        \{ "name": "Main", "trace_km": [[-10, 0], [0, 0], [12, 4]], "friction": {friction} },
+        \{ "name": "Branch", "trace_km": {branch}, "friction": {friction} }
+      ],
+      "imposed": \{ "fault": "Main", "segment": {imposed_segment}, "slip_m": 1 },
+      "map": \{ "points": 11 }
+    }
+    """
+}
+
+fn expect_summary(ran: CommandResult, rows: [Text]) {
+  expect ran.exit_code == 0
+  expect ran.stdout.lines()[1..].map(line => line.words().list().join(" ")) == rows
+}
+
+test "a branch that rounding leaves short of a slanted segment ends on it" with scenarios {
+  with_model(slanted_model("[[4, 1.333333333], [11, -1]]", 0.56, 1), () => {
+    expect_summary(run_command("model.json out"), ["Main 20 18 8 1", "Branch 0 8 7 0.07017"])
+  })
+}
+
+test "a branch that rounding takes past a slanted segment ends on it" with scenarios {
+  with_model(slanted_model("[[4, 1.333333333], [10, 5]]", 0.56, 1), () => {
+    expect_summary(run_command("model.json out"), ["Main 20 18 8 1", "Branch 0 0 15 0"])
+  })
+}
+
+test "an imposed segment slips on both sides of a junction, and keeps its number" with scenarios {
+  with_model(slanted_model("[[2, 6], [4, 1.333333333]]", 0.6, 2), () => {
+    expect_summary(run_command("model.json out"), ["Main 26 15 5 1", "Branch 0 0 11 0"])
+    expect read_table("out/patches.csv")[21..47].all(row => row[1] == "2" and row[6] == "imposed")
+  })
+}
+
+test "a branch that goes 5 mm past a slanted segment crosses it" with scenarios {
+  with_model(slanted_model("[[4, 1.333328], [10, 5]]", 0.56, 1), () => {
+    expect run_command("model.json out") == failure(
+      1,
+      `segment 2 of "Main" crosses segment 1 of "Branch"; traces may only meet where one of them ends`,
+    )
+  })
+}
+
 test "the limit on patches can be changed" with scenarios {
   with_model(row_of_three, () => {
     expect run_command("model.json out --max-patches 2")
