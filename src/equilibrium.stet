@@ -24,7 +24,7 @@ spec fn is_condition_of(condition: Condition, patch: Patch, model: Model) -> Boo
   fault = model.faults.get(patch.leg.fault) else return false
   (background, normal) = (model.background, patch.normal())
   is_named = patch.leg.fault == model.imposed.fault
-    and patch.leg.index == (model.imposed.leg else patch.leg.index)
+    and patch.leg.listed_index == (model.imposed.segment else patch.leg.listed_index)
   identical(condition.strength_mpa, fault.strength_mpa)
     and identical(
       condition.initial_mpa,

@@ -24,7 +24,7 @@ fn Setup.problem(self) -> Problem {
     },
     faults: @traces.map(_ => Fault { name: "fault", strength_mpa: @strength_mpa }),
     network: network_in_km(@traces),
-    imposed: Imposed { fault: 0, leg: none, slip_m: @slip_m },
+    imposed: Imposed { fault: 0, segment: none, slip_m: @slip_m },
     map: MapOptions { x_km: none, y_km: none },
   }
 

@@ -42,6 +42,60 @@ pub fn Segment.contains(self, point: Point) -> Bool {
     and min(@start.y, @end.y) <= point.y <= max(@start.y, @end.y)
 }
 
+// How far along the segment the point is, times the segment's length.
+pub fn Segment.along(self, point: Point) -> i128 {
+  i128(@end.x - @start.x) * i128(point.x - @start.x)
+    + i128(@end.y - @start.y) * i128(point.y - @start.y)
+}
+
+// A trace's end that's this near to another segment is meant to be on it.
+pub const reach_mm = 2
+
+pub fn Point.squared_distance_to(self, other: Point) -> i128 {
+  (dx, dy) = (i128(other.x - @x), i128(other.y - @y))
+  dx * dx + dy * dy
+}
+
+pub fn Point.is_near(self, other: Point) -> Bool {
+  claim result == are_within_2_mm(self, other)
+
+  @squared_distance_to(other) <= reach_mm * reach_mm
+}
+
+// Whether the point is level with some spot between the segment's ends.
+pub fn Segment.runs_past(self, point: Point) -> Bool { 0 < @along(point) < @along(@end) }
+
+// Whether the point is near the segment, and not beyond either end.
+pub fn Segment.passes_near(self, point: Point) -> Bool {
+  claim if result { passes_within_2_mm(@start, @end, point) }
+
+  // The side is the distance from the line times the length. If it's too large to square, it's far.
+  side = @side_of(point)
+  if side.abs() > 4 * reach_mm * max_mm { return false }
+  is_near = @runs_past(point) and side * side <= reach_mm * reach_mm * @along(@end)
+  proof if is_near { foot_is_near(self, point) }
+  is_near
+}
+
+// These spell out the distances, so that they share nothing with the code.
+pub spec fn are_within_2_mm(a: Point, b: Point) -> Bool { is_within(a.x - b.x, a.y - b.y, 2) }
+
+pub spec fn passes_within_2_mm(from: Point, to: Point, point: Point) -> Bool {
+  any fraction: Fraction { is_within_2_mm_at(from, to, point, fraction) }
+}
+
+spec data Fraction { part: Int, whole: Int }
+
+spec fn is_within_2_mm_at(from: Point, to: Point, point: Point, fraction: Fraction) -> Bool {
+  Fraction { part, whole } = fraction
+  (x, y) = between(from, to, part, whole)
+  0 < part < whole and is_within(x - point.x * whole, y - point.y * whole, 2 * whole)
+}
+
+spec fn is_within(dx: Int, dy: Int, distance: Int) -> Bool {
+  dx * dx + dy * dy <= distance * distance
+}
+
 // Whether the other segment's ends are strictly on opposite sides of this one's line.
 fn Segment.separates(self, other: Segment) -> Bool {
   first = @side_of(other.start)

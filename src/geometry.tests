@@ -20,6 +20,19 @@ test "one millimeter decides, even across the whole range" {
   expect contact(diagonal, segment(-max_mm, max_mm, 7, 6)) == :cross
 }
 
+test "near is within 2 mm, measured straight across a slanted segment" {
+  (x, y) = (each(-4..=34), each(-4..=44))
+  (along_mm, across_mm) = (F64(3 * x + 4 * y) / 5.0, F64(4 * x - 3 * y) / 5.0)
+  expect segment(0, 0, 30, 40).passes_near(Point { x, y })
+    == (0.0 < along_mm < 50.0 and across_mm.abs() <= 2.0)
+}
+
+test "nearness is exact across the whole range" {
+  diagonal = segment(-max_mm, -max_mm, max_mm, max_mm)
+  expect diagonal.passes_near(Point { x: 7, y: 9 })
+  expect not diagonal.passes_near(each(Point { x: 7, y: 10 }, Point { x: -max_mm, y: max_mm }))
+}
+
 test "kilometers are rounded to millimeters, and have a range" {
   expect Point.from_km(0.1 + 0.2, -1.0000006) == Point { x: 300_000, y: -1_000_001 }
   expect Point.from_km(100_000.0, -100_000.0) is not none

@@ -3,6 +3,7 @@ import json { Json }
 import ./friction { Strength }
 import ./geometry { Point }
 import ./network { Leg, Network, Trace }
+import ./route { Route }
 
 // These ranges are far beyond any rock's. They keep every product in the formulas finite.
 pub type Signed = F64 where -1e9 <= it <= 1e9, "must be from -1e9 to 1e9"
@@ -49,11 +50,11 @@ ModelFile is Json
 
 pub data Fault { name: Text, strength_mpa: Strength }
 
-// `leg` counts from 0 along the fault's trace, and is none if the whole trace slips.
-pub data Imposed { fault: Size, leg: Size?, slip_m: Signed }
+// `segment` counts from 0 along the listed trace, and is none if the whole trace slips.
+pub data Imposed { fault: Size, segment: Size?, slip_m: Signed }
 
 pub fn Imposed.covers(self, leg: Leg) -> Bool {
-  leg.fault == @fault and (@leg is none or @leg == leg.index)
+  leg.fault == @fault and (@segment is none or @segment == leg.listed_index)
 }
 
 pub data Model {
@@ -84,10 +85,10 @@ fn decode(source: [u8]) -> ModelFile {
 // on the fault and the segment that the file names.
 spec fn is_model_of(model: Model, file: ModelFile) -> Bool {
   model.faults.size == file.faults.size
-    and model.network.traces.size == file.faults.size
+    and model.network.routes.size == file.faults.size
     and (every at, entry in file.faults {
       is_fault_of(model.faults[at], entry, file.background)
-        and is_trace_of(model.network.traces[at], entry)
+        and is_trace_of(model.network.routes[at].listed, entry)
     })
     and is_imposed_of(model.imposed, file.imposed, file.faults)
     and identical(model.background, file.background)
@@ -112,9 +113,9 @@ spec fn is_imposed_of(imposed: Imposed, named: ImposedEntry, entries: [FaultEntr
   imposed.fault < entries.size
     and (every at, entry in entries { (entry.name == named.fault) == (at == imposed.fault) })
     and identical(imposed.slip_m, named.slip_m)
-    and match imposed.leg {
-      some(leg) => named.segment is some(number)
-        and number == leg + 1
+    and match imposed.segment {
+      some(index) => named.segment is some(number)
+        and number == index + 1
         and number < entries[imposed.fault].trace_km.size
       none => named.segment is none
     }
@@ -184,13 +185,13 @@ fn FaultEntry.trace(self) -> Trace {
 
 fn read_network(entries: [FaultEntry]) -> Network {
   claim if succeeds {
-    result.traces.size == entries.size
-      and every at, entry in entries { is_trace_of(result.traces[at], entry) }
+    result.routes.size == entries.size
+      and every at, entry in entries { is_trace_of(result.routes[at].listed, entry) }
   }
 
   var traces = List<Trace>()
   for entry in entries { traces.push(entry.trace()) }
-  Network(traces) catch e {
+  Network(traces.map(trace => Route(trace))) catch e {
     earlier = describe_leg(e.earlier, entries[e.earlier.fault].name)
     later = describe_leg(e.later, entries[e.later.fault].name)
     verb = match geometry.contact(e.earlier.segment, e.later.segment) {
@@ -203,16 +204,18 @@ fn read_network(entries: [FaultEntry]) -> Network {
   }
 }
 
-fn describe_leg(leg: Leg, fault_name: Str) -> Text { "segment {leg.index + 1} of \"{fault_name}\"" }
+fn describe_leg(leg: Leg, fault_name: Str) -> Text {
+  "segment {leg.listed_index + 1} of \"{fault_name}\""
+}
 
 fn ImposedEntry.resolve(self, entries: [FaultEntry]) -> Imposed {
   fault = entries.find_where(entry => entry.name == @fault)
     else fail invalid("slip is imposed on \"{@fault}\", but no fault has that name")
-  number = @segment else return Imposed { fault, leg: none, slip_m: @slip_m }
+  number = @segment else return Imposed { fault, segment: none, slip_m: @slip_m }
   count = entries[fault].trace_km.size - 1
   if not (1 <= number <= count) {
     fail invalid("the imposed segment must be from 1 to {count} for \"{@fault}\"")
   }
 
-  Imposed { fault, leg: number - 1, slip_m: @slip_m }
+  Imposed { fault, segment: number - 1, slip_m: @slip_m }
 }

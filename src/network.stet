@@ -1,5 +1,6 @@
 // The fault traces taken together, and the rule that they don't cross.
 import ./geometry { Point, Segment, contact }
+import ./route { Route }
 
 part proofs/network
 
@@ -20,9 +21,16 @@ pub fn trace_through(points: [Point]) -> Trace {
   copy points
 }
 
-// One straight piece of a trace. `fault` and `index` count from 0. A ring is a trace whose last
-// point is its first.
-pub data Leg { fault: Size, index: Size, is_last: Bool, is_in_ring: Bool, segment: Segment }
+// One straight piece of a trace. Junctions split a listed segment into several, which share its
+// `listed_index`. All three numbers count from 0. A ring is a trace whose last point is its first.
+pub data Leg {
+  fault: Size,
+  index: Size,
+  listed_index: Size,
+  is_last: Bool,
+  is_in_ring: Bool,
+  segment: Segment,
+}
 
 // Whether the leg's trace starts or stops at this point of the leg. A ring goes on from every
 // point, so it has no tips, and can't cross another trace at the point that it's listed from.
@@ -48,26 +56,28 @@ fn may_coexist(earlier: Leg, later: Leg) -> Bool {
   }
 }
 
-// The legs are the traces' segments: all of them, each once, in order, and nothing else.
-pub type Network { pub readonly traces: List<Trace>, pub readonly legs: List<Leg> }
-  claim are_legs_of(@legs, @traces)
+// The legs are the routes' pieces: all of them, each once, in order, and nothing else.
+pub type Network { pub readonly routes: List<Route>, pub readonly legs: List<Leg> }
+  claim are_legs_of(@legs, @routes)
   claim every j in 0..@legs.size {
     every i in 0..j { may_coexist(@legs[i], @legs[j]) }
   }
 
-pub spec fn are_legs_of(legs: [Leg], traces: [Trace]) -> Bool {
-  (every leg in legs { is_leg_of(leg, traces) })
-    and (every fault, trace in traces {
-      every index in 0..trace.size - 1 { has_leg(legs, fault, index) }
+pub spec fn are_legs_of(legs: [Leg], routes: [Route]) -> Bool {
+  (every leg in legs { is_leg_of(leg, routes) })
+    and (every fault, route in routes {
+      every index in 0..route.points.size - 1 { has_leg(legs, fault, index) }
     })
     and every j in 0..legs.size {
       every i in 0..j { comes_before(legs[i], legs[j]) }
     }
 }
 
-pub spec fn is_leg_of(leg: Leg, traces: [Trace]) -> Bool {
-  points = traces.get(leg.fault) else return false
+pub spec fn is_leg_of(leg: Leg, routes: [Route]) -> Bool {
+  route = routes.get(leg.fault) else return false
+  points = route.points
   leg.index + 1 < points.size
+    and leg.listed_index == route.listed_indexes[leg.index]
     and leg.segment.start == points[leg.index]
     and leg.segment.end == points[leg.index + 1]
     and leg.is_last == (leg.index + 2 == points.size)
@@ -84,8 +94,8 @@ spec fn comes_before(a: Leg, b: Leg) -> Bool {
 
 // What it means for traces to cross, in terms of their points alone: some spot is passed through
 // twice, by two traces or by one. Ending at a spot isn't passing through it.
-pub spec fn have_crossing(traces: [Trace]) -> Bool {
-  any meeting: Meeting { is_crossing(traces, meeting) }
+pub spec fn have_crossing(routes: [Route]) -> Bool {
+  any meeting: Meeting { is_crossing(routes, meeting) }
 }
 
 // A place on a trace is `part / whole` of the way along one of its segments. Ends are whole
@@ -93,65 +103,67 @@ pub spec fn have_crossing(traces: [Trace]) -> Bool {
 pub spec data Place { fault: Int, index: Int, part: Int }
 pub spec data Meeting { first: Place, second: Place, whole: Int }
 
-pub spec fn is_crossing(traces: [Trace], meeting: Meeting) -> Bool {
+pub spec fn is_crossing(routes: [Route], meeting: Meeting) -> Bool {
   Meeting { first, second, whole } = meeting
   first != second
-    and passes_through(traces, first, whole)
-    and passes_through(traces, second, whole)
-    and spot_of(traces, first, whole) == spot_of(traces, second, whole)
+    and passes_through(routes, first, whole)
+    and passes_through(routes, second, whole)
+    and spot_of(routes, first, whole) == spot_of(routes, second, whole)
 }
 
 // A listed point belongs to the segment that starts there, so that each place has one name. That
 // leaves out a trace's last point, and its first only counts if the trace comes back to it.
-spec fn passes_through(traces: [Trace], place: Place, whole: Int) -> Bool {
-  if not (0 <= place.fault < traces.size) { return false }
-  points = traces[place.fault]
+spec fn passes_through(routes: [Route], place: Place, whole: Int) -> Bool {
+  if not (0 <= place.fault < routes.size) { return false }
+  points = routes[place.fault].points
   0 <= place.index < points.size - 1
     and 0 <= place.part < whole
     and (place.part > 0 or place.index > 0 or points[0] == points[points.size - 1])
 }
 
 // The place's coordinates, times `whole`.
-spec fn spot_of(traces: [Trace], place: Place, whole: Int) -> (Int, Int) {
-  require passes_through(traces, place, whole)
+spec fn spot_of(routes: [Route], place: Place, whole: Int) -> (Int, Int) {
+  require passes_through(routes, place, whole)
 
-  points = traces[place.fault]
+  points = routes[place.fault].points
   geometry.between(points[place.index], points[place.index + 1], place.part, whole)
 }
 
 pub data Crossing { earlier: Leg, later: Leg }
 
-pub fn Network.new(take traces: List<Trace>) -> Network {
-  claim if succeeds { result.traces == old traces }
-  claim succeeds == every j in 0..legs_of(old traces).size {
-    every i in 0..j { may_coexist(legs_of(old traces)[i], legs_of(old traces)[j]) }
+pub fn Network.new(take routes: List<Route>) -> Network {
+  claim if succeeds { result.routes == old routes }
+  claim succeeds == every j in 0..legs_of(old routes).size {
+    every i in 0..j { may_coexist(legs_of(old routes)[i], legs_of(old routes)[j]) }
   }
 
   // The same again without `may_coexist`. Traces are refused if they cross, and only then.
-  claim succeeds == not have_crossing(old traces)
+  claim succeeds == not have_crossing(old routes)
 
-  legs = legs_of(traces)
+  legs = legs_of(routes)
   for j in 0..legs.size {
     for i in 0..j {
       if not may_coexist(legs[i], legs[j]) {
-        proof conflict_is_crossing(traces, legs[i], legs[j])
+        proof conflict_is_crossing(routes, legs[i], legs[j])
         fail Crossing { earlier: legs[i], later: legs[j] }
       }
     }
   }
 
-  proof coexisting_legs_never_cross(traces, legs)
-  Network { traces, legs }
+  proof coexisting_legs_never_cross(routes, legs)
+  Network { routes, legs }
 }
 
-fn legs_of(traces: [Trace]) -> List<Leg> {
-  claim are_legs_of(result, traces)
+pub fn legs_of(routes: [Route]) -> List<Leg> {
+  claim are_legs_of(result, routes)
 
   var legs = List<Leg>()
-  for fault, points in traces {
+  for fault, route in routes {
+    points = route.points
     legs.append(List.filled_by(points.size - 1, index => Leg {
       fault,
       index,
+      listed_index: route.listed_indexes[index],
       is_last: index == points.size - 2,
       is_in_ring: points[0] == points[points.size - 1],
       segment: Segment { start: points[index], end: points[index + 1] },
@@ -163,9 +175,9 @@ fn legs_of(traces: [Trace]) -> List<Leg> {
 
 // No network has a crossing, whether inside its segments or at a listed point.
 pub proof fn traces_never_cross(network: Network) {
-  claim not have_crossing(network.traces)
+  claim not have_crossing(network.routes)
 
-  coexisting_legs_never_cross(network.traces, network.legs)
+  coexisting_legs_never_cross(network.routes, network.legs)
 }
 
 // No two legs of a network pass through each other or run along each other.

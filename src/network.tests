@@ -1,5 +1,5 @@
 fn network_of(traces: List<List<(Int, Int)>>) -> Network {
-  Network(traces.map(trace => trace_through(trace.map(((x, y)) => Point { x, y }))))
+  Network(traces.map(trace => Route(trace_through(trace.map(((x, y)) => Point { x, y })))))
 }
 
 test "traces that cross are refused, and the two legs are named" {

@@ -19,7 +19,7 @@ pub type Solution {
 spec fn obeys_model(patch: Patch, outcome: Outcome, given: Model) -> Bool {
   fault = given.faults.get(patch.leg.fault) else return false
   is_named = patch.leg.fault == given.imposed.fault
-    and (given.imposed.leg is none or given.imposed.leg == patch.leg.index)
+    and (given.imposed.segment is none or given.imposed.segment == patch.leg.listed_index)
   is_within_strength = outcome.shear_mpa.abs() <= fault.strength_mpa + 1e-6
   match outcome.state {
     :imposed(slip_m) => is_named and slip_m == given.imposed.slip_m

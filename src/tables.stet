@@ -32,7 +32,7 @@ spec fn is_row_of(cells: [List<u8>], solved: Solution, at: Int) -> Bool {
   fault = solved.model.faults.get(patch.leg.fault) else return false
   cells.size == 12
     and cells[0] == fault.name
-    and cells[1] == signed_decimal(patch.leg.index + 1)
+    and cells[1] == signed_decimal(patch.leg.listed_index + 1)
     and cells[3] == number(patch.center().x)
     and cells[4] == number(patch.center().y)
     and cells[10] == number(outcome.shear_mpa)
@@ -76,7 +76,7 @@ fn patch_row(solved: Solution, at: Int) -> List<Text> {
   condition = solved.problem.conditions[at]
   [
     solved.model.faults[patch.leg.fault].name,
-    "{patch.leg.index + 1}",
+    "{patch.leg.listed_index + 1}",
     number(patch.along_km + patch.length_km() / 2.0),
     number(patch.center().x),
     number(patch.center().y),

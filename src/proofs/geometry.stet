@@ -1,4 +1,4 @@
-// Lemmas that tie `contact` to the spots that two segments share.
+// Lemmas that tie `contact` to the spots that two segments share, and `passes_near` to a distance.
 part of geometry
 
 pub proof fn inner_point_is_found(a: Segment, b: Segment, p: Int, q: Int, n: Int) {
@@ -170,4 +170,29 @@ proof fn point_is_at_fraction(segment: Segment, point: Point) {
   claim segment.at(p, n) == (point.x * n, point.y * n)
   claim if p == 0 { point == segment.start }
   claim if p == n { point == segment.end }
+}
+
+// The spot that's level with the point is as far from it as the line is.
+proof fn foot_is_near(segment: Segment, point: Point) {
+  spec (part, whole) = (Int(segment.along(point)), Int(segment.along(segment.end)))
+  spec side = Int(segment.side_of(point))
+
+  require 0 < part < whole, side * side <= 4 * whole
+
+  claim passes_within_2_mm(segment.start, segment.end, point)
+
+  spec (from, to) = (segment.start, segment.end)
+  spec (dx, dy) = (to.x - from.x, to.y - from.y)
+  spec (x, y) = segment.at(part, whole)
+  prove x - point.x * whole == dy * side and y - point.y * whole == -dx * side
+  scaled_normal_is_short(dx, dy, side, whole)
+  prove is_within_2_mm_at(from, to, point, Fraction { part, whole })
+}
+
+proof fn scaled_normal_is_short(dx: Int, dy: Int, side: Int, whole: Int) {
+  require whole == dx * dx + dy * dy, side * side <= 4 * whole
+
+  claim is_within(dy * side, -dx * side, 2 * whole)
+
+  prove (dy * side) * (dy * side) + (dx * side) * (dx * side) == side * side * whole
 }
