@@ -7,13 +7,18 @@ None.
 1. Every patch is in the results once, and is labeled exactly one of imposed, stuck or sliding. The imposed ones are those that I named, and have the slip that I gave.
 2. A stuck patch has exactly zero slip.
 3. No patch but an imposed one is left above its strength. A sliding patch is at its strength, and slips the way that its stress pushes it.
-4. Crossing traces are refused, even if they cross at a listed point.
+4. Traces that cross, once their ends are joined, are refused, even if they cross at a listed point. No trace is moved by more than 2 mm to join them.
 5. A map point is blank if it's too close to a patch's end, and only then.
 6. Slips and stresses are those of antiplane elasticity, with the right signs and units. The stresses that are reported come from the slips that are reported.
 7. A model that's refused, or that has no answer, leaves no results.
+8. A model with no end to join is solved just as it's listed.
 
 ## Other rules
-- Coordinates are rounded to the millimeter, and must be within 100,000 km of the origin. Crossings are judged exactly on the rounded points.
+- Coordinates are rounded to the millimeter, and must be within 100,000 km of the origin. Crossings are judged exactly on the rounded and joined points.
+- An end that's joined to a segment moves to the whole millimeter that's nearest to straight across, and the segment bends to meet it. It stops short of that if a later end couldn't otherwise follow it.
+- An end is joined in one place: its own other end if that closes a ring, or else the nearest listed point or junction, or else the nearest segment. A segment whose trace ends within 4 mm comes last, so that the halves of an X meet on the third trace.
+- The 2 mm are measured from where an end is listed. It doesn't follow another end that has moved further away than that.
+- An end isn't joined if that would leave its own segment with no length, nor to a segment that its own trace leads into within 2 mm.
 - A trace may end on another, so faults can branch or join end to end. Any other contact is refused, including a shared stretch, or a shared point that both traces go on from. An X is accepted if one stroke is given as two traces that end on the other.
 - A ring has no ends. Another trace may end on it, but it can't end on another trace. To hang a loop on a fault, give it as two traces.
 - A trace can't repeat a point twice in a row, cross itself or double back. It may end on itself.

@@ -38,7 +38,9 @@ A model is a JSON file such as [examples/stepover.json](examples/stepover.json).
 | `imposed` | A `fault` by name, a uniform `slip_m`, and a `segment`. Segment 1 joins the trace's first two points. Leave it out to slip the whole trace |
 | `map` | Optional, as are its fields: `x_km` and `y_km` as `[low, high]`, and `points`, the number along the longer side (201) |
 
-Traces that cross or overlap are refused, but one may end on another. For a branch, list the junction as a point of both traces. A trace whose last point is its first is a ring, which has no ends.
+Traces that cross or overlap are refused, but one may end on another, or on itself. A trace whose last point is its first is a ring, which has no ends.
+
+Points are rounded to the millimeter. An end that's then within 2 mm of another segment, short of it or past it, is joined to it, as if both traces listed the junction. Segments keep their numbers, and an imposed one slips along its whole length. If a listed point is within 2 mm, that's the junction, and of two ends the one listed later moves. So a ring that misses closing by 1 mm is a ring. A wider gap stays a gap.
 
 ## The physics
 - The solid is uniform, elastic and unbounded, with no free surface. A patch has uniform slip, so it acts as a pair of screw dislocations, and its stress is taken at its center.
@@ -52,7 +54,8 @@ Time grows as the cube of the number of sliding patches. On four cores, 1,800 ta
 ## How sure it is
 **Proved,** for any run that gives results
 - **The model** has every fault and every point that the decoded JSON lists, to the nearest millimeter, and each fault's strength. Slip is imposed on the fault and segment that it names. Decoding the JSON is only tested.
-- **Crossings.** The check for crossings sees every segment of every trace. It refuses the traces exactly when some spot is passed through twice, by two traces or by one, whether that's inside a segment or at a listed point. Ending at a spot isn't passing through it.
+- **Joining** moves no trace by more than 2 mm. Each end stays within 2 mm of its rounded point, the other points don't move, and a segment only bends through points that are within 2 mm of it. Each piece keeps its segment's number. Which ends are joined, and where, is only tested.
+- **Crossings.** The check for crossings sees every segment of every trace, once the ends are joined. It refuses the traces exactly when some spot is passed through twice, by two traces or by one, whether that's inside a segment or at a listed point. Ending at a spot isn't passing through it.
 - **Patches.** Each belongs to a segment of a trace, and no segment is left without one. Where they lie on it, and that they cover it just once, is only tested.
 - **Stresses.** Each patch's final stress is the background's, plus the change from every slip that's reported. What one patch's slip causes, and the patches' centers and normals, are only tested.
 - **patches.csv** reads back as one row for each patch, with its own fault, segment, center, label, slip, final stress and strength. The label is one of three, and a stuck patch's slip is written as `0`. The other four columns, and the digits of any number but zero, are only tested.

@@ -59,7 +59,27 @@ pub fn Point.squared_distance_to(self, other: Point) -> i128 {
 pub fn Point.is_near(self, other: Point) -> Bool {
   claim result == are_within_2_mm(self, other)
 
-  @squared_distance_to(other) <= reach_mm * reach_mm
+  // The first test only saves time.
+  (other.x - @x).abs() <= reach_mm and @squared_distance_to(other) <= reach_mm * reach_mm
+}
+
+// Every point that's near this one, itself included.
+pub fn Point.points_near(self) -> List<Point> {
+  claim every point in result { point.is_near(self) }
+
+  var points = List<Point>()
+  for x in @x - reach_mm..=@x + reach_mm {
+    for y in @y - reach_mm..=@y + reach_mm {
+      if max(x.abs(), y.abs()) <= max_mm { points.push(Point { x, y }) }
+    }
+  }
+
+  points.filter(point => point.is_near(self))
+}
+
+// How many millimeters the point is from the foot of the perpendicular that's dropped from `top`.
+pub fn Segment.distance_to_foot(self, point: Point, top: Point) -> F64 {
+  F64(@side_of(point)).hypot(F64(@along(point) - @along(top))) / F64(@along(@end)).sqrt()
 }
 
 // Whether the point is level with some spot between the segment's ends.
@@ -81,6 +101,8 @@ pub fn Segment.passes_near(self, point: Point) -> Bool {
 pub spec fn are_within_2_mm(a: Point, b: Point) -> Bool { is_within(a.x - b.x, a.y - b.y, 2) }
 
 pub spec fn passes_within_2_mm(from: Point, to: Point, point: Point) -> Bool {
+  opaque
+
   any fraction: Fraction { is_within_2_mm_at(from, to, point, fraction) }
 }
 

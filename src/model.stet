@@ -2,8 +2,8 @@
 import json { Json }
 import ./friction { Strength }
 import ./geometry { Point }
+import ./junctions
 import ./network { Leg, Network, Trace }
-import ./route { Route }
 
 // These ranges are far beyond any rock's. They keep every product in the formulas finite.
 pub type Signed = F64 where -1e9 <= it <= 1e9, "must be from -1e9 to 1e9"
@@ -191,7 +191,7 @@ fn read_network(entries: [FaultEntry]) -> Network {
 
   var traces = List<Trace>()
   for entry in entries { traces.push(entry.trace()) }
-  Network(traces.map(trace => Route(trace))) catch e {
+  Network(junctions.join(traces)) catch e {
     earlier = describe_leg(e.earlier, entries[e.earlier.fault].name)
     later = describe_leg(e.later, entries[e.later.fault].name)
     verb = match geometry.contact(e.earlier.segment, e.later.segment) {

@@ -18,14 +18,14 @@ fn is_warned(other_trace: Str) -> Bool {
 
 test "a trace that stops just short of a fault is warned of, anywhere along it" {
   x = F64(each(0..=80)) / 20.0
-  gap_km = each(0.0, 0.000001, 0.01, 0.1)
-  expect is_warned("[[{x}, {gap_km}], [{x}, 3]]") == (gap_km > 0.0)
+  gap_km = each(0.0, 0.000001, 0.000002, 0.000003, 0.01, 0.1)
+  expect is_warned("[[{x}, {gap_km}], [{x}, 3]]") == (gap_km > 0.000002)
 }
 
-test "a gap from end to end is warned of, up to 0.2 of a patch's length" {
-  gap_km = each(0.0, 0.000001, 0.19, 0.21)
-  expect is_warned("[[{4.0 + gap_km}, 0], [8, 0]]") == (0.0 < gap_km < 0.2)
-  expect is_warned("[[-4, 0], [{-gap_km}, 0]]") == (0.0 < gap_km < 0.2)
+test "a gap from end to end is warned of, from over 2 mm up to 0.2 of a patch's length" {
+  gap_km = each(0.0, 0.000001, 0.000002, 0.000003, 0.19, 0.21)
+  expect is_warned("[[{4.0 + gap_km}, 0], [8, 0]]") == (0.000002 < gap_km < 0.2)
+  expect is_warned("[[-4, 0], [{-gap_km}, 0]]") == (0.000002 < gap_km < 0.2)
 }
 
 test "short segments at a junction aren't taken for a gap" {
