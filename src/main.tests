@@ -213,6 +213,31 @@ test "a branch that goes 5 mm past a slanted segment crosses it" with scenarios 
   })
 }
 
+// The branch leaves at 12 degrees, which patches of half a kilometer are too long for.
+const sharp_branch = """
+  \{
+    "patch_length_km": 0.5,
+    "background": \{ "shear_xz_mpa": 0, "shear_yz_mpa": 11, "normal_mpa": 20 },
+    "faults": [
+      \{ "name": "Main", "trace_km": [[-14, 0], [0, 0], [8, 0]], "friction": 0.6 },
+      \{ "name": "Branch", "trace_km": [[0, 0], [4.9, -1]], "friction": 0.6 }
+    ],
+    "imposed": \{ "fault": "Main", "segment": 1, "slip_m": 2 },
+    "map": \{ "points": 11 }
+  }
+  """
+
+test "slip that hasn't settled is warned of, and is still what's reported" with scenarios {
+  with_model(sharp_branch, () => {
+    ran = run_command("model.json out")
+    expect_summary(ran, ["Main 28 16 0 2", "Branch 0 11 0 1.326"])
+    expect ran.stderr.lines().has(
+      `faultslip: warning: the slip on "Branch" hasn't settled: slip times length is 2.6 m·km, `
+        + "but 1.54 with patches half as long; shorten patch_length_km"
+    )
+  })
+}
+
 test "the limit on patches can be changed" with scenarios {
   with_model(row_of_three, () => {
     expect run_command("model.json out --max-patches 2")
