@@ -63,8 +63,8 @@ fn Vector.ahead(self, distance_km: F64, angle: F64) -> Vector {
   @plus(Vector { x: angle.cos(), y: angle.sin() }.times(distance_km))
 }
 
-// The rows of patches.csv for faults with these traces, of which the first is imposed.
-fn patch_rows(traces: [List<Vector>]) -> List<List<Text>> {
+// The results for faults with these traces, each named by its index. The first is imposed.
+fn results_for(traces: [List<Vector>], patch_length_km: F64 = 1.0) -> Results {
   faults = List.filled_by(traces.size, at => {
     points = traces[at].map(point => "[{point.x}, {point.y}]").join(", ")
     "\{ \"name\": \"{at}\", \"trace_km\": [{points}], \"friction\": 0.1 }"
@@ -72,7 +72,7 @@ fn patch_rows(traces: [List<Vector>]) -> List<List<Text>> {
 
   source = """
     \{
-      "patch_length_km": 1,
+      "patch_length_km": {patch_length_km},
       "background": \{ "shear_xz_mpa": 1, "shear_yz_mpa": 1.5, "normal_mpa": 20 },
       "faults": [{faults.join(", ")}],
       "imposed": \{ "fault": "0", "slip_m": 2 },
@@ -80,8 +80,10 @@ fn patch_rows(traces: [List<Vector>]) -> List<List<Text>> {
     }
     """
 
-  copy csv.rows(run(source, 100).files[0].contents, ',')[1..]
+  run(source, 100)
 }
+
+fn Results.patch_rows(self) -> List<List<Text>> { copy csv.rows(@files[0].contents, ',')[1..] }
 
 fn number_in(cell: Str) -> F64 { cell.to_float() else panic("{cell} isn't a number") }
 
@@ -106,12 +108,51 @@ test "ends that just miss a segment give the results of listing their junctions"
     listing.insert(at, if is_reversed { [far, junction] } else { [junction, far] })
   }
 
-  (found, expected) = (patch_rows(missing), patch_rows(listing))
+  (found, expected) = (results_for(missing).patch_rows(), results_for(listing).patch_rows())
   expect found.size == expected.size
   for at, row in found {
     expect row[0] == expected[at][0] and row[1] == "1"
     for column in [2, 3, 4, 5, 7] {  // The patch's place, length and slip.
       expect number_in(row[column]).is_near(number_in(expected[at][column]), 1e-4)
+    }
+  }
+}
+
+// Each fault's slip times length, as a reader of patches.csv would add it up.
+fn Results.totals(self, fault_count: Int) -> List<F64> {
+  rows = @patch_rows().filter(row => row[6] != "imposed")
+  List.filled_by(fault_count, fault => {
+    rows.filter(row => row[0] == "{fault}").sum(row => number_in(row[7]).abs() * number_in(row[5]))
+  })
+}
+
+test "a fault is called unsettled just if a run with half the patch length shows it" (seed: u32) {
+  var rng = random.new(seed)
+  origin = Vector { x: 0.0, y: 0.0 }
+  var traces: List<List<Vector>> = [[origin.ahead(-6.0, 0.0), origin]]
+  for bearing in [-1.2, -0.2, 0.8, 1.8] {
+    angle = bearing + 0.6 * rng.float()
+    start = origin.ahead(if rng.chance(0.5) { 0.0 } else { 6.0 * rng.float() }, angle)
+    end = start.ahead(0.3 + 4.0 * rng.float(), angle)
+    traces.push(if rng.chance(0.5) { [start, end] } else { [end, start] })
+  }
+
+  length_km = 0.5 + rng.float()
+  results = results_for(traces, length_km)
+  (given, halved) = (results.totals(5), results_for(traces, length_km / 2.0).totals(5))
+  unsettled = List.filled_by(5, at => at).filter(at => {
+    min(given[at], halved[at]) < 0.9 * max(given[at], halved[at])
+      and 100.0 * (given[at] - halved[at]).abs() > max(given.sum(), halved.sum())
+  })
+
+  warned = results.warnings.filter(warning => warning.contains("settled"))
+  expect warned.size == unsettled.size
+  for at, fault in unsettled {
+    expect warned[at].contains("\"{fault}\"")
+    numbers = warned[at].words().filter_map(word => word.to_float())
+    expect numbers.size == 2
+    for column, total in [given[fault], halved[fault]] {
+      expect (numbers[column] - total).abs() <= 0.005 * total  // It's given to three digits.
     }
   }
 }
