@@ -12,6 +12,7 @@ None.
 6. Slips and stresses are those of antiplane elasticity, with the right signs and units. The stresses that are reported come from the slips that are reported.
 7. A model that's refused, or that has no answer, leaves no results.
 8. A model with no end to join is solved just as it's listed.
+9. The check of resolution only adds warnings. It never changes the four files, the summary or the exit code.
 
 ## Other rules
 - Coordinates are rounded to the millimeter, and must be within 100,000 km of the origin. Crossings are judged exactly on the rounded and joined points.
@@ -29,6 +30,7 @@ None.
 - A patch that's exactly at its strength, and needs no slip to stay there, is stuck.
 - A closed ring of faults with little or no strength may have no answer, and exit with 4, since nothing holds the block inside it. Where a block could rest in several places, it's left where it first comes to rest as it creeps.
 - Coarse patches are warned of, and never refused. That warning is given when another patch's end is within 0.4 of a patch's length from its center, or within 0.2 of it from one of its ends with a gap between them. An imposed patch never gets it.
+- The warnings about resolution come after the others, and give totals to three significant digits.
 - A map point near a patch's end is blank whether or not the patch slipped.
 - By default the map goes beyond the faults on every side, by a fifth of their longer extent.
 - If a bent trace is imposed whole, the map's planes are parallel to the line from its first point to its last.

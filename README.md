@@ -47,9 +47,23 @@ Points are rounded to the millimeter. An end that's then within 2 mm of another 
 - **Signs.** Looking along a trace from its first point, slip is positive if the left side moves toward +z relative to the right. A patch's shear stress is positive if it drives positive slip. So on a trace drawn toward +x, it's the yz stress.
 - **Strength** is cohesion + friction × normal stress. Antiplane slip doesn't change the normal stress, so strength is constant. A sliding patch ends at its strength, and a stuck one at or below it, to within 1 Pa. Imposed patches ignore their strength.
 - **The map's Coulomb change** is the change in shear stress on planes parallel to the imposed segment, in the sense of its slip. It includes the slip that was triggered. For a fault at another angle, read `shear_change_mpa` in patches.csv.
-- **Resolution.** The error in slip shrinks with the patch length, so halve that to see whether an answer has settled. Keep patches shorter than the gap between faults. Where they're much longer, or at a branch sharper than about 10°, you may get a warning, exit code 4, or a poor answer with neither. Shorter patches are the remedy, though a branch sharper than 6° keeps its warning. Weak faults around a block need short patches too.
+- **Resolution.** The error in slip shrinks with the patch length, and the command [checks whether it has settled](#has-the-answer-settled). Keep patches shorter than the gap between faults. Where they're much longer, or at a branch sharper than about 10°, you may get a warning, exit code 4, or a poor answer with neither. Shorter patches are the remedy, though a branch sharper than 6° keeps its warning. Weak faults around a block need short patches too.
 
 Time grows as the cube of the number of sliding patches. On four cores, 1,800 take a quarter of a second, and 11,000 take a minute and 1 GB. Weak faults that slide all around a block are slower, at up to 20 seconds for 2,000. In case the patch length is a typo, a model of more than 20,000 patches is refused unless you raise `--max-patches`.
+
+## Has the answer settled?
+The command also solves the model with half of `patch_length_km`. That second answer is never written, and `--max-patches` doesn't apply to it.
+
+A fault's total is the sum of |slip| × length over its patches that aren't imposed. The fault gets a warning, with both totals, if they differ by more than 10% of the larger, and also by more than 1% of the larger of the two answers' sums over all faults. Shorten `patch_length_km` until the warning goes.
+
+If more than 1,000 patches slide in the first answer, there's no second. Then, or if the second finds no equilibrium, a warning says that the resolution is unchecked.
+
+No warning doesn't mean that the answer is right. The check can miss:
+- Segments, or stretches between junctions, that are already no longer than half a patch. They're one patch in both answers. So for a trace with closely spaced points, make the patches shorter than that spacing.
+- Slip that changes by under 10% at each halving, but goes on changing. The second answer may itself be far from settled.
+- A fault whose change is small beside the slip on all the others.
+- Slip that moves along a fault, or changes its sign or its peak, while the total stays the same.
+- A stretch that should slide, but is too short for the patches of either answer.
 
 ## How sure it is
 **Proved,** for any run that gives results
@@ -64,6 +78,7 @@ Time grows as the cube of the number of sliding patches. On four cores, 1,800 ta
 
 **Proved** of every run
 - Nothing is written until the model has been accepted and solved. All that's saved is those results, each under its own name, and a run that succeeds has saved all four. No file is saved until the system has said that it isn't the model.
+- The check of resolution can't refuse a model or leave it unsolved, and the four files and the summary are made from the first answer.
 
 **Checked on every run,** with a proof that no results can skip the check
 - The patches of the named fault and segment are labeled imposed and have the given slip, and no others are. No other patch is above its own fault's strength. Each sliding patch is at that strength, and has slipped the way that it's pushed. Stresses are compared to within 1 Pa.
@@ -73,6 +88,7 @@ Time grows as the cube of the number of sliding patches. On four cores, 1,800 ta
 - How far a block moves when faults slide all around it. That changes no stress, so the check above can't see it.
 - That a patch which needs no slip is labeled stuck, even at its strength.
 - The elastic formulas and their units, against the gradient of the displacement.
+- Which faults are called unsettled, against two runs of random faults, one with half the patch length.
 - The limits on numbers, the messages, the warnings and the exit codes.
 - That each file is the old one or the new one, and whole, after a kill, a power loss or a failing disk.
 - test/run.py recomputes the stresses in the built program's files with formulas of its own, and checks both pictures against the tables.

@@ -32,6 +32,11 @@ fn expect_numbers(cells: [Text], expected: [F64]) {
   }
 }
 
+fn unsettled_warning(name: Str, given: F64, halved: F64) -> Text {
+  "faultslip: warning: the slip on \"{name}\" hasn't settled: slip times length is {given} m·km, "
+    + "but {halved} with patches half as long; shorten patch_length_km\n"
+}
+
 // A meter of slip changes the stress by -30 / pi on its own patch, 10 / pi on the next, and 2 / pi
 // on the one after. The second patch slips until it's back down to 5 MPa.
 const second_slip_m = (4.0 + 10.0 / pi - 5.0) / (30.0 / pi)
@@ -44,7 +49,8 @@ test "a model that can be solved by hand" with scenarios {
       B, east        0        0      1              0
 
       """
-    expect run_command("model.json out") == CommandResult { stdout: summary }
+    expect run_command("model.json out")
+      == CommandResult { stdout: summary, stderr: unsettled_warning("野島", 0.457, 0.586) }
 
     rows = read_table("out/patches.csv")
     expect rows.map(row => row[..7].join("|")) == [
@@ -108,10 +114,10 @@ test "patches that are too coarse for a gap get a warning, until they're shorten
     ran = run_command("model.json out")
     expect ran.exit_code == 0
     expect ran.stderr.starts_with(`faultslip: warning: the patches of "野島" are too coarse`)
-    expect ran.stderr.count("\n") == 1
+    expect ran.stderr.cut('\n').1 == unsettled_warning("野島", 0.457, 0.586)
 
     write_file("model.json", close.replace(`"patch_length_km": 2`, `"patch_length_km": 1`))
-    expect run_command("model.json out").stderr == ""
+    expect run_command("model.json out").stderr == unsettled_warning("野島", 0.586, 0.654)
   })
 }
 
@@ -231,10 +237,29 @@ test "slip that hasn't settled is warned of, and is still what's reported" with 
   with_model(sharp_branch, () => {
     ran = run_command("model.json out")
     expect_summary(ran, ["Main 28 16 0 2", "Branch 0 11 0 1.326"])
-    expect ran.stderr.lines().has(
-      `faultslip: warning: the slip on "Branch" hasn't settled: slip times length is 2.6 m·km, `
-        + "but 1.54 with patches half as long; shorten patch_length_km"
-    )
+    expect ran.stderr
+      == unsettled_warning("Main", 2.24, 3.64) + unsettled_warning("Branch", 2.6, 1.54)
+  })
+}
+
+test "the limit on patches doesn't apply to the second answer" with scenarios {
+  with_model(sharp_branch, () => {
+    expect run_command("model.json out --max-patches 55") == run_command("model.json out")
+  })
+}
+
+test "a second answer that isn't found only adds a warning" with scenarios {
+  sharp = row_of_three.replace("[[4, 0], [6, 0]]", "[[3, 0], [1, 0.3]]")
+  with_model(sharp, () => {
+    ran = run_command("model.json out")
+    expect_summary(ran, ["野島 1 2 0 1", "B, east 0 0 2 0"])
+    expect ran.stderr
+      == "faultslip: warning: the resolution is unchecked, since no stable equilibrium was found "
+        + "with patches half as long\n"
+    expect read_table("out/patches.csv").size == 6
+
+    write_file("model.json", sharp.replace(`"patch_length_km": 2`, `"patch_length_km": 1`))
+    expect run_command("model.json out").exit_code == 4
   })
 }
 

@@ -4,6 +4,7 @@ import ./map_picture
 import ./model
 import ./patches
 import ./profile_picture
+import ./resolution
 import ./solution { Solution }
 import ./stress_map { StressMap }
 import ./tables
@@ -37,6 +38,8 @@ fn solve(source: [u8], max_patches: Int) -> Solution {
 }
 
 pub fn run(source: [u8], max_patches: Int) -> Results {
+  // Nothing that comes after the first answer, such as the check of resolution, can fail the run.
+  claim succeeds == (solve(source, max_patches) returns _)
   claim if succeeds {
     solve(source, max_patches) returns solved and result == report(solved)
   }
@@ -67,6 +70,6 @@ fn report(solved: Solution) -> Results {
       ResultFile { name: "stress_map.svg", contents: map_picture.draw(map, faults) },
     ],
     summary: tables.summary(faults),
-    warnings: warnings.find(given, problem),
+    warnings: warnings.find(given, problem) + resolution.warnings(solved),
   }
 }

@@ -19,7 +19,7 @@ FAULTS = {
 PENS = {"#f0b400": "imposed", "#00a067": "sliding", "#222222": "stuck"}
 
 
-def run(patch_length_km, points):
+def run(patch_length_km, points, stderr=b""):
     model = {
         "shear_modulus_gpa": MODULUS_GPA,
         "patch_length_km": patch_length_km,
@@ -31,7 +31,7 @@ def run(patch_length_km, points):
     with open("model.json", "w") as file:
         json.dump(model, file)
     ran = subprocess.run([os.environ["PROGRAM"], "model.json", "out"], capture_output=True)
-    assert (ran.returncode, ran.stderr) == (0, b""), ran
+    assert (ran.returncode, ran.stderr) == (0, stderr), ran
     for picture in ["slip_profiles.svg", "stress_map.svg"]:
         labels = [element.text for element in xml.etree.ElementTree.parse("out/" + picture).iter()]
         assert all(name in labels for name in FAULTS), picture
@@ -166,7 +166,7 @@ check_map_picture(coarse, points)
 check_profiles(coarse)
 
 # A large model, of which a sample is checked. Shorter patches should change the answer only a little.
-fine, points = run(0.015, 601)
+fine, points = run(0.015, 601, b"faultslip: warning: the resolution is unchecked, since more than 1,000 patches slide\n")
 assert len(fine) > 5000 and len(points) == 601 * 201
 for patch in fine[::29]:
     check_patch(patch, fine)
