@@ -277,6 +277,37 @@ test "by default, more than 20,000 patches are refused" with scenarios {
   })
 }
 
+fn two_faults(map: Str) -> Text {
+  """
+    \{
+      "patch_length_km": 0.5,
+      "background": \{ "shear_xz_mpa": 0, "shear_yz_mpa": 11, "normal_mpa": 20 },
+      "faults": [
+        \{ "name": "Main", "trace_km": [[-10, 0], [0, 0]], "friction": 0.6 },
+        \{ "name": "Next", "trace_km": [[1, 1], [9, 1]], "friction": 0.56 }
+      ],
+      "imposed": \{ "fault": "Main", "segment": 1, "slip_m": 1 },
+      "map": \{ {map} }
+    }
+    """
+}
+
+const long_thin_map = `"x_km": [-10, 10], "y_km": [3, 3.01], "points": 2002`
+
+fn map_refusal(points: Int, limit: Int) -> CommandResult {
+  failure(
+    1,
+    "map.points is {points}, which is more than {limit}; lower it or raise --max-map-points",
+  )
+}
+
+test "by default, more than 2,001 map points are refused, and nothing is written" with scenarios {
+  with_model(two_faults(long_thin_map), () => {
+    expect run_command("model.json out") == map_refusal(2002, 2001)
+    expect read_file("out/patches.csv") is none
+  })
+}
+
 test "a ring with no strength can't hold what pushes it" with scenarios {
   ring = `[[3, 1], [6, 1], [3, 3], [3, 1]], "friction": 0`
   with_model(
