@@ -4,15 +4,17 @@
 import cli
 import io
 import system
-import ./study { ResultFile }
+import ./study { Limits, ResultFile }
 
 type PatchLimit = Int where it >= 1
+type MapLimit = Int where it >= 2
 
 // Solves which patches of neighboring faults stick or slide after an imposed slip.
 data Options {
   model: cli.File,  // the faults, the background stress and the imposed slip, as JSON
   out: cli.File,  // the folder for the results, which is made if it's missing
   max_patches: PatchLimit = 20_000,  // refuse more, in case the patch length is a typo
+  max_map_points: MapLimit = 2001,  // refuse a larger map.points, in case it's a typo
 }
 
 Options is cli.Cli { model as "MODEL", out as "OUT" }
@@ -77,7 +79,8 @@ fn run(options: Options) {
   }
 
   source = io.read(options.model.path()) catch e { fail Stop { exit: :misused, message: "{e}" } }
-  results = study.run(source, options.max_patches) catch failure {
+  limits = Limits { patches: options.max_patches, map_points: options.max_map_points }
+  results = study.run(source, limits) catch failure {
     fail match failure {
       :refused(message) => Stop { exit: :refused, message }
       :unsolved(message) => Stop { exit: :unsolved, message }

@@ -1,4 +1,5 @@
 import math { pi }
+import random
 
 // One patch slips, from (-2, 0) to (2, 0). A short one that's too strong to slip is above it.
 const sample = """
@@ -100,4 +101,20 @@ test "a range that's backward or empty, or a single point, is refused" {
     sample.replace("[-4, 4]", each("[4, -4]", "[4, 4]"))
   ) fails model.InvalidModel { .. }
   expect model.parse(sample.replace("41", "1")) fails model.InvalidModel { .. }
+}
+
+fn random_range(edit rng: random.Rng) -> Range? {
+  if rng.chance(0.2) { return none }
+  low = -1000.0 * rng.float()
+  (low, low + F64(10).pow(15.0 * rng.float() - 6.0))
+}
+
+test "whatever its ranges, the map has `points` along one side, and no more along the other" (
+  points: model.PointCount,
+  seed: u32,
+) {
+  var rng = random.new(seed)
+  options = MapOptions { x_km: random_range(edit rng), y_km: random_range(edit rng), points }
+  (x, y) = axes(options, patches.divide(model.parse(sample).network, 4.0, 2))
+  expect max(x.count, y.count) == points
 }

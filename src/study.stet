@@ -10,6 +10,9 @@ import ./stress_map { StressMap }
 import ./tables
 import ./warnings
 
+// The most work that a model may ask for, in case it has a typo.
+pub data Limits { patches: Int, map_points: Int }
+
 pub data ResultFile { name: Text, contents: Text }
 pub data Results { files: List<ResultFile>, summary: Text, warnings: List<Text> }
 
@@ -19,16 +22,16 @@ pub type Failure = refused(Text) | unsolved(Text)
 const unsolved_advice = "shorten patch_length_km where faults run close together or meet at a "
   + "sharp angle, and give a closed ring of faults some strength"
 
-fn solve(source: [u8], max_patches: Int) -> Solution {
+fn solve(source: [u8], limits: Limits) -> Solution {
   claim if succeeds {
     model.parse(source) returns given and identical(result.model, given)
   }
 
   given = model.parse(source) catch e { fail Failure.refused(e.message) }
-  Solution(given, max_patches) catch e {
+  Solution(given, limits.patches) catch e {
     fail match e {
       patches.TooManyPatches(_) => Failure.refused(
-        "there would be more than {max_patches} patches; raise patch_length_km or --max-patches"
+        "there would be more than {limits.patches} patches; raise patch_length_km or --max-patches"
       )
       solution.Unsolved(unsolved) => Failure.unsolved(
         "no stable equilibrium was found on \"{unsolved.fault_name}\"; {unsolved_advice}"
@@ -37,14 +40,18 @@ fn solve(source: [u8], max_patches: Int) -> Solution {
   }
 }
 
-pub fn run(source: [u8], max_patches: Int) -> Results {
+pub fn run(source: [u8], limits: Limits) -> Results {
   // Nothing that comes after the first answer, such as the check of resolution, can fail the run.
-  claim succeeds == (solve(source, max_patches) returns _)
+  claim succeeds == (solve(source, limits) returns _)
   claim if succeeds {
-    solve(source, max_patches) returns solved and result == report(solved)
+    solve(source, limits) returns solved and result == report(solved)
   }
 
-  report(solve(source, max_patches))
+  // No model is solved, and no map is made, unless the map is within the limit.
+  claim before Solution.new(given, _) { given.map.points <= limits.map_points }
+  claim before StressMap.new(solved) { solved.model.map.points <= limits.map_points }
+
+  report(solve(source, limits))
 }
 
 // Every file shows the same solution, and both of the map's files show the same map.

@@ -42,7 +42,7 @@ test "extreme values give finite results, or a failure that says why" (
     }
     """
 
-  results = run(source, 50) catch failure {
+  results = run(source, Limits { patches: 50, map_points: 4 }) catch failure {
     match failure {
       :refused(message) => expect message.starts_with("there would be more than 50 patches")
       // Only stresses too large for a float to hold to a pascal may go unsolved here.
@@ -80,7 +80,7 @@ fn results_for(traces: [List<Vector>], patch_length_km: F64 = 1.0) -> Results {
     }
     """
 
-  run(source, 100)
+  run(source, Limits { patches: 100, map_points: 2 })
 }
 
 fn Results.patch_rows(self) -> List<List<Text>> { copy csv.rows(@files[0].contents, ',')[1..] }
