@@ -32,6 +32,7 @@ None.
 - Coarse patches are warned of, and never refused. That warning is given when another patch's end is within 0.4 of a patch's length from its center, or within 0.2 of it from one of its ends with a gap between them. An imposed patch never gets it.
 - The warnings about resolution come after the others, and give totals to three significant digits.
 - A map point near a patch's end is blank whether or not the patch slipped.
+- The map's `points` is at most 1e9, however high `--max-map-points` is.
 - By default the map goes beyond the faults on every side, by a fifth of their longer extent.
 - If a bent trace is imposed whole, the map's planes are parallel to the line from its first point to its last.
 - Each slip profile has a scale of its own. The map's colors are logarithmic, and their scale follows the results.

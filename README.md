@@ -51,6 +51,8 @@ Points are rounded to the millimeter. An end that's then within 2 mm of another 
 
 Time grows as the cube of the number of sliding patches. On four cores, 1,800 take a quarter of a second, and 11,000 take a minute and 1 GB. Weak faults that slide all around a block are slower, at up to 20 seconds for 2,000. In case the patch length is a typo, a model of more than 20,000 patches is refused unless you raise `--max-patches`.
 
+The map's memory and files grow as the square of its `points`. So a model whose `points`, given or default, is above 2,001 is refused before it's solved. `--max-map-points N` sets another limit, of at least 2.
+
 ## Has the answer settled?
 The command also solves the model with half of `patch_length_km`. That second answer is never written, and `--max-patches` doesn't apply to it.
 
@@ -78,6 +80,7 @@ No warning doesn't mean that the answer is right. The check can miss:
 
 **Proved** of every run
 - Nothing is written until the model has been accepted and solved. All that's saved is those results, each under its own name, and a run that succeeds has saved all four. No file is saved until the system has said that it isn't the model.
+- No model is solved or mapped if its `points` is above `--max-map-points`. That the grid has no more than `points` along either side is only tested.
 - The check of resolution can't refuse a model or leave it unsolved, and the four files and the summary are made from the first answer.
 
 **Checked on every run,** with a proof that no results can skip the check

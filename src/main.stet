@@ -64,6 +64,8 @@ fn run(options: Options) {
     any io.read(path, _) returned contents { path == options.model.path() and contents == source }
   }
 
+  claim before study.run(_, given) { given.map_points == options.max_map_points }
+
   // What's saved is one of the results, under its own name, and a run that succeeds saves them all.
   claim before io.save(path, contents, _) {
     any study.run(_, _) returned results {

@@ -302,9 +302,32 @@ fn map_refusal(points: Int, limit: Int) -> CommandResult {
 }
 
 test "by default, more than 2,001 map points are refused, and nothing is written" with scenarios {
-  with_model(two_faults(long_thin_map), () => {
-    expect run_command("model.json out") == map_refusal(2002, 2001)
+  (map, points) = each((long_thin_map, 2002), (`"points": 1000000000`, 1_000_000_000))
+  with_model(two_faults(map), () => {
+    expect run_command("model.json out") == map_refusal(points, 2001)
     expect read_file("out/patches.csv") is none
+  })
+}
+
+test "the option is named even for more than a billion map points" with scenarios {
+  with_model(two_faults(`"points": ` + each("1000000001", "9223372036854775807")), () => {
+    ran = run_command("model.json out")
+    expect ran.exit_code == 1 and ran.stderr.contains("--max-map-points")
+  })
+}
+
+test "the limit on map points can be raised" with scenarios {
+  with_model(two_faults(long_thin_map), () => {
+    ran = run_command("--max-map-points 2002 model.json out")
+    expect_summary(ran, ["Main 20 0 0 1", "Next 0 16 0 0.1754"])
+  })
+}
+
+test "the limit on map points applies to the default too, and is at least 2" with scenarios {
+  with_model(two_faults(""), () => {
+    expect run_command("model.json out --max-map-points 200") == map_refusal(201, 200)
+    expect run_command("model.json out --max-map-points 2") == map_refusal(201, 2)
+    expect run_command("model.json out --max-map-points 1").exit_code == 2
   })
 }
 

@@ -32,7 +32,8 @@ data ImposedEntry { fault: Name, segment: Int?, slip_m: Signed }
 pub type Range = (F64, F64)
   where -1e9 <= it.0 and it.0 + 1e-7 <= it.1 <= 1e9, "must be [low, high], within 1e9 km"
 
-pub type PointCount = Int where 2 <= it <= 1_000_000_000
+pub type PointCount = Int
+  where 2 <= it <= 1_000_000_000, "must be from 2 to --max-map-points, and at most 1e9"
 
 // `points` is how many the map has along its longer side.
 pub data MapOptions { x_km: Range?, y_km: Range?, points: PointCount = 201 }

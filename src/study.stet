@@ -28,6 +28,13 @@ fn solve(source: [u8], limits: Limits) -> Solution {
   }
 
   given = model.parse(source) catch e { fail Failure.refused(e.message) }
+  if given.map.points > limits.map_points {
+    fail Failure.refused(
+      "map.points is {given.map.points}, which is more than {limits.map_points}; "
+        + "lower it or raise --max-map-points"
+    )
+  }
+
   Solution(given, limits.patches) catch e {
     fail match e {
       patches.TooManyPatches(_) => Failure.refused(
