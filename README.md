@@ -51,10 +51,10 @@ Points are rounded to the millimeter. An end that's then within 2 mm of another 
 
 Time grows as the cube of the number of sliding patches. On four cores, 1,800 take a quarter of a second, and 11,000 take a minute and 1 GB. Weak faults that slide all around a block are slower, at up to 20 seconds for 2,000. In case the patch length is a typo, a model of more than 20,000 patches is refused unless you raise `--max-patches`.
 
-The map's memory and files grow as the square of its `points`. So a model whose `points`, given or default, is above 2,001 is refused before it's solved. `--max-map-points N` sets another limit, of at least 2.
+The map's memory and files grow as the square of its `points`, to about 500 MB and 300 MB for a square map of 2,001. So a model whose `points`, given or default, is above 2,001 is refused before it's solved. `--max-map-points N` sets another limit, of at least 2.
 
 ## Has the answer settled?
-The command also solves the model with half of `patch_length_km`. That second answer is never written, and `--max-patches` doesn't apply to it.
+The command also solves the model with half of `patch_length_km`. That second answer is never written, and `--max-patches` doesn't apply to it. It can take eight times as long as the first.
 
 A fault's total is the sum of |slip| × length over its patches that aren't imposed. The fault gets a warning, with both totals, if they differ by more than 10% of the larger, and also by more than 1% of the larger of the two answers' sums over all faults. Shorten `patch_length_km` until the warning goes.
 
