@@ -19,7 +19,7 @@ FAULTS = {
 PENS = {"#f0b400": "imposed", "#00a067": "sliding", "#222222": "stuck"}
 
 
-def run(patch_length_km, points, stderr=b""):
+def solve(patch_length_km, points, stderr=b""):
     model = {
         "shear_modulus_gpa": MODULUS_GPA,
         "patch_length_km": patch_length_km,
@@ -32,6 +32,10 @@ def run(patch_length_km, points, stderr=b""):
         json.dump(model, file)
     ran = subprocess.run([os.environ["PROGRAM"], "model.json", "out"], capture_output=True)
     assert (ran.returncode, ran.stderr) == (0, stderr), ran
+
+
+def run(patch_length_km, points, stderr=b""):
+    solve(patch_length_km, points, stderr)
     for picture in ["slip_profiles.svg", "stress_map.svg"]:
         labels = [element.text for element in xml.etree.ElementTree.parse("out/" + picture).iter()]
         assert all(name in labels for name in FAULTS), picture
@@ -175,3 +179,8 @@ for point in points[::997]:
 for fault in FAULTS:
     assert math.isclose(potency(coarse, fault), potency(fine, fault), rel_tol=0.05), fault
 assert potency(fine, "stepover") > 0 > potency(fine, "splay") and potency(fine, "shadowed") == 0
+
+# The most map points that are allowed by default.
+solve(0.27, 2001)
+with open("out/stress_map.csv", "rb") as file:
+    assert sum(1 for _ in file) == 1 + 2001 * 668
