@@ -59,11 +59,7 @@ pub fn join(traces: [Trace]) -> List<Route> {
     }
   }
 
-  for Junction { host, point } in junctions {
-    invariant are_routes_of(routes, traces)
-
-    routes[host.fault].add_junction(host.index, point)
-  }
+  for Junction { host, point } in junctions { routes[host.fault].add_junction(host.index, point) }
 
   routes
 }

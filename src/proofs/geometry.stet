@@ -186,6 +186,8 @@ proof fn foot_is_near(segment: Segment, point: Point) {
   spec (x, y) = segment.at(part, whole)
   prove x - point.x * whole == dy * side and y - point.y * whole == -dx * side
   scaled_normal_is_short(dx, dy, side, whole)
+
+  // So the foot of the perpendicular is the spot that's within 2 mm.
   prove is_within_2_mm_at(from, to, point, Fraction { part, whole })
 }
 
@@ -194,5 +196,6 @@ proof fn scaled_normal_is_short(dx: Int, dy: Int, side: Int, whole: Int) {
 
   claim is_within(dy * side, -dx * side, 2 * whole)
 
+  // This is its squared length, which is then at most (2 * whole) squared.
   prove (dy * side) * (dy * side) + (dx * side) * (dx * side) == side * side * whole
 }
