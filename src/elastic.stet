@@ -1,14 +1,25 @@
-// Antiplane elasticity in an unbounded, uniform solid. Slip is along z, out of the plane, and is
-// positive if the left side of a patch moves toward +z relative to the right side.
+// Antiplane elasticity in a uniform solid. Slip is along z, out of the plane, and is positive if
+// the left side of a patch moves toward +z relative to the right side.
 //
 // Gigapascals times meters over kilometers are megapascals, so no unit needs converting.
 import math { tau }
 import ./patches { Patch }
 import ./vector { Vector }
 
+// With a surface, the solid is the half-space below y = 0. Otherwise it's unbounded.
+pub data Solid { shear_modulus_gpa: F64, has_surface: Bool }
+
 // Returns the shear stress (xz, yz) in MPa that a meter of slip on the patch causes at the point.
+pub fn stress_per_meter(patch: Patch, point: Vector, solid: Solid) -> Vector {
+  direct = unbounded_stress(patch, point, solid.shear_modulus_gpa)
+  if not solid.has_surface { return direct }
+
+  // A free surface acts as the patch's mirror image, whose field is the mirror image of its own.
+  direct.plus(unbounded_stress(patch, point.mirrored(), solid.shear_modulus_gpa).mirrored())
+}
+
 // Uniform slip is a pair of opposite screw dislocations at the patch's ends, where it's singular.
-pub fn stress_per_meter(patch: Patch, point: Vector, shear_modulus_gpa: F64) -> Vector {
+fn unbounded_stress(patch: Patch, point: Vector, shear_modulus_gpa: F64) -> Vector {
   swirl(point.minus(patch.end))
     .minus(swirl(point.minus(patch.start)))
     .times(shear_modulus_gpa / tau)
@@ -19,65 +30,59 @@ fn swirl(offset: Vector) -> Vector { offset.turned_left().times(1.0 / offset.dot
 
 // Returns the shear stress in MPa at the receiver's center, in the sense that drives positive slip
 // there, for a meter of slip on the source.
-pub fn shear_per_meter(source: Patch, receiver: Patch, shear_modulus_gpa: F64) -> F64 {
-  stress_per_meter(source, receiver.center(), shear_modulus_gpa).dot(receiver.normal())
+pub fn shear_per_meter(source: Patch, receiver: Patch, solid: Solid) -> F64 {
+  stress_per_meter(source, receiver.center(), solid).dot(receiver.normal())
 }
 
 // The stress change at a point is the sum over every patch that slipped, taken in order.
-pub spec fn stress_from(
-  patches: [Patch],
-  slips_m: [F64],
-  point: Vector,
-  modulus_gpa: F64,
-) -> Vector {
+pub spec fn stress_from(patches: [Patch], slips_m: [F64], point: Vector, solid: Solid) -> Vector {
   if patches.is_empty() or slips_m.is_empty() { return Vector { x: 0.0, y: 0.0 } }
   (patch, slip_m) = (patches[patches.size - 1], slips_m[slips_m.size - 1])
-  earlier =
-    stress_from(patches[..patches.size - 1], slips_m[..slips_m.size - 1], point, modulus_gpa)
+  earlier = stress_from(patches[..patches.size - 1], slips_m[..slips_m.size - 1], point, solid)
   if slip_m == 0.0 { return earlier }
-  earlier.plus(stress_per_meter(patch, point, modulus_gpa).times(slip_m))
+  earlier.plus(stress_per_meter(patch, point, solid).times(slip_m))
 }
 
 // The stress change that some slip causes throughout the plane.
-pub type Field { slipped: List<(Patch, F64)>, shear_modulus_gpa: F64 }
+pub type Field { slipped: List<(Patch, F64)>, solid: Solid }
 
-pub fn Field.new(patches: [Patch], slips_m: [F64], shear_modulus_gpa: F64) -> Field {
+pub fn Field.new(patches: [Patch], slips_m: [F64], solid: Solid) -> Field {
   require slips_m.size == patches.size
 
   claim every point: Vector {
-    identical(result.stress_at(point), stress_from(patches, slips_m, point, shear_modulus_gpa))
+    identical(result.stress_at(point), stress_from(patches, slips_m, point, solid))
   }
 
   var slipped = List<(Patch, F64)>()
   for at, slip_m in slips_m {
     invariant every point: Vector {
       identical(
-        total_of(slipped, point, shear_modulus_gpa),
-        stress_from(patches[..at], slips_m[..at], point, shear_modulus_gpa),
+        total_of(slipped, point, solid),
+        stress_from(patches[..at], slips_m[..at], point, solid),
       )
     }
 
     if slip_m != 0.0 { slipped.push((patches[at], slip_m)) }
   }
 
-  Field { slipped, shear_modulus_gpa }
+  Field { slipped, solid }
 }
 
 pub fn Field.stress_at(self, point: Vector) -> Vector {
-  claim identical(result, total_of(@slipped, point, @shear_modulus_gpa))
+  claim identical(result, total_of(@slipped, point, @solid))
 
   var total = Vector { x: 0.0, y: 0.0 }
   for (patch, slip_m) in @slipped {
-    total = total.plus(stress_per_meter(patch, point, @shear_modulus_gpa).times(slip_m))
+    total = total.plus(stress_per_meter(patch, point, @solid).times(slip_m))
   }
 
   total
 }
 
-spec fn total_of(slipped: [(Patch, F64)], point: Vector, modulus_gpa: F64) -> Vector {
+spec fn total_of(slipped: [(Patch, F64)], point: Vector, solid: Solid) -> Vector {
   (patch, slip_m) = slipped.last() else return Vector { x: 0.0, y: 0.0 }
-  total_of(slipped[..slipped.size - 1], point, modulus_gpa)
-    .plus(stress_per_meter(patch, point, modulus_gpa).times(slip_m))
+  total_of(slipped[..slipped.size - 1], point, solid)
+    .plus(stress_per_meter(patch, point, solid).times(slip_m))
 }
 
 pub fn Field.shear_on(self, patch: Patch) -> F64 { @stress_at(patch.center()).dot(patch.normal()) }

@@ -4,19 +4,19 @@
 // strength, and corrects the guess until no patch objects (block principal pivoting). Where that
 // doesn't settle, it lets the faults creep toward the answer, in steps that do.
 import parallel
-import ./elastic { Field }
+import ./elastic { Field, Solid }
 import ./friction { Condition, State }
 import ./linear
 import ./model { Model }
 import ./patches { Patch }
 import ./vector { Vector }
 
-pub data Problem { patches: List<Patch>, conditions: List<Condition>, shear_modulus_gpa: F64 }
+pub data Problem { patches: List<Patch>, conditions: List<Condition>, solid: Solid }
   where conditions.size == patches.size
 
 // Each patch has the conditions that the model gives its own fault and segment.
 pub spec fn is_problem_of(problem: Problem, model: Model) -> Bool {
-  identical(problem.shear_modulus_gpa, model.shear_modulus_gpa)
+  identical(problem.solid.shear_modulus_gpa, model.shear_modulus_gpa)
     and every at, patch in problem.patches { is_condition_of(problem.conditions[at], patch, model) }
 }
 
@@ -47,7 +47,8 @@ pub fn Problem.new(model: Model, take patches: List<Patch>) -> Problem {
     initial_mpa: background.dot(patch.normal()),
   })
 
-  Problem { patches, conditions, shear_modulus_gpa: model.shear_modulus_gpa }
+  solid = Solid { shear_modulus_gpa: model.shear_modulus_gpa, has_surface: false }
+  Problem { patches, conditions, solid }
 }
 
 // What became of a patch, and the shear stress that it's left with.
@@ -68,7 +69,7 @@ spec fn shear_after(problem: Problem, slips_m: [F64], at: Int) -> F64 {
   require 0 <= at < problem.patches.size
 
   patch = problem.patches[at]
-  change = elastic.stress_from(problem.patches, slips_m, patch.center(), problem.shear_modulus_gpa)
+  change = elastic.stress_from(problem.patches, slips_m, patch.center(), problem.solid)
   problem.conditions[at].initial_mpa + change.dot(patch.normal())
 }
 
@@ -295,14 +296,14 @@ fn Problem.held_slips(self) -> List<F64> {
 
 // The stress in MPa that a patch sheds for each meter of its own slip.
 fn Problem.stiffness(self, at: Int) -> F64 {
-  -elastic.shear_per_meter(@patches[at], @patches[at], @shear_modulus_gpa)
+  -elastic.shear_per_meter(@patches[at], @patches[at], @solid)
 }
 
 fn Problem.shears_after(self, slips_m: [F64]) -> List<F64> {
   claim result.size == @patches.size
     and every at, shear_mpa in result { identical(shear_mpa, shear_after(self, slips_m, at)) }
 
-  field = Field(@patches, slips_m, @shear_modulus_gpa)
+  field = Field(@patches, slips_m, @solid)
   parallel.filled_by(
     @patches.size,
     at => @conditions[at].initial_mpa + field.shear_on(@patches[at]),
@@ -320,7 +321,7 @@ fn Problem.slips_for(self, guesses: [Guess], held_shears: [F64], drag: Drag) -> 
     excess_mpa = held_shears[at] - guesses[at].sign * @conditions[at].strength_mpa
     List.filled_by(moving.size + 1, column => {
       source = moving.get(column) else return excess_mpa + spring * drag.from_m[at]
-      relief = -elastic.shear_per_meter(@patches[source], @patches[at], @shear_modulus_gpa)
+      relief = -elastic.shear_per_meter(@patches[source], @patches[at], @solid)
       if source == at { relief + spring } else { relief }
     })
   })

@@ -214,7 +214,7 @@ fn relax(problem: Problem) -> (List<F64>, List<F64>) {
     pulls = [of.end, of.start].map(
       tip => ((y - tip.y).atan2(x - tip.x) - strike).cos() / (x - tip.x).hypot(y - tip.y)
     )
-    problem.shear_modulus_gpa / (2.0 * pi) * (pulls[0] - pulls[1])
+    problem.solid.shear_modulus_gpa / (2.0 * pi) * (pulls[0] - pulls[1])
   }))
 
   var slips = problem.conditions.map(condition => condition.imposed_m else 0.0)

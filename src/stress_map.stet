@@ -51,7 +51,7 @@ spec fn is_change_at(change: Change?, point: Vector, solved: Solution) -> Bool {
   not is_blank
     and identical(
       found.shear_mpa,
-      elastic.stress_from(patches, slips_m, point, solved.model.shear_modulus_gpa),
+      elastic.stress_from(patches, slips_m, point, solved.problem.solid),
     )
 }
 
@@ -82,7 +82,7 @@ pub fn StressMap.new(solved: Solution) -> StressMap {
 
   (model, problem) = (solved.model, solved.problem)
   slips_m = solved.outcomes.map(outcome => outcome.state.slip_m())
-  field = Field(problem.patches, slips_m, problem.shear_modulus_gpa)
+  field = Field(problem.patches, slips_m, problem.solid)
   receiver = receiver_normal(model, problem.patches)
   (x, y) = axes(model.map, problem.patches)
   rows = parallel.filled_by(y.count, row => List.filled_by(x.count, column => {
