@@ -17,6 +17,7 @@ pub data Problem { patches: List<Patch>, conditions: List<Condition>, solid: Sol
 // Each patch has the conditions that the model gives its own fault and segment.
 pub spec fn is_problem_of(problem: Problem, model: Model) -> Bool {
   identical(problem.solid.shear_modulus_gpa, model.shear_modulus_gpa)
+    and problem.solid.has_surface == (model.surface is not none)
     and every at, patch in problem.patches { is_condition_of(problem.conditions[at], patch, model) }
 }
 
@@ -47,7 +48,11 @@ pub fn Problem.new(model: Model, take patches: List<Patch>) -> Problem {
     initial_mpa: background.dot(patch.normal()),
   })
 
-  solid = Solid { shear_modulus_gpa: model.shear_modulus_gpa, has_surface: false }
+  solid = Solid {
+    shear_modulus_gpa: model.shear_modulus_gpa,
+    has_surface: model.surface is not none,
+  }
+
   Problem { patches, conditions, solid }
 }
 

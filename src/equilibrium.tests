@@ -1,6 +1,6 @@
 import math { pi }
 import random
-import ./model { Background, Fault, Imposed, MapOptions }
+import ./model { Background, Fault, Imposed, MapOptions, SurfaceOptions }
 import ./samples { Trace, network_in_km }
 
 // Slip is imposed on the first trace, and every fault has the same strength.
@@ -11,6 +11,7 @@ data Setup {
   shear_yz_mpa: F64 = 0.0,
   strength_mpa: F64 = 10.0,
   patch_length_km: F64 = 0.5,
+  has_surface: Bool = false,
 }
 
 fn Setup.problem(self) -> Problem {
@@ -26,6 +27,7 @@ fn Setup.problem(self) -> Problem {
     network: network_in_km(@traces),
     imposed: Imposed { fault: 0, segment: none, slip_m: @slip_m },
     map: MapOptions { x_km: none, y_km: none },
+    surface: if @has_surface { SurfaceOptions {} } else { none },
   }
 
   Problem(model, patches.divide(model.network, @patch_length_km, 10_000))
@@ -58,6 +60,22 @@ test "a crack with a uniform stress drop takes the textbook's ellipse, in any di
     }
 
     expect outcomes[at].state is :sliding(_)
+  }
+}
+
+test "a crack that breaks the surface slips as half of one that's twice as long" {
+  outcomes = solve(
+    Setup {
+      traces: [[(900.0, -1.0), (900.1, -1.0)], [(0.0, 0.0), (0.0, -5.0)]],
+      shear_xz_mpa: 13.0,
+      patch_length_km: 0.1,
+      has_surface: true,
+    }.problem()
+  )
+
+  for at in 1..=50 {
+    exact_m = 2.0 * 3.0 / 30.0 * 0.1 * gamma_ratio(50 + at) * gamma_ratio(51 - at)
+    expect outcomes[at].state.slip_m().is_near(exact_m, 1e-10)
   }
 }
 
@@ -211,10 +229,14 @@ fn relax(problem: Problem) -> (List<F64>, List<F64>) {
   influence = problem.patches.map(on => problem.patches.map(of => {
     (x, y) = ((on.start.x + on.end.x) / 2.0, (on.start.y + on.end.y) / 2.0)
     strike = (on.end.y - on.start.y).atan2(on.end.x - on.start.x)
-    pulls = [of.end, of.start].map(
+    images = [of.end, of.start].map(tip => Vector { x: tip.x, y: -tip.y })
+    pulls = [of.end, of.start, images[0], images[1]].map(
       tip => ((y - tip.y).atan2(x - tip.x) - strike).cos() / (x - tip.x).hypot(y - tip.y)
     )
-    problem.solid.shear_modulus_gpa / (2.0 * pi) * (pulls[0] - pulls[1])
+
+    // A dislocation's image in a free surface has the opposite sign.
+    of_images = if problem.solid.has_surface { pulls[3] - pulls[2] } else { 0.0 }
+    problem.solid.shear_modulus_gpa / (2.0 * pi) * (pulls[0] - pulls[1] + of_images)
   }))
 
   var slips = problem.conditions.map(condition => condition.imposed_m else 0.0)
@@ -265,6 +287,13 @@ fn random_setup(seed: u32) -> Setup {
 
 test "matches a slow model on random faults" (seed: u32) {
   expect_same_as_relaxing(random_setup(seed).problem())
+}
+
+test "matches a slow model on random faults under a surface" (seed: u32) {
+  setup = random_setup(seed)
+  var traces = setup.traces.map(trace => trace.map(((x, y)) => (x, -0.5 - y)))
+  traces.push([(-2.0, 0.0), (-1.0, -4.0)])
+  expect_same_as_relaxing(Setup { ..setup, traces, shear_yz_mpa: 0.0, has_surface: true }.problem())
 }
 
 test "a stuck patch stays stuck if its strength is lowered to the stress that it bears" (

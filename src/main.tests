@@ -396,3 +396,47 @@ test "whatever fails, each file is whole, and all are new if the run succeeded" 
     }
   })
 }
+
+// A vertical section. Slip is imposed on Main, and `others` are the faults that come after it.
+data Section {
+  background: Text = `"shear_xz_mpa": 11, "shear_yz_mpa": 0, "normal_mpa": 20`,
+  main_trace: Text = "[[0, 0], [0, -10]]",
+  others: List<Text> = [],
+  imposed: Text = `"slip_m": 1`,
+}
+
+fn Section.model(self) -> Text {
+  """
+    \{
+      "patch_length_km": 0.5,
+      "surface": \{},
+      "background": \{ {@background} },
+      "faults": [
+        \{ "name": "Main", "trace_km": {@main_trace}, "friction": 0.6 }
+        {@others.map(fields => ", \{ {fields} }").join("")}
+      ],
+      "imposed": \{ "fault": "Main", {@imposed} },
+      "map": \{ "points": 11 }
+    }
+    """
+}
+
+test "a trace that touches the surface at a bend is refused" with scenarios {
+  ridge = `"name": "Ridge", "trace_km": [[3, -4], [5, 0], [7, -4]], "friction": 0.6`
+  with_model(Section { others: [ridge] }.model(), () => {
+    expect run_command("model.json out") == failure(
+      1,
+      `"Ridge" touches the surface at a point that isn't an end; `
+        + "a trace may only reach y = 0 with its ends",
+    )
+    expect read_file("out/patches.csv") is none
+  })
+}
+
+test "a background that loads the surface is refused" with scenarios {
+  background = `"shear_xz_mpa": 11, "shear_yz_mpa": 3, "normal_mpa": 20`
+  with_model(Section { background }.model(), () => {
+    expect run_command("model.json out")
+      == failure(1, "background.shear_yz_mpa must be 0, since the surface is free")
+  })
+}

@@ -4,6 +4,7 @@ import ./friction { Strength }
 import ./geometry { Point }
 import ./junctions
 import ./network { Leg, Network, Trace }
+import ./surface
 
 // These ranges are far beyond any rock's. They keep every product in the formulas finite.
 pub type Signed = F64 where -1e9 <= it <= 1e9, "must be from -1e9 to 1e9"
@@ -38,6 +39,9 @@ pub type PointCount = Int
 // `points` is how many the map has along its longer side.
 pub data MapOptions { x_km: Range?, y_km: Range?, points: PointCount = 201 }
 
+// If a model has these, y = 0 is a free surface, with rock below it.
+pub data SurfaceOptions {}
+
 data ModelFile {
   shear_modulus_gpa: Positive = 30.0,
   patch_length_km: Positive,
@@ -45,6 +49,7 @@ data ModelFile {
   faults: List<FaultEntry>,
   imposed: ImposedEntry,
   map: MapOptions = MapOptions { x_km: none, y_km: none },
+  surface: SurfaceOptions?,
 }
 
 ModelFile is Json
@@ -66,6 +71,7 @@ pub data Model {
   network: Network,
   imposed: Imposed,
   map: MapOptions,
+  surface: SurfaceOptions?,
 }
 
 pub data InvalidModel { message: Text }
@@ -96,6 +102,15 @@ spec fn is_model_of(model: Model, file: ModelFile) -> Bool {
     and identical(model.shear_modulus_gpa, file.shear_modulus_gpa)
     and identical(model.patch_length_km, file.patch_length_km)
     and identical(model.map, file.map)
+    and identical(model.surface, file.surface)
+    and if model.surface is not none { is_half_space(model) }
+}
+
+// The background puts no load on the surface, and the joined traces and the map are under it.
+spec fn is_half_space(model: Model) -> Bool {
+  model.background.shear_yz_mpa == 0.0
+    and (every route in model.network.routes { surface.is_underground(route.points) })
+    and if model.map.y_km is some(range) { range.1 <= 0.0 }
 }
 
 spec fn is_fault_of(fault: Fault, entry: FaultEntry, background: Background) -> Bool {
@@ -126,7 +141,7 @@ fn ModelFile.to_model(self) -> Model {
   claim if succeeds { is_model_of(result, self) }
 
   check_names(@faults)
-  Model {
+  model = Model {
     shear_modulus_gpa: @shear_modulus_gpa,
     patch_length_km: @patch_length_km,
     background: @background,
@@ -134,6 +149,31 @@ fn ModelFile.to_model(self) -> Model {
     network: read_network(@faults),
     imposed: @imposed.resolve(@faults),
     map: @map,
+    surface: @surface,
+  }
+
+  if @surface is not none { check_half_space(model) }
+  model
+}
+
+fn check_half_space(model: Model) {
+  claim succeeds == is_half_space(model)
+
+  if model.background.shear_yz_mpa != 0.0 {
+    fail invalid("background.shear_yz_mpa must be 0, since the surface is free")
+  }
+
+  if model.map.y_km is some(range) and range.1 > 0.0 {
+    fail invalid("map.y_km can't go above 0, which is the surface")
+  }
+
+  for fault, route in model.network.routes {
+    if surface.breach_by(route.points) is some(breach) {
+      fail invalid(
+        "\"{model.faults[fault].name}\" {breach.description}; "
+          + "a trace may only reach y = 0 with its ends"
+      )
+    }
   }
 }
 

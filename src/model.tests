@@ -12,8 +12,8 @@ const sample = """
   """
 
 // Returns why the sample is refused once `from` has been changed to `to`.
-fn refusal(from: Str, to: Str) -> Text {
-  _ = parse(sample.replace(from, to)) catch e { return e.message }
+fn refusal(from: Str, to: Str, source: Str = sample) -> Text {
+  _ = parse(source.replace(from, to)) catch e { return e.message }
   "accepted"
 }
 
@@ -84,4 +84,56 @@ test "damaged input is read or refused, without a panic" (position: u16, new_byt
     expect not e.message.is_empty()
     return
   }
+}
+
+const section = """
+  \{
+    "patch_length_km": 0.5,
+    "surface": \{},
+    "background": \{ "shear_xz_mpa": 1, "shear_yz_mpa": 0, "normal_mpa": 20 },
+    "faults": [
+      \{ "name": "A", "trace_km": [[0, 0], [-8, -0.000001]], "friction": 0.5 },
+      \{ "name": "B", "trace_km": [[1, -2], [3, -2]], "friction": 0.25 }
+    ],
+    "imposed": \{ "fault": "A", "slip_m": 1.5 },
+    "map": \{ "y_km": [-9, 0] }
+  }
+  """
+
+fn verdict_on(trace: Str) -> Text {
+  refusal("[[1, -2], [3, -2]]", trace, section)
+    .trim_suffix("; a trace may only reach y = 0 with its ends")
+}
+
+test "a trace may touch the surface with either end, or both" {
+  expect verdict_on(each("[[1, 0], [3, -2]]", "[[1, -2], [3, 0]]", "[[1, 0], [2, -1], [3, 0]]"))
+    == "accepted"
+}
+
+test "any other contact with the surface is refused by name, even at a ring's first point" {
+  expect verdict_on(each("[[1, 1], [3, -2]]", "[[1, 1], [3, 2]]", "[[1, -1], [2, 1], [3, -1]]"))
+    == `"B" goes above the surface`
+  expect verdict_on(each("[[1, 0], [3, 0]]", "[[1, -1], [2, 0], [3, 0]]"))
+    == `"B" lies along the surface`
+  expect verdict_on(each("[[1, -1], [2, 0], [3, -1]]", "[[2, 0], [1, -1], [3, -1], [2, 0]]"))
+    == `"B" touches the surface at a point that isn't an end`
+}
+
+test "contact with the surface is judged once traces are rounded and joined" {
+  expect verdict_on("[[1, 0.0000004], [3, -2]]") == "accepted"
+  expect verdict_on("[[1, 0.000001], [3, -2]]") == `"B" goes above the surface`
+  expect verdict_on("[[1, -1], [2, -0.000001], [3, -1]]") == "accepted"
+  expect verdict_on("[[1, -1], [2, -0.0000004], [3, -1]]").starts_with(`"B" touches`)
+
+  // The first moves down to A's end, and the second bends A up to the surface.
+  expect verdict_on("[[0, 0.000001], [3, -2]]") == "accepted"
+  expect verdict_on("[[-1, 0], [-1, -2]]") == `"A" lies along the surface`
+}
+
+test "a yz stress on the surface, or a map above it, is refused by name" {
+  expect refusal(`"shear_yz_mpa": 0`, `"shear_yz_mpa": ` + each("1e-300", "-3"), section)
+    == "background.shear_yz_mpa must be 0, since the surface is free"
+  expect refusal("[-9, 0]", each("[-9, 1e-12]", "[1, 2]"), section)
+    == "map.y_km can't go above 0, which is the surface"
+  expect refusal("[-9, 0]", "[-9, -1]", section) == "accepted"
 }
