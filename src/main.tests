@@ -2,6 +2,7 @@
 import csv
 import math { pi }
 import server/scenarios { CommandResult, read_file, run_command, write_file }
+import ./svg
 
 // Three patches in a row, each 2 km long. The first is imposed, and the second is weak.
 const row_of_three = """
@@ -438,5 +439,16 @@ test "a background that loads the surface is refused" with scenarios {
   with_model(Section { background }.model(), () => {
     expect run_command("model.json out")
       == failure(1, "background.shear_yz_mpa must be 0, since the surface is free")
+  })
+}
+
+test "a shallow fault's name is inside the map" with scenarios {
+  flat = `"name": "Flat", "trace_km": [[1, -0.1], [1.5, -0.1]], "friction": 0.6`
+  with_model(Section { others: [flat] }.model(), () => {
+    expect run_command("model.json out").exit_code == 0
+
+    // The surface is at 90 pixels, and the fault at 96.
+    expect read_file("out/stress_map.svg") is some(picture)
+      and picture.contains(svg.label(275.0, 114.0, :middle, "Flat").xml())
   })
 }

@@ -33,7 +33,7 @@ pub fn draw(map: StressMap, faults: [FaultOutcomes]) -> Text {
     <g shape-rendering="crispEdges">
     {cells(map, edges, frame)}</g>
     {faults.map(fault => trace(fault, frame))}
-    {faults.map(fault => name(fault, frame))}</svg>
+    {faults.map(fault => name(fault, frame, map.y.is_underground))}</svg>
 
     """
 
@@ -113,11 +113,14 @@ fn trace(fault: FaultOutcomes, frame: Frame) -> Html {
   Html.join(parts)
 }
 
-fn name(fault: FaultOutcomes, frame: Frame) -> Html {
+fn name(fault: FaultOutcomes, frame: Frame, has_surface: Bool) -> Html {
   middle = fault.patches[fault.patches.size / 2].patch.center()
   (x, y) = frame.place(middle.x, middle.y)
+
+  // There's no margin above the surface, so a name that would be cut off goes below its fault.
+  baseline = if has_surface and top <= y < top + 22.0 { y + 18.0 } else { y - 10.0 }
   """
-    <g stroke="#ffffff" stroke-width="3" stroke-linejoin="round" paint-order="stroke">{svg.label(x, y - 10.0, :middle, fault.name)}</g>
+    <g stroke="#ffffff" stroke-width="3" stroke-linejoin="round" paint-order="stroke">{svg.label(x, baseline, :middle, fault.name)}</g>
 
     """
 }

@@ -17,12 +17,15 @@ const margin_fraction = 0.2
 pub data Change { shear_mpa: Vector, coulomb_mpa: F64 }
 
 // Evenly spaced coordinates, which include both ends of the range.
-pub data Axis { range: Range, count: Int } where count >= 2
+pub data Axis { range: Range, count: Int, is_underground: Bool = false } where count >= 2
 
 pub fn Axis.at(self, index: Int) -> F64 {
   // Rounding far below a millimeter lets a grid of tenths print as 0.3, and not
   // 0.30000000000000004.
-  (@range.0 + @step() * F64(index)).round_to(10)
+  km = (@range.0 + @step() * F64(index)).round_to(10)
+
+  // Over a vast range, the steps' error could lift the top row out of the ground.
+  if @is_underground and km > 0.0 { 0.0 } else { km }
 }
 
 pub fn Axis.step(self) -> F64 { span(@range) / F64(@count - 1) }
@@ -79,12 +82,15 @@ spec fn is_in_range(point: Vector) -> Bool { point.x.abs() <= 1e6 and point.y.ab
 
 pub fn StressMap.new(solved: Solution) -> StressMap {
   claim is_map_of(result, solved)
+  claim if solved.model.surface is not none {
+    not any row in 0..result.y.count { result.y.at(row) > 0.0 }
+  }
 
   (model, problem) = (solved.model, solved.problem)
   slips_m = solved.outcomes.map(outcome => outcome.state.slip_m())
   field = Field(problem.patches, slips_m, problem.solid)
   receiver = receiver_normal(model, problem.patches)
-  (x, y) = axes(model.map, problem.patches)
+  (x, y) = axes(model.map, problem.patches, problem.solid.has_surface)
   rows = parallel.filled_by(y.count, row => List.filled_by(x.count, column => {
     change_at(Vector { x: x.at(column), y: y.at(row) }, problem.patches, field, receiver)
   }))
@@ -114,15 +120,15 @@ fn receiver_normal(model: Model, patches: [Patch]) -> Vector {
   normal.times(if model.imposed.slip_m < 0.0 { -1.0 } else { 1.0 })
 }
 
-fn axes(options: MapOptions, patches: [Patch]) -> (Axis, Axis) {
+fn axes(options: MapOptions, patches: [Patch], has_surface: Bool) -> (Axis, Axis) {
   ends = patches.flat_map(patch => [patch.start, patch.end])
   (left, right) = extent(ends.map(end => end.x))
   (bottom, top) = extent(ends.map(end => end.y))
   margin = margin_fraction * max(right - left, top - bottom)
   x: Range = options.x_km else (left - margin, right + margin)
-  y: Range = options.y_km else (bottom - margin, top + margin)
+  y: Range = options.y_km else (bottom - margin, if has_surface { 0.0 } else { top + margin })
   step = max(span(x), span(y)) / F64(options.points - 1)
-  (axis_with_step(x, step), axis_with_step(y, step))
+  (axis_with_step(x, step), Axis { ..axis_with_step(y, step), is_underground: has_surface })
 }
 
 fn extent(values: [F64]) -> (F64, F64) {

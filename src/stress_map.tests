@@ -115,6 +115,36 @@ test "whatever its ranges, the map has `points` along one side, and no more alon
 ) {
   var rng = random.new(seed)
   options = MapOptions { x_km: random_range(edit rng), y_km: random_range(edit rng), points }
-  (x, y) = axes(options, patches.divide(model.parse(sample).network, 4.0, 2))
+  (x, y) = axes(options, patches.divide(model.parse(sample).network, 4.0, 2), has_surface: false)
   expect max(x.count, y.count) == points
+}
+
+// One patch slips, from 1 km deep to 6.
+fn section_map(map: Str) -> StressMap {
+  map_of("""
+    \{
+      "patch_length_km": 5,
+      "surface": \{},
+      "background": \{ "shear_xz_mpa": 1, "shear_yz_mpa": 0, "normal_mpa": 1000 },
+      "faults": [\{ "name": "A", "trace_km": [[0, -1], [0, -6]], "friction": 0.6 }],
+      "imposed": \{ "fault": "A", "slip_m": 2 },
+      "map": \{ {map} }
+    }
+    """)
+}
+
+test "by default the map's top is the surface, where only the xz stress changes" {
+  map = section_map(`"points": 15`)
+  expect (map.x.range, map.y.range) == ((-1.0, 1.0), (-7.0, 0.0))
+  expect map.rows[14].map(change => change is none) == [false, true, true, true, false]
+
+  corner = map.rows[14][0] else panic("it isn't blank")
+  expect corner.shear_mpa.x.is_near(30.0 * 2.0 / pi * (1.0 / 2.0 - 6.0 / 37.0), 1e-12)
+  expect corner.shear_mpa.y == 0.0
+}
+
+test "however deep the map goes, its top row isn't above the surface" (seed: u32) {
+  var rng = random.new(seed)
+  map = section_map("\"y_km\": [{-1.0 - 9e8 * rng.float()}, 0], \"points\": {2 + rng.below(50)}")
+  expect -1e-6 < map.y.at(map.y.count - 1) <= 0.0
 }
