@@ -299,9 +299,10 @@ fn Problem.held_slips(self) -> List<F64> {
   @conditions.map(condition => condition.imposed_m else 0.0)
 }
 
-// The stress in MPa that a patch sheds for each meter of its own slip.
+// The stress in MPa that a patch sheds for each meter of its own slip, were there no surface. It's
+// the yardstick for drag and rounding, and a shallow patch's image would cancel nearly all of it.
 fn Problem.stiffness(self, at: Int) -> F64 {
-  -elastic.shear_per_meter(@patches[at], @patches[at], @solid)
+  -elastic.shear_per_meter(@patches[at], @patches[at], Solid { ..@solid, has_surface: false })
 }
 
 fn Problem.shears_after(self, slips_m: [F64]) -> List<F64> {
@@ -331,7 +332,8 @@ fn Problem.slips_for(self, guesses: [Guess], held_shears: [F64], drag: Drag) -> 
     })
   })
 
-  found = linear.solve(rows) catch e {
+  scales = moving.map(at => @stiffness(at) + drag.ratio * @stiffness(at))
+  found = linear.solve(rows, scales) catch e {
     match e {
       :loose(row) => fail Unsettled { patch: moving[row] }
       :unstable(row) => fail NoEquilibrium { patch: moving[row] }

@@ -322,7 +322,7 @@ fn random_ring(edit rng: random.Rng, x_km: F64) -> Trace {
 }
 
 // Moving a whole block changes no stress, so the friction check can't see it. But the forces on a
-// block balance, so its ring, which is the second trace, can't slip one way all around.
+// block balance, so its ring or wedge, which is the second trace, can't slip one way all around.
 fn expect_block_is_held(setup: Setup) {
   outcomes = solve(setup.problem()) catch _ {
     expect setup.strength_mpa < 0.1  // Only a ring with little or no strength may have no answer.
@@ -376,4 +376,38 @@ test "weak faults around one block or two always get an answer" (seed: u32) {
   }.problem()
 
   expect solve(problem).size == problem.patches.size
+}
+
+// The second trace goes down from the surface at `x_km`, and comes back up 2 km further on.
+fn wedge(x_km: F64, depth_km: F64) -> Setup {
+  Setup {
+    traces: [[(0.0, 0.0), (0.0, -5.0)], [(x_km, 0.0), (x_km + 1.0, -depth_km), (x_km + 2.0, 0.0)]],
+    slip_m: 1.0,
+    has_surface: true,
+  }
+}
+
+test "faults that cut off a wedge are solved" {
+  expect_same_as_relaxing(
+    Setup { ..wedge(1.0, 2.0), shear_xz_mpa: 5.0, strength_mpa: 0.1 }.problem()
+  )
+}
+
+test "a wedge is never carried away, however weak or thin" (seed: u32) {
+  var rng = random.new(seed)
+  expect_block_is_held(Setup {
+    ..wedge(4.0 * F64(100).pow(rng.float()), depth_km: 3.0 * F64(10).pow(-6.0 * rng.float())),
+    shear_xz_mpa: rng.normal(),
+    strength_mpa: if rng.chance(0.3) { 0.0 } else { F64(10).pow(-10.0 * rng.float()) },
+  })
+}
+
+test "a wedge a few meters thick isn't carried away by rounding" {
+  expect_block_is_held(Setup {
+    traces: [[(0.0, 0.0), (0.0, -5.0)], [(10.0, 0.0), (12.35, -0.004124), (14.7, 0.0)]],
+    slip_m: 1.0,
+    shear_xz_mpa: 1.0,
+    strength_mpa: 1e-7,
+    has_surface: true,
+  })
 }

@@ -5,19 +5,20 @@ import math
 // This many rows are subtracted from each later row at a time, while they're in the cache.
 const panel_size = 32
 
-// A pivot this small, relative to its row's first diagonal entry, is zero but for rounding.
+// A pivot this small, relative to its row's scale, is zero but for rounding.
 const negligible = 1e-11
 
 pub type BadPivot =
   | loose(row: Int)  // Some motion meets no resistance, as when faults slide all around a block.
   | unstable(row: Int)
 
-// Each row has its coefficients, and then its right-hand side.
-pub fn solve(take rows: List<List<F64>>) -> List<F64> {
-  require rows.all(row => row.size == rows.size + 1)
+// Each row has its coefficients, and then its right-hand side. Its scale is the size of the terms
+// that its diagonal entry was worked out from, which may have all but canceled.
+pub fn solve(take rows: List<List<F64>>, scales: [F64]) -> List<F64> {
+  require rows.all(row => row.size == rows.size + 1), scales.size == rows.size
 
   size = rows.size
-  least_pivots = List.filled_by(size, at => negligible * rows[at][at].abs())
+  least_pivots = scales.map(scale => negligible * scale)
   for first in 0..size by panel_size {
     last = min(first + panel_size, size)
     for at in first..last {

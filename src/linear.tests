@@ -12,15 +12,23 @@ test "a known answer is recovered, at sizes on both sides of a panel's edge" {
     rows.push(row)
   }
 
-  answer = solve(rows)
+  answer = solve(rows, List.filled(size, F64(size)))
   expect answer.size == size
   for at in 0..size { expect answer[at].is_near(wanted[at], 1e-12) }
 }
 
 test "an unstable system is refused" {
-  expect solve([[1.0, 2.0, 1.0], [2.0, 1.0, 1.0]]) fails BadPivot.unstable(1)
+  expect solve([[1.0, 2.0, 1.0], [2.0, 1.0, 1.0]], [1.0, 1.0]) fails BadPivot.unstable(1)
 }
 
 test "a motion that meets no resistance is refused, however it's pushed" {
-  expect solve([[1.0, -1.0, each(1.0, -1.0, 1e-9, 0.0)], [-1.0, 1.0, 0.0]]) fails BadPivot.loose(1)
+  expect solve(
+    [[1.0, -1.0, each(1.0, -1.0, 1e-9, 0.0)], [-1.0, 1.0, 0.0]],
+    [1.0, 1.0],
+  ) fails BadPivot.loose(1)
+}
+
+test "a pivot that's only rounding at its row's scale is loose, whatever its sign" {
+  expect solve([[each(1e-15, -1e-15), 1.0]], [1.0]) fails BadPivot.loose(0)
+  expect solve([[1e-15, 1e-15]], [1e-15]) == [1.0]
 }
