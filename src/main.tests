@@ -452,3 +452,13 @@ test "a shallow fault's name is inside the map" with scenarios {
       and picture.contains(svg.label(275.0, 114.0, :middle, "Flat").xml())
   })
 }
+
+test "a barely buried tip gets the coarse warning, and no image is counted" with scenarios {
+  main_trace = "[[0, -0.01], [0, -4], [0, -12]]"
+  with_model(Section { main_trace, imposed: `"slip_m": 1, "segment": 2` }.model(), () => {
+    ran = run_command("model.json out")
+    expect_summary(ran, ["Main 16 8 0 1"])
+    expect ran.stderr.contains(`"Main" are too coarse for how close another segment or the surface`)
+    expect run_command("model.json out --max-patches 24") == ran
+  })
+}

@@ -17,6 +17,11 @@ pub fn Patch.distance_to_end(self, point: Vector) -> F64 {
   min(point.distance_to(@start), point.distance_to(@end))
 }
 
+// The mirror image in the surface.
+pub fn Patch.mirrored(self) -> Patch {
+  Patch { ..self, start: @start.mirrored(), end: @end.mirrored() }
+}
+
 pub data TooManyPatches {}
 
 // Each patch belongs to one of the legs, and no leg is left without a patch.

@@ -18,8 +18,16 @@ fn is_crowded(patch: Patch, patches: [Patch]) -> Bool {
 // Segments that come this near at a patch's end, as a fraction of its length, act as if they met.
 const gap_fraction = 0.2
 
-fn has_gap_at(end: Vector, reach_km: F64, patches: [Patch]) -> Bool {
-  near = patches.filter(patch => patch.distance_to_end(end) < reach_km)
+fn has_gap_at(end: Vector, reach_km: F64, problem: Problem) -> Bool {
+  near = problem.patches.filter(patch => patch.distance_to_end(end) < reach_km)
+  if has_gap(near) { return true }
+  if not problem.solid.has_surface { return false }
+
+  images = near.map(patch => patch.mirrored())
+  has_gap(near + images.filter(image => image.distance_to_end(end) < reach_km))
+}
+
+fn has_gap(near: [Patch]) -> Bool {
   var ends = near.flat_map(patch => [patch.start, patch.end]).sorted_by(each => (each.x, each.y))
   ends.dedup()
 
@@ -27,11 +35,13 @@ fn has_gap_at(end: Vector, reach_km: F64, patches: [Patch]) -> Bool {
   ends.size > near.size + 1
 }
 
-fn is_too_coarse(patch: Patch, patches: [Patch]) -> Bool {
+// Seen from the rock, a patch's mirror image is never nearer than the patch is. So an image can
+// leave a gap, but it can't be the only one to crowd a center, or be near unless its patch is.
+fn is_too_coarse(patch: Patch, problem: Problem) -> Bool {
   reach_km = gap_fraction * patch.length_km()
-  is_crowded(patch, patches)
-    or has_gap_at(patch.start, reach_km, patches)
-    or has_gap_at(patch.end, reach_km, patches)
+  is_crowded(patch, problem.patches)
+    or has_gap_at(patch.start, reach_km, problem)
+    or has_gap_at(patch.end, reach_km, problem)
 }
 
 fn starts_above_strength(condition: Condition) -> Bool {
@@ -40,6 +50,12 @@ fn starts_above_strength(condition: Condition) -> Bool {
 
 // Returns at most one warning of each kind for each fault.
 pub fn find(model: Model, problem: Problem) -> List<Text> {
+  neighbor = if problem.solid.has_surface {
+    "another segment or the surface"
+  } else {
+    "another segment"
+  }
+
   var warnings = Set<Text>()
   for at, patch in problem.patches {
     name = model.faults[patch.leg.fault].name
@@ -51,9 +67,9 @@ pub fn find(model: Model, problem: Problem) -> List<Text> {
       )
     }
 
-    if condition.imposed_m is none and is_too_coarse(patch, problem.patches) {
+    if condition.imposed_m is none and is_too_coarse(patch, problem) {
       warnings.add(
-        "the patches of \"{name}\" are too coarse for how close another segment comes; "
+        "the patches of \"{name}\" are too coarse for how close {neighbor} comes; "
           + "shorten patch_length_km, or join traces that are meant to meet"
       )
     }
