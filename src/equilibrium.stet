@@ -7,14 +7,13 @@ import parallel
 import ./elastic { Field, Solid }
 import ./friction { Condition, State }
 import ./linear
-import ./model { Model }
+import ./model { Model, shear_xz_of, strength_of }
 import ./patches { Patch }
-import ./vector { Vector }
 
 pub data Problem { patches: List<Patch>, conditions: List<Condition>, solid: Solid }
   where conditions.size == patches.size
 
-// Each patch has the conditions that the model gives its own fault and segment.
+// Each patch has the conditions that the model gives its own fault, segment and depth.
 pub spec fn is_problem_of(problem: Problem, model: Model) -> Bool {
   identical(problem.solid.shear_modulus_gpa, model.shear_modulus_gpa)
     and problem.solid.has_surface == (model.surface is not none)
@@ -26,10 +25,10 @@ spec fn is_condition_of(condition: Condition, patch: Patch, model: Model) -> Boo
   (background, normal) = (model.background, patch.normal())
   is_named = patch.leg.fault == model.imposed.fault
     and patch.leg.listed_index == (model.imposed.segment else patch.leg.listed_index)
-  identical(condition.strength_mpa, fault.strength_mpa)
+  identical(condition.strength_mpa, strength_of(fault, patch.center()))
     and identical(
       condition.initial_mpa,
-      background.shear_xz_mpa * normal.x + background.shear_yz_mpa * normal.y,
+      shear_xz_of(background, patch.center()) * normal.x + background.shear_yz_mpa * normal.y,
     )
     and match condition.imposed_m {
       some(slip_m) => is_named and identical(slip_m, F64(model.imposed.slip_m))
@@ -41,11 +40,10 @@ pub fn Problem.new(model: Model, take patches: List<Patch>) -> Problem {
   claim identical(result.patches, old patches)
   claim is_problem_of(result, model)
 
-  background = Vector { x: model.background.shear_xz_mpa, y: model.background.shear_yz_mpa }
   conditions = patches.map(patch => Condition {
     imposed_m: if model.imposed.covers(patch.leg) { model.imposed.slip_m } else { none },
-    strength_mpa: model.faults[patch.leg.fault].strength_mpa,
-    initial_mpa: background.dot(patch.normal()),
+    strength_mpa: model.faults[patch.leg.fault].strength_at(patch.depth_km()),
+    initial_mpa: model.background.shear_at(patch.depth_km()).dot(patch.normal()),
   })
 
   solid = Solid {

@@ -2,6 +2,7 @@ import math { pi }
 import random
 import ./model { Background, Fault, Imposed, MapOptions, SurfaceOptions }
 import ./samples { Trace, network_in_km }
+import ./vector { Vector }
 
 // Slip is imposed on the first trace, and every fault has the same strength.
 data Setup {
@@ -23,7 +24,13 @@ fn Setup.problem(self) -> Problem {
       shear_yz_mpa: @shear_yz_mpa,
       normal_mpa: 0.0,
     },
-    faults: @traces.map(_ => Fault { name: "fault", strength_mpa: @strength_mpa }),
+    faults: @traces.map(_ => Fault {
+      name: "fault",
+      friction: 0.0,
+      cohesion_mpa: @strength_mpa,
+      normal_mpa: 0.0,
+      normal_mpa_per_km: none,
+    }),
     network: network_in_km(@traces),
     imposed: Imposed { fault: 0, segment: none, slip_m: @slip_m },
     map: MapOptions { x_km: none, y_km: none },

@@ -462,3 +462,37 @@ test "a barely buried tip gets the coarse warning, and no image is counted" with
     expect run_command("model.json out --max-patches 24") == ran
   })
 }
+
+const graded = Section {
+  background: `"shear_xz_mpa": 1, "shear_xz_mpa_per_km": 5.8, "shear_yz_mpa": 0, `
+    + `"normal_mpa": 2, "normal_mpa_per_km": 10`,
+  main_trace: "[[0, 0], [0, -4], [0, -12], [0, -20]]",
+  others: [
+    `"name": "Deep", "trace_km": [[6, -22], [2, -13]], "friction": 0.6, "normal_mpa_per_km": 8.9`,
+    `"name": "Shallow", "trace_km": [[-3, 0], [-2, -3]], "friction": 0.6, "normal_mpa": 1.7`,
+  ],
+  imposed: `"slip_m": 1.5, "segment": 2`,
+}
+
+test "each patch has the initial shear and the strength at its center's depth" with scenarios {
+  with_model(graded.model(), () => {
+    expect_summary(run_command("model.json out"), [
+      "Main 16 16 8 1.5",
+      "Deep 0 11 9 -0.05907",
+      "Shallow 0 0 7 0",
+    ])
+
+    for at, row in read_table("out/patches.csv")[1..41] {
+      depth_km = 0.25 + 0.5 * F64(at)
+      expect_numbers([row[8], row[11]], [1.0 + 5.8 * depth_km, 0.6 * (2.0 + 10.0 * depth_km)])
+    }
+  })
+}
+
+test "a rate without a surface is refused" with scenarios {
+  unbounded = Section {}.model().replace(`"surface": {},`, "")
+  with_model(unbounded.replace("0.6", `0.6, "normal_mpa_per_km": 10`), () => {
+    expect run_command("model.json out")
+      == failure(1, `the normal_mpa_per_km of "Main" needs "surface", which depth is measured from`)
+  })
+}

@@ -5,6 +5,7 @@ import ./geometry { Point }
 import ./junctions
 import ./network { Leg, Network, Trace }
 import ./surface
+import ./vector { Vector }
 
 // These ranges are far beyond any rock's. They keep every product in the formulas finite.
 pub type Signed = F64 where -1e9 <= it <= 1e9, "must be from -1e9 to 1e9"
@@ -18,14 +19,31 @@ fn is_name(text: Str) -> Bool {
 }
 
 // The stress before any slip. The normal stress is the effective one, and compression is positive.
-pub data Background { shear_xz_mpa: Signed, shear_yz_mpa: Signed, normal_mpa: NonNegative }
+// A rate is what its stress gains with each kilometer of depth, and is none if it wasn't given.
+pub data Background {
+  shear_xz_mpa: Signed,
+  shear_xz_mpa_per_km: Signed? = none,
+  shear_yz_mpa: Signed,
+  normal_mpa: NonNegative,
+  normal_mpa_per_km: NonNegative? = none,
+}
+
+pub fn Background.shear_at(self, depth_km: F64) -> Vector {
+  Vector { x: stress_at(depth_km, @shear_xz_mpa, @shear_xz_mpa_per_km), y: @shear_yz_mpa }
+}
+
+fn stress_at(depth_km: F64, mpa: F64, mpa_per_km: F64?) -> F64 {
+  rate = mpa_per_km else return mpa
+  mpa + rate * depth_km
+}
 
 data FaultEntry {
   name: Name,
   trace_km: List<(F64, F64)>,
   friction: NonNegative,
   cohesion_mpa: NonNegative = 0.0,
-  normal_mpa: NonNegative?,  // In place of the background's.
+  normal_mpa: NonNegative?,         // In place of the background's value.
+  normal_mpa_per_km: NonNegative?,  // In place of the background's rate.
 }
 
 data ImposedEntry { fault: Name, segment: Int?, slip_m: Signed }
@@ -54,7 +72,33 @@ data ModelFile {
 
 ModelFile is Json
 
-pub data Fault { name: Text, strength_mpa: Strength }
+pub data Fault {
+  name: Text,
+  friction: NonNegative,
+  cohesion_mpa: NonNegative,
+  normal_mpa: NonNegative,
+  normal_mpa_per_km: NonNegative?,
+}
+
+// Slip out of the plane doesn't change the normal stress, so Coulomb's strength is set by depth.
+pub fn Fault.strength_at(self, depth_km: F64) -> Strength {
+  @cohesion_mpa + @friction * stress_at(depth_km, @normal_mpa, @normal_mpa_per_km)
+}
+
+// These spell out the stresses at a point, so that they share nothing with the code.
+pub spec fn strength_of(fault: Fault, point: Vector) -> F64 {
+  normal_mpa: F64 = match fault.normal_mpa_per_km {
+    some(rate) => fault.normal_mpa + rate * -point.y
+    none => fault.normal_mpa
+  }
+
+  fault.cohesion_mpa + fault.friction * normal_mpa
+}
+
+pub spec fn shear_xz_of(background: Background, point: Vector) -> F64 {
+  rate = background.shear_xz_mpa_per_km else return background.shear_xz_mpa
+  background.shear_xz_mpa + rate * -point.y
+}
 
 // `segment` counts from 0 along the listed trace, and is none if the whole trace slips.
 pub data Imposed { fault: Size, segment: Size?, slip_m: Signed }
@@ -103,7 +147,13 @@ spec fn is_model_of(model: Model, file: ModelFile) -> Bool {
     and identical(model.patch_length_km, file.patch_length_km)
     and identical(model.map, file.map)
     and identical(model.surface, file.surface)
-    and if model.surface is not none { is_half_space(model) }
+    and if model.surface is not none { is_half_space(model) } else { has_no_rates(file) }
+}
+
+spec fn has_no_rates(file: ModelFile) -> Bool {
+  file.background.shear_xz_mpa_per_km is none
+    and file.background.normal_mpa_per_km is none
+    and every entry in file.faults { entry.normal_mpa_per_km is none }
 }
 
 // The background puts no load on the surface, and the joined traces and the map are under it.
@@ -114,9 +164,14 @@ spec fn is_half_space(model: Model) -> Bool {
 }
 
 spec fn is_fault_of(fault: Fault, entry: FaultEntry, background: Background) -> Bool {
-  normal_mpa = entry.normal_mpa else background.normal_mpa
   fault.name == entry.name
-    and identical(fault.strength_mpa, entry.cohesion_mpa + entry.friction * normal_mpa)
+    and identical(fault.friction, entry.friction)
+    and identical(fault.cohesion_mpa, entry.cohesion_mpa)
+    and identical(fault.normal_mpa, entry.normal_mpa else background.normal_mpa)
+    and identical(
+      fault.normal_mpa_per_km,
+      entry.normal_mpa_per_km else background.normal_mpa_per_km,
+    )
 }
 
 spec fn is_trace_of(trace: [Point], entry: FaultEntry) -> Bool {
@@ -152,8 +207,25 @@ fn ModelFile.to_model(self) -> Model {
     surface: @surface,
   }
 
-  if @surface is not none { check_half_space(model) }
+  if @surface is not none { check_half_space(model) } else { @check_no_rates() }
   model
+}
+
+fn ModelFile.check_no_rates(self) {
+  claim succeeds == has_no_rates(self)
+
+  reason = "needs \"surface\", which depth is measured from"
+  if @background.shear_xz_mpa_per_km is not none {
+    fail invalid("background.shear_xz_mpa_per_km {reason}")
+  }
+
+  if @background.normal_mpa_per_km is not none {
+    fail invalid("background.normal_mpa_per_km {reason}")
+  }
+
+  if @faults.first_where(each => each.normal_mpa_per_km is not none) is some(entry) {
+    fail invalid("the normal_mpa_per_km of \"{entry.name}\" {reason}")
+  }
 }
 
 fn check_half_space(model: Model) {
@@ -200,10 +272,14 @@ fn with_line(error: json.Error, source: [u8]) -> Text {
   "line {source[..offset].count(byte => byte == '\n') + 1}: {error}"
 }
 
-// Slip out of the plane doesn't change the normal stress, so Coulomb's strength is a constant.
 fn FaultEntry.to_fault(self, background: Background) -> Fault {
-  normal_mpa = @normal_mpa else background.normal_mpa
-  Fault { name: @name, strength_mpa: @cohesion_mpa + @friction * normal_mpa }
+  Fault {
+    name: @name,
+    friction: @friction,
+    cohesion_mpa: @cohesion_mpa,
+    normal_mpa: @normal_mpa else background.normal_mpa,
+    normal_mpa_per_km: @normal_mpa_per_km else background.normal_mpa_per_km,
+  }
 }
 
 fn FaultEntry.trace(self) -> Trace {

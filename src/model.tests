@@ -18,8 +18,9 @@ fn refusal(from: Str, to: Str, source: Str = sample) -> Text {
 }
 
 test "strength is cohesion plus friction times the fault's own or the background's normal stress" {
-  expect parse(sample).faults
-    == [Fault { name: "野島", strength_mpa: 10.0 }, Fault { name: "B", strength_mpa: 3.0 }]
+  depth_km = each(-5.0, 0.0, 5.0)
+  expect parse(sample).faults.map(fault => "{fault.name} {fault.strength_at(depth_km)}")
+    == ["野島 10", "B 3"]
 }
 
 test "slip is imposed on one segment, or on a whole trace" {
@@ -136,4 +137,34 @@ test "a yz stress on the surface, or a map above it, is refused by name" {
   expect refusal("[-9, 0]", each("[-9, 1e-12]", "[1, 2]"), section)
     == "map.y_km can't go above 0, which is the surface"
   expect refusal("[-9, 0]", "[-9, -1]", section) == "accepted"
+}
+
+test "a fault's own normal stress and rate each replace only their like" {
+  (own, normal_mpa) = each(
+    ("", 20.0 + 2.0 * 10.0),
+    (`, "normal_mpa": 8`, 8.0 + 2.0 * 10.0),
+    (`, "normal_mpa_per_km": 0`, 20.0),
+    (`, "normal_mpa": 8, "normal_mpa_per_km": 3`, 8.0 + 2.0 * 3.0),
+  )
+
+  given = parse(
+    section
+      .replace(": 20", `: 20, "normal_mpa_per_km": 10`)
+      .replace("0.25", `0.25, "cohesion_mpa": 1` + own)
+  )
+  expect given.faults[1].strength_at(2.0) == 1.0 + 0.25 * normal_mpa
+}
+
+test "a rate needs a surface even if it's 0, and has the range of its stress" {
+  (after, rate, least, too_low) = each(
+    (": 20", "shear_xz_mpa_per_km", "-1e9", "-1.01e9"),
+    (": 20", "normal_mpa_per_km", "0", "-1e-9"),
+    ("0.25", "normal_mpa_per_km", "0", "-1e-9"),
+  )
+
+  field = "{after}, \"{rate}\": "
+  message = refusal(after, field + "0")
+  expect message.contains(rate) and message.contains(`needs "surface"`)
+  expect refusal(after, field + each(least, "1e9"), section) == "accepted"
+  expect refusal(after, field + each(too_low, "1.01e9"), section).contains("must be from")
 }

@@ -8,6 +8,7 @@ pub data Patch { leg: Leg, start: Vector, end: Vector, along_km: F64 }
 
 pub fn Patch.length_km(self) -> F64 { @start.distance_to(@end) }
 pub fn Patch.center(self) -> Vector { @start.toward(@end, 0.5) }
+pub fn Patch.depth_km(self) -> F64 { -@center().y }
 
 // The unit vector that points to the left, seen along the trace.
 pub fn Patch.normal(self) -> Vector { @end.minus(@start).turned_left().times(1.0 / @length_km()) }

@@ -20,14 +20,15 @@ spec fn obeys_model(patch: Patch, outcome: Outcome, given: Model) -> Bool {
   fault = given.faults.get(patch.leg.fault) else return false
   is_named = patch.leg.fault == given.imposed.fault
     and (given.imposed.segment is none or given.imposed.segment == patch.leg.listed_index)
-  is_within_strength = outcome.shear_mpa.abs() <= fault.strength_mpa + 1e-6
+  strength_mpa = model.strength_of(fault, patch.center())
+  is_within_strength = outcome.shear_mpa.abs() <= strength_mpa + 1e-6
   match outcome.state {
     :imposed(slip_m) => is_named and slip_m == given.imposed.slip_m
     :stuck => not is_named and is_within_strength
     :sliding(slip_m) => not is_named
       and is_within_strength
-      and ((slip_m > 0.0 and outcome.shear_mpa >= fault.strength_mpa - 1e-6)
-        or (slip_m < 0.0 and -outcome.shear_mpa >= fault.strength_mpa - 1e-6))
+      and ((slip_m > 0.0 and outcome.shear_mpa >= strength_mpa - 1e-6)
+        or (slip_m < 0.0 and -outcome.shear_mpa >= strength_mpa - 1e-6))
   }
 }
 

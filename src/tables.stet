@@ -3,6 +3,7 @@ import csv
 import printf
 import unicode
 import ./equilibrium { FaultOutcomes }
+import ./model
 import ./solution { Solution }
 import ./stress_map { StressMap }
 
@@ -36,7 +37,7 @@ spec fn is_row_of(cells: [List<u8>], solved: Solution, at: Int) -> Bool {
     and cells[3] == number(patch.center().x)
     and cells[4] == number(patch.center().y)
     and cells[10] == number(outcome.shear_mpa)
-    and cells[11] == number(fault.strength_mpa)
+    and cells[11] == number(model.strength_of(fault, patch.center()))
     and match outcome.state {
       :imposed(slip_m) => cells[6] == "imposed" and cells[7] == number(slip_m)
       :sliding(slip_m) => cells[6] == "sliding" and cells[7] == number(slip_m)
