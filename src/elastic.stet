@@ -34,6 +34,15 @@ pub fn shear_per_meter(source: Patch, receiver: Patch, solid: Solid) -> F64 {
   stress_per_meter(source, receiver.center(), solid).dot(receiver.normal())
 }
 
+// Returns how far a meter of slip on the patch moves the surface of a half-space, in meters toward
+// +z. The patch and its image each give the fraction of a turn that they subtend, which is the
+// same.
+pub fn ground_per_meter(patch: Patch, x_km: F64) -> F64 {
+  point = Vector { x: x_km, y: 0.0 }
+  (from, to) = (patch.start.minus(point), patch.end.minus(point))
+  2.0 * from.turned_left().dot(to).atan2(from.dot(to)) / tau
+}
+
 // The stress change at a point is the sum over every patch that slipped, taken in order.
 pub spec fn stress_from(patches: [Patch], slips_m: [F64], point: Vector, solid: Solid) -> Vector {
   if patches.is_empty() or slips_m.is_empty() { return Vector { x: 0.0, y: 0.0 } }

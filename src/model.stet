@@ -12,7 +12,7 @@ pub type Signed = F64 where -1e9 <= it <= 1e9, "must be from -1e9 to 1e9"
 pub type NonNegative = F64 where 0.0 <= it <= 1e9, "must be from 0 to 1e9"
 pub type Positive = F64 where 1e-6 <= it <= 1e9, "must be from 0.000001 to 1e9"
 
-type Name = Text where is_name(it), "can't be blank or have a control character"
+pub type Name = Text where is_name(it), "can't be blank or have a control character"
 
 fn is_name(text: Str) -> Bool {
   not text.is_blank() and not text.char_list().any(c => c.is_unsafe_to_print())
@@ -57,8 +57,10 @@ pub type PointCount = Int
 // `points` is how many the map has along its longer side.
 pub data MapOptions { x_km: Range?, y_km: Range?, points: PointCount = 201 }
 
-// If a model has these, y = 0 is a free surface, with rock below it.
-pub data SurfaceOptions {}
+pub data Station { name: Name, x_km: Signed }
+
+// If a model has these, y = 0 is a free surface, with rock below it. `x_km` is the profile's range.
+pub data SurfaceOptions { x_km: Range? = none, stations: List<Station> = [] }
 
 data ModelFile {
   shear_modulus_gpa: Positive = 30.0,
@@ -195,7 +197,11 @@ spec fn is_imposed_of(imposed: Imposed, named: ImposedEntry, entries: [FaultEntr
 fn ModelFile.to_model(self) -> Model {
   claim if succeeds { is_model_of(result, self) }
 
-  check_names(@faults)
+  check_names(@faults.map(entry => entry.name), "faults")
+  if @surface is some(options) {
+    check_names(options.stations.map(station => station.name), "stations")
+  }
+
   model = Model {
     shear_modulus_gpa: @shear_modulus_gpa,
     patch_length_km: @patch_length_km,
@@ -249,21 +255,21 @@ fn check_half_space(model: Model) {
   }
 }
 
-fn check_names(entries: [FaultEntry]) {
-  claim succeeds == every j in 0..entries.size {
-    every i in 0..j { entries[i].name != entries[j].name }
+fn check_names(names: [Name], owners: Str) {
+  claim succeeds == every j in 0..names.size {
+    every i in 0..j { names[i] != names[j] }
   }
 
-  var names = Set<Text>()
-  for at, entry in entries {
-    invariant every name in names {
-      any i in 0..at { entries[i].name == name }
+  var seen = Set<Text>()
+  for at, name in names {
+    invariant every earlier in seen {
+      any i in 0..at { names[i] == earlier }
     }
 
-    invariant every i in 0..at { names.has(entries[i].name) }
+    invariant every i in 0..at { seen.has(names[i]) }
 
-    if names.has(entry.name) { fail invalid("two faults are named \"{entry.name}\"") }
-    names.add(entry.name)
+    if seen.has(name) { fail invalid("two {owners} are named \"{name}\"") }
+    seen.add(name)
   }
 }
 

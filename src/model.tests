@@ -168,3 +168,16 @@ test "a rate needs a surface even if it's 0, and has the range of its stress" {
   expect refusal(after, field + each(least, "1e9"), section) == "accepted"
   expect refusal(after, field + each(too_low, "1.01e9"), section).contains("must be from")
 }
+
+test "stations are named as faults are, and the profile's range is like the map's" {
+  source = section.replace(
+    "\{}",
+    `{ "x_km": [-5, 5], "stations": [{ "name": "A", "x_km": 7 }, { "name": "東", "x_km": 7 }] }`,
+  )
+
+  expect refusal(": 7", each(": -1e9", ": 1e9"), source) == "accepted"
+  expect refusal(": 7", each(": -1.01e9", ": 1.01e9"), source).contains("stations[0].x_km")
+  expect refusal("東", "A", source) == `two stations are named "A"`
+  expect refusal("東", each("", " ", `a\nb`), source).contains("can't be blank")
+  expect refusal("[-5, 5]", each("[5, -5]", "[5, 5]", "[0, 2e9]"), source).contains("surface.x_km")
+}

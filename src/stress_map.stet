@@ -59,7 +59,7 @@ spec fn is_change_at(change: Change?, point: Vector, solved: Solution) -> Bool {
 }
 
 // These spell out the distances, so that they share nothing with the code.
-spec fn is_too_close(point: Vector, patch: Patch) -> Bool {
+pub spec fn is_too_close(point: Vector, patch: Patch) -> Bool {
   limit_km = 0.25 * distance(patch.start, patch.end)
   min(distance(point, patch.start), distance(point, patch.end)) < limit_km
 }
@@ -98,14 +98,17 @@ pub fn StressMap.new(solved: Solution) -> StressMap {
   StressMap { x, y, rows }
 }
 
+pub fn is_blank_at(point: Vector, patches: [Patch]) -> Bool {
+  claim result == any patch in patches { is_too_close(point, patch) }
+
+  patches.any(patch => patch.distance_to_end(point) < blank_fraction * patch.length_km())
+}
+
 fn change_at(point: Vector, patches: [Patch], field: Field, receiver: Vector) -> Change? {
   claim (result is none) == any patch in patches { is_too_close(point, patch) }
   claim if result is some(change) { identical(change.shear_mpa, field.stress_at(point)) }
 
-  if patches.any(patch => patch.distance_to_end(point) < blank_fraction * patch.length_km()) {
-    return none
-  }
-
+  if is_blank_at(point, patches) { return none }
   shear_mpa = field.stress_at(point)
   Change { shear_mpa, coulomb_mpa: shear_mpa.dot(receiver) }
 }
@@ -131,7 +134,7 @@ fn axes(options: MapOptions, patches: [Patch], has_surface: Bool) -> (Axis, Axis
   (axis_with_step(x, step), Axis { ..axis_with_step(y, step), is_underground: has_surface })
 }
 
-fn extent(values: [F64]) -> (F64, F64) {
+pub fn extent(values: [F64]) -> (F64, F64) {
   var low = values[0], high = values[0]
   for value in values { (low, high) = (min(low, value), max(high, value)) }
   (low, high)
