@@ -404,13 +404,16 @@ data Section {
   main_trace: Text = "[[0, 0], [0, -10]]",
   others: List<Text> = [],
   imposed: Text = `"slip_m": 1`,
+  stations: List<(Text, F64)> = [],
 }
 
 fn Section.model(self) -> Text {
+  stations = @stations.map(((name, x_km)) => "\{ \"name\": \"{name}\", \"x_km\": {x_km} }")
+  surface = if stations.is_empty() { "" } else { "\"stations\": [{stations.join(", ")}]" }
   """
     \{
       "patch_length_km": 0.5,
-      "surface": \{},
+      "surface": \{{surface}},
       "background": \{ {@background} },
       "faults": [
         \{ "name": "Main", "trace_km": {@main_trace}, "friction": 0.6 }
@@ -494,5 +497,123 @@ test "a rate without a surface is refused" with scenarios {
   with_model(unbounded.replace("0.6", `0.6, "normal_mpa_per_km": 10`), () => {
     expect run_command("model.json out")
       == failure(1, `the normal_mpa_per_km of "Main" needs "surface", which depth is measured from`)
+  })
+}
+
+fn expect_output(section: Section, stdout: Str) {
+  with_model(section.model(), () => {
+    ran = run_command("model.json out")
+    expect ran.exit_code == 0 and ran.stdout == stdout
+  })
+}
+
+const rupture = Section {
+  imposed: `"slip_m": 2`,
+  stations: [("West", -10.0), ("Trace", 0.1), ("East", 10.0), ("Far", 30.0)],
+}
+
+test "the summary goes on with the stations, and one by the trace is blank" with scenarios {
+  expect_output(rupture, """
+    fault  imposed  sliding  stuck  peak slip (m)
+    Main        20        0      0              2
+
+    station  displacement (m)  from sliding (m)
+    West              -0.5000            0.0000
+    Trace               blank             blank
+    East               0.5000            0.0000
+    Far                0.2048            0.0000
+
+    """)
+}
+
+test "stations see the slip that spreads from a buried segment" with scenarios {
+  buried = Section {
+    main_trace: "[[0, 0], [0, -4], [0, -12], [0, -20]]",
+    imposed: `"slip_m": 1, "segment": 2`,
+    stations: [("West", -5.0), ("East", 2.0)],
+  }
+
+  expect_output(buried, """
+    fault  imposed  sliding  stuck  peak slip (m)
+    Main        16       23      1              1
+
+    station  displacement (m)  from sliding (m)
+    West              -0.3029           -0.1433
+    East               0.3054            0.2104
+
+    """)
+}
+
+test "stations see the slip under stress that grows with depth" with scenarios {
+  expect_output(Section { ..graded, stations: [("West", -8.0), ("East", 8.0)] }, """
+    fault    imposed  sliding  stuck  peak slip (m)
+    Main          16       16      8            1.5
+    Deep           0       11      9       -0.05907
+    Shallow        0        0      7              0
+
+    station  displacement (m)  from sliding (m)
+    West              -0.4292           -0.1814
+    East               0.4313            0.1834
+
+    """)
+}
+
+test "a station may stand on a wedge" with scenarios {
+  splayed = Section {
+    background: `"shear_xz_mpa": -10, "shear_yz_mpa": 0, "normal_mpa": 20`,
+    main_trace: "[[0, 0], [0, -5], [0, -14]]",
+    others: [`"name": "Splay", "trace_km": [[0, -5], [4, 0]], "friction": 0.45`],
+    imposed: `"slip_m": -1, "segment": 2`,
+    stations: [("West", -3.0), ("Wedge", 2.0), ("East", 7.0)],
+  }
+
+  expect_output(splayed, """
+    fault  imposed  sliding  stuck  peak slip (m)
+    Main        18        3      7             -1
+    Splay        0       13      0         0.6482
+
+    station  displacement (m)  from sliding (m)
+    West               0.2126            0.1078
+    Wedge              0.0519            0.1279
+    East              -0.2011           -0.0462
+
+    """)
+}
+
+test "surface.csv has the profile, and then the stations in the model's order" with scenarios {
+  with_model(Section { stations: [("遠, east", 99.0), ("Trace", 0.1)] }.model(), () => {
+    expect run_command("model.json out").exit_code == 0
+    rows = read_table("out/surface.csv")
+    expect rows.size == 14 and rows[0].join(",") == "station,x_km,displacement_m,from_sliding_m"
+    for at, row in rows[1..12] {
+      x = 6.0 * F64(at - 5)
+      expect row[0] == ""
+      if x != 0.0 { expect_numbers(row[1..], [x, (10.0 / x).atan() / pi, 0.0]) }
+    }
+
+    expect rows[6] == ["", "0", "", ""] and rows[13] == ["Trace", "0.1", "", ""]
+    expect rows[12][0] == "遠, east"
+    expect_numbers(rows[12][1..], [99.0, (10.0 / 99.0).atan() / pi, 0.0])
+  })
+}
+
+test "without a surface, its files are neither written nor removed" with scenarios {
+  path = "out/surface.csv"
+  with_model(row_of_three, () => {
+    expect run_command("model.json out").exit_code == 0 and read_file(path) is none
+
+    write_file("section.json", Section {}.model())
+    expect run_command("section.json out").exit_code == 0
+    earlier = read_file(path) else panic("it's written")
+    expect run_command("model.json out").exit_code == 0 and read_file(path) == earlier
+  })
+}
+
+test "the surface's files don't overwrite the model" with scenarios {
+  name = "surface.csv"
+  with_model("", () => {
+    write_file(name, rupture.model())
+    expect run_command("{name} .") == failure(2, "the model would be overwritten by {name}")
+    expect read_file(name) == rupture.model() and read_file("patches.csv") is none
   })
 }

@@ -1,5 +1,6 @@
 // One whole run, from a model's bytes to the results. It uses no ports.
 import ./equilibrium
+import ./ground { Ground }
 import ./map_picture
 import ./model
 import ./patches
@@ -63,7 +64,8 @@ pub fn run(source: [u8], limits: Limits) -> Results {
 
 // Every file shows the same solution, and both of the map's files show the same map.
 fn report(solved: Solution) -> Results {
-  claim result.files.map(file => file.name)
+  claim result.files.size == if solved.model.surface is none { 4 } else { 5 }
+  claim result.files[..4].map(file => file.name)
     == ["patches.csv", "slip_profiles.svg", "stress_map.csv", "stress_map.svg"]
   claim tables.lists_patches(result.files[0].contents, solved)
   claim tables.lists_points(result.files[2].contents, StressMap(solved))
@@ -71,19 +73,31 @@ fn report(solved: Solution) -> Results {
   spec grouped = equilibrium.by_fault(solved.model, solved.problem, solved.outcomes)
   claim result.files[1].contents == profile_picture.draw(grouped)
   claim result.files[3].contents == map_picture.draw(StressMap(solved), grouped)
-  claim result.summary == tables.summary(grouped)
+  claim if solved.model.surface is none { result.summary == tables.summary(grouped) }
+  claim if solved.model.surface is some(options) {
+    moved = Ground(solved, options)
+    result.files[4].name == "surface.csv"
+      and tables.lists_readings(result.files[4].contents, moved.profile + moved.stations)
+      and result.summary == tables.summary(grouped) + tables.station_summary(moved.stations)
+  }
 
   (given, problem, outcomes) = (solved.model, solved.problem, solved.outcomes)
   faults = equilibrium.by_fault(given, problem, outcomes)
   map = StressMap(solved)
-  Results {
-    files: [
-      ResultFile { name: "patches.csv", contents: tables.patches_csv(solved) },
-      ResultFile { name: "slip_profiles.svg", contents: profile_picture.draw(faults) },
-      ResultFile { name: "stress_map.csv", contents: tables.map_csv(map) },
-      ResultFile { name: "stress_map.svg", contents: map_picture.draw(map, faults) },
-    ],
-    summary: tables.summary(faults),
-    warnings: warnings.find(given, problem) + resolution.warnings(solved),
+  var files: List<ResultFile> = [
+    ResultFile { name: "patches.csv", contents: tables.patches_csv(solved) },
+    ResultFile { name: "slip_profiles.svg", contents: profile_picture.draw(faults) },
+    ResultFile { name: "stress_map.csv", contents: tables.map_csv(map) },
+    ResultFile { name: "stress_map.svg", contents: map_picture.draw(map, faults) },
+  ]
+
+  var summary = tables.summary(faults)
+  if given.surface is some(options) {
+    moved = Ground(solved, options)
+    readings = moved.profile + moved.stations
+    files.push(ResultFile { name: "surface.csv", contents: tables.ground_csv(readings) })
+    summary += tables.station_summary(moved.stations)
   }
+
+  Results { files, summary, warnings: warnings.find(given, problem) + resolution.warnings(solved) }
 }

@@ -3,6 +3,7 @@ import csv
 import printf
 import unicode
 import ./equilibrium { FaultOutcomes }
+import ./ground { Reading }
 import ./model
 import ./solution { Solution }
 import ./stress_map { StressMap }
@@ -156,6 +157,61 @@ fn point_row(map: StressMap, row: Int, column: Int) -> List<Text> {
   [x, y, number(change.shear_mpa.x), number(change.shear_mpa.y), number(change.coulomb_mpa)]
 }
 
+const ground_columns: List<Text> = ["station", "x_km", "displacement_m", "from_sliding_m"]
+
+// Read as CSV, the text has a heading, and then one row for each reading, in order.
+pub spec fn lists_readings(text: [u8], readings: [Reading]) -> Bool {
+  rows = csv.table_of(text, ',')
+  rows.size == readings.size + 1
+    and rows[0].size == 4
+    and (every column in 0..4 { rows[0][column] == ground_columns[column] })
+    and every at, reading in readings { is_row_of_reading(rows[at + 1], reading) }
+}
+
+spec fn is_row_of_reading(cells: [List<u8>], reading: Reading) -> Bool {
+  cells.size == 4
+    and cells[0] == reading.station
+    and cells[1] == number(reading.x_km)
+    and match reading.displacement {
+      some(moved) => cells[2] == number(moved.total_m) and cells[3] == number(moved.from_sliding_m)
+      none => cells[2] == "" and cells[3] == ""
+    }
+}
+
+pub fn ground_csv(readings: [Reading]) -> Text {
+  claim lists_readings(result, readings)
+
+  var out = csv.Writer.for_programs(',', line_ending: :lf)
+  out.write_row(ground_columns)
+  spec var written: List<List<Text>> = [ground_columns]
+  proof csv.written_table_grows(out.pending_text(), "", written, 0, out)
+  for at, reading in readings {
+    invariant not out.escapes_formulas() and out.separator_byte() == ',' and out.is_between_rows()
+    invariant written.size == at + 1 and written[0] == ground_columns
+    invariant every i in 0..at {
+      is_row_of_reading(written[i + 1].map(cell => cell.bytes), readings[i])
+    }
+
+    invariant csv.is_written_table(out.pending_text(), written, ',', false)
+
+    row = reading_row(reading)
+    spec before = out.pending_text()
+    out.write_row(row)
+    spec written += [row]
+    proof csv.written_table_grows(out.pending_text(), before, written, at + 1, out)
+  }
+
+  proof csv.written_table_reads_back(out.pending_text(), written, ',', false)
+  out.take_text()
+}
+
+fn reading_row(reading: Reading) -> List<Text> {
+  claim is_row_of_reading(result.map(cell => cell.bytes), reading)
+
+  moved = reading.displacement else return [reading.station, number(reading.x_km), "", ""]
+  [reading.station, number(reading.x_km), number(moved.total_m), number(moved.from_sliding_m)]
+}
+
 // One line for each fault, with its counts of patches and the slip that's furthest from zero.
 pub fn summary(faults: [FaultOutcomes]) -> Text {
   var rows: List<List<Text>> = [["fault", "imposed", "sliding", "stuck", "peak slip (m)"]]
@@ -172,4 +228,27 @@ pub fn summary(faults: [FaultOutcomes]) -> Text {
   }
 
   unicode.format_table(rows, [:left, :right, :right, :right, :right])
+}
+
+// What the summary goes on with: an empty line and a table, or nothing if there are no stations.
+pub fn station_summary(stations: [Reading]) -> Text {
+  if stations.is_empty() { return "" }
+  var rows: List<List<Text>> = [["station", "displacement (m)", "from sliding (m)"]]
+  for reading in stations {
+    rows.push(match reading.displacement {
+      some(moved) => [
+        reading.station,
+        four_places(moved.total_m),
+        four_places(moved.from_sliding_m),
+      ]
+      none => [reading.station, "blank", "blank"]
+    })
+  }
+
+  "\n" + unicode.format_table(rows, [:left, :right, :right])
+}
+
+fn four_places(value: F64) -> Text {
+  text = printf.format_double(value, 'f', 4)
+  if text == "-0.0000" { "0.0000" } else { text }
 }
