@@ -18,7 +18,12 @@ pub data Displacement { total_m: F64, from_sliding_m: F64 }
 // A point of the profile has an empty `station`, and a blank place has no displacement.
 pub data Reading { station: Text, x_km: F64, displacement: Displacement? }
 
-pub data Ground { range: Range, profile: List<Reading>, stations: List<Reading> }
+pub data Ground {
+  range: Range,
+  profile: List<Reading>,
+  stations: List<Reading>,
+  outcrops_km: List<F64>,  // The places where a trace reaches the surface.
+}
 
 // The profile has the model's number of points, and the stations are the model's, in its order.
 pub spec fn is_ground_of(ground: Ground, solved: Solution, options: SurfaceOptions) -> Bool {
@@ -63,17 +68,18 @@ spec fn displacement_from(patches: [Patch], outcomes: [Outcome], x_km: F64) -> D
 pub fn Ground.new(solved: Solution, options: SurfaceOptions) -> Ground {
   claim is_ground_of(result, solved, options)
 
-  range = options.x_km else default_range(solved.problem.patches)
+  ends = solved.problem.patches.flat_map(patch => [patch.start, patch.end])
+  range = options.x_km else default_range(ends)
   axis = Axis { range, count: solved.model.map.points }
   Ground {
     range,
     profile: parallel.filled_by(axis.count, at => reading_at("", profile_x(axis, at), solved)),
     stations: options.stations.map(station => reading_at(station.name, station.x_km, solved)),
+    outcrops_km: ends.filter(end => end.y == 0.0).map(end => end.x),
   }
 }
 
-fn default_range(patches: [Patch]) -> Range {
-  ends = patches.flat_map(patch => [patch.start, patch.end])
+fn default_range(ends: [Vector]) -> Range {
   (left, right) = extent(ends.map(end => end.x))
   (bottom, _) = extent(ends.map(end => end.y))
   margin = margin_depths * -bottom

@@ -361,8 +361,8 @@ const result_names: List<Text> = [
   "patches.csv", "slip_profiles.svg", "stress_map.csv", "stress_map.svg",
 ]
 
-fn read_results(folder: Str) -> List<Text> {
-  result_names.map(name => read_file("{folder}/{name}") else panic("{name} is missing"))
+fn read_results(folder: Str, names: [Text] = result_names) -> List<Text> {
+  names.map(name => read_file("{folder}/{name}") else panic("{name} is missing"))
 }
 
 test "a model that's refused or has no answer leaves earlier results as they were" with scenarios {
@@ -383,19 +383,23 @@ test "a model that's refused or has no answer leaves earlier results as they wer
   })
 }
 
-test "whatever fails, each file is whole, and all are new if the run succeeded" with scenarios {
-  with_model(row_of_three, () => {
-    write_file("next.json", row_of_three.replace(`"slip_m": 1`, `"slip_m": 3`))
+fn expect_whole_files(model: Str, names: [Text]) {
+  with_model(model, () => {
+    write_file("next.json", model.replace(`"slip_m": 1`, `"slip_m": 3`))
     expect run_command("model.json out").exit_code == 0
     expect run_command("next.json fresh").exit_code == 0
-    (earlier, fresh) = (read_results("out"), read_results("fresh"))
+    (earlier, fresh) = (read_results("out", names), read_results("fresh", names))
 
     ran = simulate(() => run_command("next.json out"))
-    for at, contents in read_results("out") {
+    for at, contents in read_results("out", names) {
       expect earlier[at] != fresh[at]
       expect contents == fresh[at] or (ran.exit_code != 0 and contents == earlier[at])
     }
   })
+}
+
+test "whatever fails, each file is whole, and all are new if the run succeeded" with scenarios {
+  expect_whole_files(row_of_three, result_names)
 }
 
 // A vertical section. Slip is imposed on Main, and `others` are the faults that come after it.
@@ -598,7 +602,7 @@ test "surface.csv has the profile, and then the stations in the model's order" w
 }
 
 test "without a surface, its files are neither written nor removed" with scenarios {
-  path = "out/surface.csv"
+  path = each("out/surface.csv", "out/surface.svg")
   with_model(row_of_three, () => {
     expect run_command("model.json out").exit_code == 0 and read_file(path) is none
 
@@ -610,10 +614,15 @@ test "without a surface, its files are neither written nor removed" with scenari
 }
 
 test "the surface's files don't overwrite the model" with scenarios {
-  name = "surface.csv"
+  name = each("surface.csv", "surface.svg")
   with_model("", () => {
     write_file(name, rupture.model())
     expect run_command("{name} .") == failure(2, "the model would be overwritten by {name}")
     expect read_file(name) == rupture.model() and read_file("patches.csv") is none
   })
+}
+
+test "whatever fails, each of a vertical section's six files is whole" with scenarios {
+  short = Section { main_trace: "[[0, 0], [0, -1]]" }
+  expect_whole_files(short.model(), result_names + ["surface.csv", "surface.svg"])
 }

@@ -1,6 +1,7 @@
 // One whole run, from a model's bytes to the results. It uses no ports.
 import ./equilibrium
 import ./ground { Ground }
+import ./ground_picture
 import ./map_picture
 import ./model
 import ./patches
@@ -62,9 +63,9 @@ pub fn run(source: [u8], limits: Limits) -> Results {
   report(solve(source, limits))
 }
 
-// Every file shows the same solution, and both of the map's files show the same map.
+// Every file shows the same solution, and each picture shows the same map or ground as its table.
 fn report(solved: Solution) -> Results {
-  claim result.files.size == if solved.model.surface is none { 4 } else { 5 }
+  claim result.files.size == if solved.model.surface is none { 4 } else { 6 }
   claim result.files[..4].map(file => file.name)
     == ["patches.csv", "slip_profiles.svg", "stress_map.csv", "stress_map.svg"]
   claim tables.lists_patches(result.files[0].contents, solved)
@@ -78,6 +79,8 @@ fn report(solved: Solution) -> Results {
     moved = Ground(solved, options)
     result.files[4].name == "surface.csv"
       and tables.lists_readings(result.files[4].contents, moved.profile + moved.stations)
+      and result.files[5].name == "surface.svg"
+      and result.files[5].contents == ground_picture.draw(moved)
       and result.summary == tables.summary(grouped) + tables.station_summary(moved.stations)
   }
 
@@ -96,6 +99,7 @@ fn report(solved: Solution) -> Results {
     moved = Ground(solved, options)
     readings = moved.profile + moved.stations
     files.push(ResultFile { name: "surface.csv", contents: tables.ground_csv(readings) })
+    files.push(ResultFile { name: "surface.svg", contents: ground_picture.draw(moved) })
     summary += tables.station_summary(moved.stations)
   }
 

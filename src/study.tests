@@ -23,6 +23,24 @@ table View | ranges: Str {
   remote   | `, "x_km": [999999999.999999, 1e9], "y_km": [0, 0.000001]`
 }
 
+fn expect_finite(source: Str, file_count: Int, is_vast: Bool) {
+  results = run(source, Limits { patches: 50, map_points: 4 }) catch failure {
+    match failure {
+      :refused(message) => expect message.starts_with("there would be more than 50 patches")
+      // Only stresses too large for a float to hold to a pascal may go unsolved here.
+      :unsolved(_) => expect is_vast
+    }
+
+    return
+  }
+
+  expect results.files.size == file_count
+  for file in results.files {
+    text = file.contents.lower_ascii()
+    expect not text.contains("nan") and not text.contains("inf")
+  }
+}
+
 test "extreme values give finite results, or a failure that says why" (
   layout: Layout,
   view: View,
@@ -42,21 +60,40 @@ test "extreme values give finite results, or a failure that says why" (
     }
     """
 
-  results = run(source, Limits { patches: 50, map_points: 4 }) catch failure {
-    match failure {
-      :refused(message) => expect message.starts_with("there would be more than 50 patches")
-      // Only stresses too large for a float to hold to a pascal may go unsolved here.
-      :unsolved(_) => expect [sizes[0], sizes[2], sizes[4]].has(:greatest)
+  expect_finite(source, file_count: 4, is_vast: [sizes[0], sizes[2], sizes[4]].has(:greatest))
+}
+
+table Section | first: Str                          | second: Str {
+  tiny        | "[[0, 0], [0, -0.000001]]"          | "[[0.000003, -0.000001], [0.000004, 0]]"
+  tiny_deep   | "[[0, -99999], [0.000001, -99999]]" | "[[0.000004, -99999], [0.000005, -99999]]"
+  ordinary    | "[[0, -1], [0, -3]]"                | "[[0, -1], [2, -0.000001]]"
+  huge        | "[[-1e5, -1e5], [1e5, 0]]"          | "[[0, -5e4], [1e5, -1e5]]"
+}
+
+test "extreme values under a surface give finite results too" (
+  section: Section,
+  sizes: [Magnitude; 5],
+) {
+  range = each("null", "[-1e9, 1e9]", "[999999999.999999, 1e9]", "[0, 1e-7]")
+  source = """
+    \{
+      "shear_modulus_gpa": {sizes[0].text},
+      "patch_length_km": {sizes[1].text},
+      "background": \{
+        "shear_xz_mpa": 0, "shear_xz_mpa_per_km": -{sizes[2].text}, "shear_yz_mpa": 0,
+        "normal_mpa": 0, "normal_mpa_per_km": {sizes[3].text}
+      },
+      "faults": [
+        \{ "name": "A", "trace_km": {section.first}, "friction": 1e9 },
+        \{ "name": "B", "trace_km": {section.second}, "friction": 0.1 }
+      ],
+      "imposed": \{ "fault": "A", "slip_m": {sizes[4].text} },
+      "map": \{ "points": 4 },
+      "surface": \{ "x_km": {range}, "stations": [\{ "name": "S", "x_km": 1e9 }] }
     }
+    """
 
-    return
-  }
-
-  expect results.files.size == 4
-  for file in results.files {
-    text = file.contents.lower_ascii()
-    expect not text.contains("nan") and not text.contains("inf")
-  }
+  expect_finite(source, file_count: 6, is_vast: [sizes[0], sizes[2], sizes[4]].has(:greatest))
 }
 
 fn Vector.ahead(self, distance_km: F64, angle: F64) -> Vector {
