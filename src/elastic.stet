@@ -52,6 +52,27 @@ pub spec fn stress_from(patches: [Patch], slips_m: [F64], point: Vector, solid: 
   earlier.plus(stress_per_meter(patch, point, solid).times(slip_m))
 }
 
+// No slip changes the yz stress on the surface, even by rounding. Right on a patch's end, the
+// formulas give no number at all.
+pub proof fn surface_is_free(patches: [Patch], slips_m: [F64], point: Vector, solid: Solid) {
+  require solid.has_surface, point.y == 0.0
+
+  claim is_zero_or_singular(stress_from(patches, slips_m, point, solid).y)
+
+  if not patches.is_empty() and not slips_m.is_empty() {
+    surface_is_free(patches[..patches.size - 1], slips_m[..slips_m.size - 1], point, solid)
+    prove identical(point.mirrored(), point)
+    image_cancels(unbounded_stress(patches[patches.size - 1], point, solid.shear_modulus_gpa))
+    prove is_zero_or_singular(stress_per_meter(patches[patches.size - 1], point, solid).y)
+  }
+}
+
+proof fn image_cancels(stress: Vector) {
+  claim is_zero_or_singular(stress.plus(stress.mirrored()).y)
+}
+
+spec fn is_zero_or_singular(mpa: F64) -> Bool { mpa == 0.0 or mpa.is_nan() }
+
 // The stress change that some slip causes throughout the plane.
 pub type Field { slipped: List<(Patch, F64)>, solid: Solid }
 

@@ -15,8 +15,10 @@ pub fn Vector.distance_to(self, other: Vector) -> F64 { other.minus(self).length
 // A quarter turn counterclockwise.
 pub fn Vector.turned_left(self) -> Vector { Vector { x: -@y, y: @x } }
 
-// The mirror image in the line y = 0. Subtracting keeps a zero from turning into -0.
-pub fn Vector.mirrored(self) -> Vector { Vector { x: @x, y: 0.0 - @y } }
+// The mirror image in the line y = 0. A point on it is its own image, even to the sign of its zero.
+pub fn Vector.mirrored(self) -> Vector {
+  Vector { x: @x, y: if @y == 0.0 { @y } else { -@y } }
+}
 
 // Is exactly `self` at 0 and exactly `other` at 1, so that patches meet with no gap.
 pub fn Vector.toward(self, other: Vector, fraction: F64) -> Vector {
