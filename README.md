@@ -1,6 +1,6 @@
 # faultslip
 
-Solves which patches of neighboring faults stick or slide after an imposed slip, and how the stress is redistributed. The model is two-dimensional: traces lie in the x-y plane, and slip is out of that plane (antiplane shear).
+Solves which patches of neighboring faults stick or slide after an imposed slip, and how the stress is redistributed. The model is two-dimensional: traces lie in the x-y plane, and slip is out of that plane (antiplane shear). The plane may be [a vertical section](#a-vertical-section), under the ground surface.
 
     stet build
     tmp/main examples/stepover.json tmp/results
@@ -33,23 +33,72 @@ A model is a JSON file such as [examples/stepover.json](examples/stepover.json).
 |-|-|
 | `shear_modulus_gpa` | 30 if it's left out |
 | `patch_length_km` | The greatest length of a patch. Each segment is divided evenly, between any junctions on it |
-| `background` | `shear_xz_mpa`, `shear_yz_mpa` and `normal_mpa`, the effective normal stress, with compression positive |
-| `faults` | Each has a `name`, a `trace_km` of two or more `[x, y]` points, and a `friction`. It may have a `cohesion_mpa`, and a `normal_mpa` of its own |
+| `background` | `shear_xz_mpa`, `shear_yz_mpa` and `normal_mpa`, the effective normal stress, with compression positive. With `surface`, also `shear_xz_mpa_per_km` and `normal_mpa_per_km` (0) |
+| `faults` | Each has a `name`, a `trace_km` of two or more `[x, y]` points, and a `friction`. It may have a `cohesion_mpa`, and a `normal_mpa` or `normal_mpa_per_km` of its own |
 | `imposed` | A `fault` by name, a uniform `slip_m`, and a `segment`. Segment 1 joins the trace's first two points. Leave it out to slip the whole trace |
 | `map` | Optional, as are its fields: `x_km` and `y_km` as `[low, high]`, and `points`, the number along the longer side (201) |
+| `surface` | Optional, as are its fields: `x_km`, the range of the ground's profile, and `stations`, each with a `name` and an `x_km` |
 
 Traces that cross or overlap are refused, but one may end on another, or on itself. A trace whose last point is its first is a ring, which has no ends.
 
 Points are rounded to the millimeter. An end that's then within 2 mm of another segment, short of it or past it, is joined to it, as if both traces listed the junction. Segments keep their numbers, and an imposed one slips along its whole length. If a listed point is within 2 mm, that's the junction, and of two ends the one listed later moves. So a ring that misses closing by 1 mm is a ring. A wider gap stays a gap.
 
-## The physics
-- The solid is uniform, elastic and unbounded, with no free surface. A patch has uniform slip, so it acts as a pair of screw dislocations, and its stress is taken at its center.
-- **Signs.** Looking along a trace from its first point, slip is positive if the left side moves toward +z relative to the right. A patch's shear stress is positive if it drives positive slip. So on a trace drawn toward +x, it's the yz stress.
-- **Strength** is cohesion + friction × normal stress. Antiplane slip doesn't change the normal stress, so strength is constant. A sliding patch ends at its strength, and a stuck one at or below it, to within 1 Pa. Imposed patches ignore their strength.
-- **The map's Coulomb change** is the change in shear stress on planes parallel to the imposed segment, in the sense of its slip. It includes the slip that was triggered. For a fault at another angle, read `shear_change_mpa` in patches.csv.
-- **Resolution.** The error in slip shrinks with the patch length, and the command [checks whether it has settled](#has-the-answer-settled). Keep patches shorter than the gap between faults. Where they're much longer, or at a branch sharper than about 10°, you may get a warning, exit code 4, or a poor answer with neither. Shorter patches are the remedy, though a branch sharper than 6° keeps its warning. Weak faults around a block need short patches too.
+## A vertical section
+A `surface` object, even `{}`, makes y = 0 a free surface with rock below it. Depth is −y. In [examples/section.json](examples/section.json), a strike-slip fault slips from 4 km deep to 12, and a weaker splay cuts off a wedge above that:
 
-Time grows as the cube of the number of sliding patches. On four cores, 1,800 take a quarter of a second, and 11,000 take a minute and 1 GB. Weak faults that slide all around a block are slower, at up to 20 seconds for 2,000. In case the patch length is a typo, a model of more than 20,000 patches is refused unless you raise `--max-patches`.
+    {
+      "patch_length_km": 0.25,
+      "background": {
+        "shear_xz_mpa": 1, "shear_xz_mpa_per_km": 5.8, "shear_yz_mpa": 0,
+        "normal_mpa": 2, "normal_mpa_per_km": 10
+      },
+      "faults": [
+        { "name": "Main", "trace_km": [[0, 0], [0, -4], [0, -12], [0, -20]], "friction": 0.6 },
+        { "name": "Splay", "trace_km": [[3, 0], [0, -4]], "friction": 0.6, "normal_mpa_per_km": 8 }
+      ],
+      "imposed": { "fault": "Main", "segment": 2, "slip_m": 1.5 },
+      "map": { "x_km": [-15, 15] },
+      "surface": {
+        "x_km": [-30, 30],
+        "stations": [
+          { "name": "West", "x_km": -8 },
+          { "name": "Wedge", "x_km": 1.5 },
+          { "name": "East", "x_km": 8 }
+        ]
+      }
+    }
+
+`tmp/main examples/section.json tmp/results` prints the stations after the faults:
+
+    fault  imposed  sliding  stuck  peak slip (m)
+    Main        32       32     16            1.5
+    Splay        0       10     10         0.1692
+
+    station  displacement (m)  from sliding (m)
+    West              -0.4285           -0.1806
+    Wedge              0.5192            0.4073
+    East               0.4261            0.1782
+
+Displacement is toward +z, and is zero far away. The second number is the part of it that's due to sliding patches. There are two more files, which a model without `surface` neither writes nor removes:
+
+| File | Contents |
+|-|-|
+| surface.csv | Both displacements at `map.points` evenly spaced points, with `station` empty, and then at each station |
+| surface.svg | Both curves, and the stations in range. The curves break at blank points, and where a trace reaches the surface |
+
+- **Depth.** Each stress at a patch is its given value, plus its rate times the depth of the patch's center. A fault's own `normal_mpa` replaces only the background's value, and its own `normal_mpa_per_km` only the rate. Without `surface`, any rate is refused.
+- **Traces** may touch the surface only with their ends, once they're rounded and joined. A buried tip isn't joined to the surface, however near, so give it y = 0 if it's meant to break the ground.
+- `shear_yz_mpa` must be 0, and `map.y_km` can't go above 0, which is the default map's top.
+- **The profile** goes beyond the faults on each side by three times their greatest depth, unless you give `surface.x_km`. A station may be outside it. A point or a station is blank just where a map point would be.
+
+## The physics
+- The solid is uniform and elastic. It's a half-space if the model has a `surface`, and otherwise unbounded. A patch has uniform slip, so it acts as a pair of screw dislocations, and its stress is taken at its center. A surface adds their mirror images, which are never shown or counted as patches.
+- **Signs.** Looking along a trace from its first point, slip is positive if the left side moves toward +z relative to the right. A patch's shear stress is positive if it drives positive slip. So on a trace drawn toward +x, it's the yz stress.
+- **Strength** is cohesion + friction × normal stress. Antiplane slip doesn't change the normal stress, so a patch's strength stays as it was. A sliding patch ends at its strength, and a stuck one at or below it, to within 1 Pa. Imposed patches ignore their strength.
+- **The map's Coulomb change** is the change in shear stress on planes parallel to the imposed segment, in the sense of its slip. It includes the slip that was triggered. For a fault at another angle, read `shear_change_mpa` in patches.csv.
+- **Resolution.** The error in slip shrinks with the patch length, and the command [checks whether it has settled](#has-the-answer-settled). Keep patches shorter than the gap between faults. Where they're much longer, or at a branch sharper than about 10°, you may get a warning, exit code 4, or a poor answer with neither. Shorter patches are the remedy, though a branch sharper than 6° keeps its warning. A trace's mirror image counts as a neighbor, so the same goes for a barely buried tip, or a dip of half those angles. Weak faults around a block or a wedge need short patches too.
+
+Time grows as the cube of the number of sliding patches. On four cores, 1,800 take a quarter of a second, and 11,000 take a minute and 1 GB. Weak faults that slide all around a block are slower, at up to 20 seconds for 2,000. So are faults around a wedge: the section above takes three minutes when it's cut so finely that 8,500 slide. In case the patch length is a typo, a model of more than 20,000 patches is refused unless you raise `--max-patches`.
 
 The map's memory and files grow as the square of its `points`, to about 500 MB and 300 MB for a square map of 2,001. So a model whose `points`, given or default, is above 2,001 is refused before it's solved. `--max-map-points N` sets another limit, of at least 2.
 
@@ -69,29 +118,31 @@ No warning doesn't mean that the answer is right. The check can miss:
 
 ## How sure it is
 **Proved,** for any run that gives results
-- **The model** has every fault and every point that the decoded JSON lists, to the nearest millimeter, and each fault's strength. Slip is imposed on the fault and segment that it names. Decoding the JSON is only tested.
+- **The model** has every fault and every point that the decoded JSON lists, to the nearest millimeter, and each fault's friction, cohesion, normal stress and rate. Slip is imposed on the fault and segment that it names. Decoding the JSON is only tested.
 - **Joining** moves no trace by more than 2 mm. Each end stays within 2 mm of its rounded point, the other points don't move, and a segment only bends through points that are within 2 mm of it. Each piece keeps its segment's number. Which ends are joined, and where, is only tested.
 - **Crossings.** The check for crossings sees every segment of every trace, once the ends are joined. It refuses the traces exactly when some spot is passed through twice, by two traces or by one, whether that's inside a segment or at a listed point. Ending at a spot isn't passing through it.
+- **The surface.** Each joined trace is below it, but for ends that may lie on it, and no map point is above it. No slip changes the yz stress on it, wherever the formulas give a number, and the background has none. A model without `surface` has no rates, and is solved with no surface.
 - **Patches.** Each belongs to a segment of a trace, and no segment is left without one. Where they lie on it, and that they cover it just once, is only tested.
-- **Stresses.** Each patch's final stress is the background's, plus the change from every slip that's reported. What one patch's slip causes, and the patches' centers and normals, are only tested.
+- **Stresses.** Each patch's final stress is the background's at its center's depth, plus the change from every slip that's reported. What one patch's slip causes, and the patches' centers and normals, are only tested.
 - **patches.csv** reads back as one row for each patch, with its own fault, segment, center, label, slip, final stress and strength. The label is one of three, and a stuck patch's slip is written as `0`. The other four columns, and the digits of any number but zero, are only tested.
 - **stress_map.csv** reads back as one row for each point of the grid, with its own coordinates. A point is blank exactly when it's nearer to an end of any patch than a quarter of that patch's length, as worked out in floating point. Any other has the xz and yz change from all of the reported slips. The grid's range and spacing, and the Coulomb column's value, are only tested.
-- **The pictures and the summary** are made from that same map, and from each fault's own patches, each once and in order. What they show is only tested.
+- **surface.csv** reads back as `map.points` rows with no station, and then one for each station, with its name and x, in the model's order. A row is blank by the map's rule. Any other has the displacement from all of the reported slips, and from the sliding ones alone. The profile's range and spacing, and what one patch's slip causes, are only tested.
+- **The pictures and the summary** are made from that same map and those same displacements, and from each fault's own patches, each once and in order. What they show is only tested.
 
 **Proved** of every run
-- Nothing is written until the model has been accepted and solved. All that's saved is those results, each under its own name, and a run that succeeds has saved all four. No file is saved until the system has said that it isn't the model.
+- Nothing is written until the model has been accepted and solved. All that's saved is those results, each under its own name, and a run that succeeds has saved all four, or all six with `surface`. No file is saved until the system has said that it isn't the model.
 - No model is solved or mapped if its `points` is above `--max-map-points`. That the grid has no more than `points` along either side is only tested.
-- The check of resolution can't refuse a model or leave it unsolved, and the four files and the summary are made from the first answer.
+- The check of resolution can't refuse a model or leave it unsolved, and the files and the summary are made from the first answer.
 
 **Checked on every run,** with a proof that no results can skip the check
-- The patches of the named fault and segment are labeled imposed and have the given slip, and no others are. No other patch is above its own fault's strength. Each sliding patch is at that strength, and has slipped the way that it's pushed. Stresses are compared to within 1 Pa.
+- The patches of the named fault and segment are labeled imposed and have the given slip, and no others are. No other patch is above its own fault's strength at its center's depth. Each sliding patch is at that strength, and has slipped the way that it's pushed. Stresses are compared to within 1 Pa.
 
 **Only tested,** besides what's named above
-- That a valid model is accepted and gets an answer, with no panic. The solver is tested against closed forms for a crack and for slip that spreads along a fault, and against a slow model on random faults.
-- How far a block moves when faults slide all around it. That changes no stress, so the check above can't see it.
+- That a valid model is accepted and gets an answer, with no panic. The solver is tested against closed forms for a crack, for one that breaks the surface and for slip that spreads along a fault, and against a slow model on random faults, with and without a surface.
+- How far a block or a wedge moves when faults slide all around it. That changes no stress, so the check above can't see it.
 - That a patch which needs no slip is labeled stuck, even at its strength.
-- The elastic formulas and their units, against the gradient of the displacement.
+- The elastic formulas and their units, against the gradient of the displacement, and the ground's displacement against the closed form for a vertical fault.
 - Which faults are called unsettled, against two runs of random faults, one with half the patch length.
 - The limits on numbers, the messages, the warnings and the exit codes.
 - That each file is the old one or the new one, and whole, after a kill, a power loss or a failing disk.
-- test/run.py recomputes the stresses in the built program's files with formulas of its own, and checks both pictures against the tables.
+- test/run.py recomputes the stresses in the built program's files with formulas of its own, and checks both pictures against the tables. test/section.py recomputes a section's stresses and displacements, and checks surface.svg.
