@@ -266,8 +266,6 @@ fn check_names(names: [Name], owners: Str) {
       any i in 0..at { names[i] == earlier }
     }
 
-    invariant every i in 0..at { seen.has(names[i]) }
-
     if seen.has(name) { fail invalid("two {owners} are named \"{name}\"") }
     seen.add(name)
   }

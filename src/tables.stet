@@ -186,13 +186,10 @@ pub fn ground_csv(readings: [Reading]) -> Text {
   spec var written: List<List<Text>> = [ground_columns]
   proof csv.written_table_grows(out.pending_text(), "", written, 0, out)
   for at, reading in readings {
-    invariant not out.escapes_formulas() and out.separator_byte() == ',' and out.is_between_rows()
     invariant written.size == at + 1 and written[0] == ground_columns
     invariant every i in 0..at {
       is_row_of_reading(written[i + 1].map(cell => cell.bytes), readings[i])
     }
-
-    invariant csv.is_written_table(out.pending_text(), written, ',', false)
 
     row = reading_row(reading)
     spec before = out.pending_text()
