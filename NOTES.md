@@ -1,7 +1,7 @@
 # Notes
 
 ## Open questions about the spec
-None.
+- With `event_only`, is it right that a fault which the event unloads locks? The ticket asks for what subtracting two runs gives. But if the event unloads a patch that slid in the resting state, subtracting has it slip backward, against its stress or while below its strength. That breaks rule 3, so the rule is kept: the event starts from the resting stresses, and the patch sticks unless it's pushed to its strength again. The results of such a model differ from subtracting, on the other faults too. Those of any other model don't.
 
 ## Rules that must always hold
 1. Every patch is in the results once, and is labeled exactly one of imposed, stuck or sliding. The imposed ones are those that I named, and have the slip that I gave.
@@ -15,6 +15,8 @@ None.
 9. The check of resolution only adds warnings. It never changes the files, the summary or the exit code.
 10. No slip changes the yz stress on the surface, and no trace or map point is above it. A trace touches it only with its ends.
 11. A model without `surface` is solved in an unbounded solid under uniform stress, and neither writes nor removes surface.csv or surface.svg.
+12. With `event_only`, an imposed slip of 0 moves nothing and changes no stress.
+13. Where the background alone overloads no fault at either patch length, `event_only` changes no result.
 
 ## Other rules
 - Coordinates are rounded to the millimeter, and must be within 100,000 km of the origin. Crossings are judged exactly on the rounded and joined points.
@@ -30,7 +32,10 @@ None.
 - `shear_yz_mpa` has to be given even with `surface`, where it's 0. A `surface` or a rate that's `null` counts as left out.
 - Stresses, their rates, a station's `x_km`, friction, slip, the modulus and the patch length are at most 1e9 in size, and the last two are at least 0.000001.
 - Friction doesn't drop once a patch slides, so the answer doesn't depend on the order in which patches fail.
-- If the background stress alone is above a fault's strength, the fault slides under it, and the command warns that this slip isn't all due to the imposed slip.
+- If the background stress alone is above a fault's strength, the fault slides under it, and the command warns that this slip isn't all due to the imposed slip. With `event_only`, that slip belongs to the resting state, and there's no warning.
+- With `event_only`, a patch's label says what it does in the event. So one that slid only in the resting state is stuck.
+- With `event_only`, the resolution is unchecked if more than 1,000 patches slide in the first resting state, or in the first event. The two counts aren't added.
+- An `event_only` that's `null` is refused.
 - A patch that's exactly at its strength, and needs no slip to stay there, is stuck.
 - A closed ring of faults with little or no strength may have no answer, and exit with 4, since nothing holds the block inside it. Where a block could rest in several places, it's left where it first comes to rest as it creeps. Both go for a wedge that faults cut off against the surface too.
 - Coarse patches are warned of, and never refused. That warning is given when another patch's end is within 0.4 of a patch's length from its center, or within 0.2 of it from one of its ends with a gap between them. Mirror images in the surface count too, and can only add warnings. So a tip that's buried by less than 0.1 of its patch's length gets it. An imposed patch never gets it, even at such a tip.
@@ -40,7 +45,7 @@ None.
 - By default the map goes beyond the faults on every side, by a fifth of their longer extent. With `surface` its top is y = 0, however deep the faults are.
 - If a bent trace is imposed whole, the map's planes are parallel to the line from its first point to its last.
 - Each slip profile has a scale of its own. The map's colors are logarithmic, and their scale follows the results.
-- The displacement from sliding includes any slip that the background alone causes.
+- Without `event_only`, the displacement from sliding includes any slip that the background alone causes.
 - The curves in surface.svg break wherever a trace reaches the surface, even a stuck one. A point that's left alone is a dot. A blank station in range is marked and named, with no dots for its values.
 - A run that fails before writing leaves an earlier run's files as they were. Each file is replaced whole, but after exit code 3 some may be old and some new.
 - The command refuses to overwrite the model with a result, and exits with 2.
