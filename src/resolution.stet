@@ -1,7 +1,7 @@
 // Checks whether an answer has settled, by solving the model again with half the patch length.
 // Only warnings leave this module, so that the second answer can't get into the results.
 import printf
-import ./equilibrium { FaultOutcomes, Problem }
+import ./equilibrium { FaultOutcomes }
 import ./model { Model }
 import ./patches
 import ./solution { Solution }
@@ -18,7 +18,7 @@ pub fn warnings(solved: Solution) -> List<Text> {
     return [unchecked("more than {max_sliding.with_commas()} patches slide")]
   }
 
-  halved = solve_halved(solved.model) catch equilibrium.NoEquilibrium(_) {
+  halved = solve_halved(solved.model) catch solution.Unsolved(_) {
     return [unchecked("no stable equilibrium was found with patches half as long")]
   }
 
@@ -44,8 +44,8 @@ fn solve_halved(model: Model) -> List<FaultOutcomes> {
     panic("there's no limit")
   }
 
-  problem = Problem(model, halves)
-  equilibrium.by_fault(model, problem, equilibrium.solve(problem))
+  halved = Solution.on_patches(model, halves)
+  equilibrium.by_fault(model, halved.problem, halved.outcomes)
 }
 
 // Slip times length in m·km, whichever way it goes, over the patches that aren't imposed.

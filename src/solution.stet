@@ -38,7 +38,15 @@ pub data Unsolved { fault_name: Text }
 pub fn Solution.new(take given: Model, max_patches: Int) -> Solution {
   claim if succeeds { identical(result.model, old given) }
 
-  problem = Problem(given, patches.divide(given.network, given.patch_length_km, max_patches))
+  Solution.on_patches(given, patches.divide(given.network, given.patch_length_km, max_patches))
+}
+
+// Solves the model on these patches, whatever its own patch length is.
+pub fn Solution.on_patches(take given: Model, take divided: List<Patch>) -> Solution {
+  proved require patches.are_patches_of(divided, given.network.legs)
+  claim if succeeds { identical(result.model, old given) }
+
+  problem = Problem(given, divided)
   outcomes = equilibrium.solve(problem) catch e {
     fail Unsolved { fault_name: given.faults[problem.patches[e.patch].leg.fault].name }
   }
