@@ -35,6 +35,8 @@
 - If the background stress alone is above a fault's strength, the fault slides under it, and the command warns that this slip isn't all due to the imposed slip. With `event_only`, that slip belongs to the resting state, and there's no warning.
 - With `event_only`, a patch's label says what it does in the event. So one that slid only in the resting state is stuck.
 - With `event_only`, the resolution is unchecked if more than 1,000 patches slide in the first resting state, or in the first event. The two counts aren't added.
+- With `event_only`, the Coulomb change is all in the sense of the imposed slip. A run with `slip_m` 0 gives it in the positive sense, so for negative slip that column is the two runs' sum.
+- With `event_only`, a block is judged by the event's slip alone. So a ring with no strength may exit with 4 after a slip of millimeters, though it has an answer without the field.
 - An `event_only` that's `null` is refused.
 - A patch that's exactly at its strength, and needs no slip to stay there, is stuck.
 - A closed ring of faults with little or no strength may have no answer, and exit with 4, since nothing holds the block inside it. Where a block could rest in several places, it's left where it first comes to rest as it creeps. Both go for a wedge that faults cut off against the surface too.

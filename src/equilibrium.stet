@@ -13,37 +13,52 @@ import ./patches { Patch }
 pub data Problem { patches: List<Patch>, conditions: List<Condition>, solid: Solid }
   where conditions.size == patches.size
 
-// Each patch has the conditions that the model gives its own fault, segment and depth.
-pub spec fn is_problem_of(problem: Problem, model: Model) -> Bool {
+// Each patch has the conditions that the model gives its own fault, segment and depth. It starts
+// with its stress in the resting state if there's one, and otherwise with the background's.
+pub spec fn is_problem_of(problem: Problem, model: Model, resting: [Outcome]?) -> Bool {
   identical(problem.solid.shear_modulus_gpa, model.shear_modulus_gpa)
     and problem.solid.has_surface == (model.surface is not none)
-    and every at, patch in problem.patches { is_condition_of(problem.conditions[at], patch, model) }
+    and (resting is none or resting?.size == problem.patches.size)
+    and every at, patch in problem.patches {
+      condition = problem.conditions[at]
+      is_condition_of(condition, patch, model) and match resting {
+        some(outcomes) => identical(condition.initial_mpa, outcomes[at].shear_mpa)
+        none => identical(condition.initial_mpa, background_shear(model, patch))
+      }
+    }
+}
+
+spec fn background_shear(model: Model, patch: Patch) -> F64 {
+  (background, normal) = (model.background, patch.normal())
+  shear_xz_of(background, patch.center()) * normal.x + background.shear_yz_mpa * normal.y
 }
 
 spec fn is_condition_of(condition: Condition, patch: Patch, model: Model) -> Bool {
   fault = model.faults.get(patch.leg.fault) else return false
-  (background, normal) = (model.background, patch.normal())
   is_named = patch.leg.fault == model.imposed.fault
     and patch.leg.listed_index == (model.imposed.segment else patch.leg.listed_index)
   identical(condition.strength_mpa, strength_of(fault, patch.center()))
-    and identical(
-      condition.initial_mpa,
-      shear_xz_of(background, patch.center()) * normal.x + background.shear_yz_mpa * normal.y,
-    )
     and match condition.imposed_m {
       some(slip_m) => is_named and identical(slip_m, F64(model.imposed.slip_m))
       none => not is_named
     }
 }
 
-pub fn Problem.new(model: Model, take patches: List<Patch>) -> Problem {
+pub fn Problem.new(model: Model, take patches: List<Patch>, resting: [Outcome]? = none) -> Problem {
+  require resting is none or resting?.size == patches.size
   claim identical(result.patches, old patches)
-  claim is_problem_of(result, model)
+  claim is_problem_of(result, model, resting)
 
-  conditions = patches.map(patch => Condition {
-    imposed_m: if model.imposed.covers(patch.leg) { model.imposed.slip_m } else { none },
-    strength_mpa: model.faults[patch.leg.fault].strength_at(patch.depth_km()),
-    initial_mpa: model.background.shear_at(patch.depth_km()).dot(patch.normal()),
+  conditions = List.filled_by(patches.size, at => {
+    patch = patches[at]
+    Condition {
+      imposed_m: if model.imposed.covers(patch.leg) { model.imposed.slip_m } else { none },
+      strength_mpa: model.faults[patch.leg.fault].strength_at(patch.depth_km()),
+      initial_mpa: match resting {
+        some(outcomes) => outcomes[at].shear_mpa
+        none => model.background.shear_at(patch.depth_km()).dot(patch.normal())
+      },
+    }
   })
 
   solid = Solid {

@@ -15,7 +15,7 @@ data Setup {
   has_surface: Bool = false,
 }
 
-fn Setup.problem(self) -> Problem {
+fn Setup.problem(self, resting: [Outcome]? = none) -> Problem {
   model = Model {
     shear_modulus_gpa: 30.0,
     patch_length_km: @patch_length_km,
@@ -35,9 +35,10 @@ fn Setup.problem(self) -> Problem {
     imposed: Imposed { fault: 0, segment: none, slip_m: @slip_m },
     map: MapOptions { x_km: none, y_km: none },
     surface: if @has_surface { SurfaceOptions {} } else { none },
+    event_only: resting is not none,
   }
 
-  Problem(model, patches.divide(model.network, @patch_length_km, 10_000))
+  Problem(model, patches.divide(model.network, @patch_length_km, 10_000), resting)
 }
 
 const far_away: Trace = [(900.0, 900.0), (900.1, 900.0)]
@@ -301,6 +302,11 @@ test "matches a slow model on random faults under a surface" (seed: u32) {
   var traces = setup.traces.map(trace => trace.map(((x, y)) => (x, -0.5 - y)))
   traces.push([(-2.0, 0.0), (-1.0, -4.0)])
   expect_same_as_relaxing(Setup { ..setup, traces, shear_yz_mpa: 0.0, has_surface: true }.problem())
+}
+
+test "matches a slow model on random faults that start from their resting state" (seed: u32) {
+  setup = random_setup(seed)
+  expect_same_as_relaxing(setup.problem(resting: solve(Setup { ..setup, slip_m: 0.0 }.problem())))
 }
 
 test "a stuck patch stays stuck if its strength is lowered to the stress that it bears" (

@@ -26,7 +26,7 @@ pub fn State.label(self) -> Str {
 
 pub type Strength = F64 where it >= 0.0
 
-// What the model says of one patch. `initial_mpa` is the shear stress before any slip.
+// What the model says of one patch. `initial_mpa` is the shear stress that it starts with.
 pub data Condition { imposed_m: F64?, strength_mpa: Strength, initial_mpa: F64 }
 
 // Whether the patch may be in this state, under this final shear stress.

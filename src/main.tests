@@ -626,3 +626,114 @@ test "whatever fails, each of a vertical section's six files is whole" with scen
   short = Section { main_trace: "[[0, 0], [0, -1]]" }
   expect_whole_files(short.model(), result_names + ["surface.csv", "surface.svg"])
 }
+
+fn with_event_only(model: Str, value: Str = "true") -> Text {
+  model.replace(`"patch_length_km"`, "\"event_only\": {value}, \"patch_length_km\"")
+}
+
+// The background alone puts 11 MPa on Weak, whose strength is 9.
+fn with_weak(trace: Str = "[[1, 1], [9, 1]]") -> Text {
+  two_faults(`"points": 11`).replace(
+    `"Next", "trace_km": [[1, 1], [9, 1]], "friction": 0.56`,
+    "\"Weak\", \"trace_km\": {trace}, \"friction\": 0.45",
+  )
+}
+
+test "with event_only, an overloaded fault starts at its strength, with no warning" with scenarios {
+  with_model(with_event_only(with_weak()), () => {
+    ran = run_command("model.json out")
+    expect_summary(ran, ["Main 20 0 0 1", "Weak 0 16 0 0.2216"])
+    expect ran.stderr == ""
+    for row in read_table("out/patches.csv")[21..] {
+      expect_numbers(row[8..], [9.0, 0.0, 9.0, 9.0])
+    }
+  })
+}
+
+test "an event_only that's false is the same as none" with scenarios {
+  with_model(with_event_only(with_weak(), "false"), () => {
+    ran = run_command("model.json out")
+    expect_summary(ran, ["Main 20 0 0 1", "Weak 0 16 0 0.7484"])
+    expect ran.stderr.contains("the background stress alone")
+
+    write_file("plain.json", with_weak())
+    expect run_command("plain.json plain") == ran and read_results("plain") == read_results("out")
+  })
+}
+
+test "event_only changes nothing if the background overloads no fault" with scenarios {
+  plain = two_faults(`"points": 11`)
+  with_model(with_event_only(plain), () => {
+    ran = run_command("model.json out")
+    expect_summary(ran, ["Main 20 0 0 1", "Next 0 16 0 0.1754"])
+
+    write_file("plain.json", plain)
+    expect run_command("plain.json plain") == ran and read_results("plain") == read_results("out")
+  })
+}
+
+test "an event_only that isn't true or false is refused by name" with scenarios {
+  with_model(with_event_only(with_weak(), each(`"yes"`, `"true"`, "1", "0", "null")), () => {
+    ran = run_command("model.json out")
+    expect ran.exit_code == 1 and ran.stdout == "" and ran.stderr.contains("event_only")
+    expect read_file("out/patches.csv") is none
+  })
+}
+
+test "with event_only, stations see only what the event adds" with scenarios {
+  creeping = Section {
+    background: `"shear_xz_mpa": 3, "shear_xz_mpa_per_km": 5, "shear_yz_mpa": 0, `
+      + `"normal_mpa": 0, "normal_mpa_per_km": 10`,
+    main_trace: "[[0, 0], [0, -4], [0, -12], [0, -20]]",
+    imposed: `"slip_m": 1, "segment": 2`,
+    stations: [("West", -8.0), ("East", 1.5)],
+  }
+
+  with_model(with_event_only(creeping.model()), () => {
+    ran = run_command("model.json out")
+    expect ran.exit_code == 0 and ran.stdout == """
+      fault  imposed  sliding  stuck  peak slip (m)
+      Main        16        9     15              1
+
+      station  displacement (m)  from sliding (m)
+      West              -0.2873           -0.1220
+      East               0.3830            0.3084
+
+      """
+  })
+}
+
+test "the resting state's slip loads the faults beyond it" with scenarios {
+  beyond = `0.45 }, { "name": "Beyond", "trace_km": [[9.5, 0], [17, 0]], "friction": 0.59`
+  with_model(with_event_only(with_weak("[[9, 1], [1, 1]]").replace("0.45", beyond)), () => {
+    expect_summary(run_command("model.json out"), [
+      "Main 20 0 0 1",
+      "Weak 0 16 0 -0.2233",
+      "Beyond 0 6 9 0.03023",
+    ])
+  })
+}
+
+// Subtracting two runs would have Weak slide back by up to 0.46 m, against 9 MPa.
+test "a fault that slid at rest locks when the event unloads it" with scenarios {
+  with_model(with_event_only(with_weak("[[-9, 2], [-1, 2]]")), () => {
+    expect_summary(run_command("model.json out"), ["Main 20 0 0 1", "Weak 0 0 16 0"])
+    for row in read_table("out/patches.csv")[21..] {
+      x = row[3].to_float() else panic("it's a number")
+      change = 15.0 / pi * (x / (x * x + 4.0) - (x + 10.0) / ((x + 10.0) * (x + 10.0) + 4.0))
+      expect_numbers(row[7..], [0.0, 9.0, change, 9.0 + change, 9.0])
+    }
+  })
+}
+
+test "the check of resolution compares the event's totals" with scenarios {
+  coarse = with_weak("[[-0.5, 0.8], [11.5, 0.8]]")
+    .replace("0.45", "0.3")
+    .replace(`"patch_length_km": 0.5`, `"patch_length_km": 2`)
+
+  with_model(with_event_only(coarse), () => {
+    ran = run_command("model.json out")
+    expect_summary(ran, ["Main 5 0 0 1", "Weak 0 6 0 0.424"])
+    expect ran.stderr == unsettled_warning("Weak", 3.64, 2.9)
+  })
+}

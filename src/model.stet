@@ -70,6 +70,7 @@ data ModelFile {
   imposed: ImposedEntry,
   map: MapOptions = MapOptions { x_km: none, y_km: none },
   surface: SurfaceOptions?,
+  event_only: Bool = false,
 }
 
 ModelFile is Json
@@ -118,6 +119,12 @@ pub data Model {
   imposed: Imposed,
   map: MapOptions,
   surface: SurfaceOptions?,
+  event_only: Bool,  // Whether the event starts from the resting state, and not the background.
+}
+
+// The model whose answer is the resting state.
+pub fn Model.without_event(self) -> Model {
+  Model { ..self, imposed: Imposed { ..@imposed, slip_m: 0.0 }, event_only: false }
 }
 
 pub data InvalidModel { message: Text }
@@ -149,6 +156,7 @@ spec fn is_model_of(model: Model, file: ModelFile) -> Bool {
     and identical(model.patch_length_km, file.patch_length_km)
     and identical(model.map, file.map)
     and identical(model.surface, file.surface)
+    and model.event_only == file.event_only
     and if model.surface is not none { is_half_space(model) } else { has_no_rates(file) }
 }
 
@@ -211,6 +219,7 @@ fn ModelFile.to_model(self) -> Model {
     imposed: @imposed.resolve(@faults),
     map: @map,
     surface: @surface,
+    event_only: @event_only,
   }
 
   if @surface is not none { check_half_space(model) } else { @check_no_rates() }

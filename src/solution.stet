@@ -4,16 +4,35 @@ import ./model { Model }
 import ./patches { Patch }
 
 // `outcomes[at]` is what became of `problem.patches[at]`.
+pub data Answer { problem: Problem, outcomes: List<Outcome> }
+
+// With `event_only`, `resting` is the faults just before the event, and `outcomes` has only the
+// slip that the event adds.
 pub type Solution {
   pub readonly model: Model,
   pub readonly problem: Problem,
   pub readonly outcomes: List<Outcome>,
+  pub readonly resting: Answer?,
 }
   claim patches.are_patches_of(@problem.patches, @model.network.legs)
-  claim equilibrium.is_problem_of(@problem, @model)
-  claim equilibrium.are_consistent(@problem, @outcomes)
-  claim @outcomes.size == @problem.patches.size
-    and every at, outcome in @outcomes { obeys_model(@problem.patches[at], outcome, @model) }
+  claim @model.event_only == (@resting is not none)
+  claim match @resting {
+    some(before) => identical(before.problem.patches, @problem.patches)
+      and is_answer_to(@model.without_event(), none, before.problem, before.outcomes)
+      and is_answer_to(@model, before.outcomes, @problem, @outcomes)
+    none => is_answer_to(@model, none, @problem, @outcomes)
+  }
+
+spec fn is_answer_to(
+  given: Model,
+  resting: [Outcome]?,
+  problem: Problem,
+  outcomes: [Outcome],
+) -> Bool {
+  equilibrium.is_problem_of(problem, given, resting)
+    and equilibrium.are_consistent(problem, outcomes)
+    and every at, outcome in outcomes { obeys_model(problem.patches[at], outcome, given) }
+}
 
 // The rules for one patch, taken straight from the model and not from the solver's conditions.
 spec fn obeys_model(patch: Patch, outcome: Outcome, given: Model) -> Bool {
@@ -46,10 +65,29 @@ pub fn Solution.on_patches(take given: Model, take divided: List<Patch>) -> Solu
   proved require patches.are_patches_of(divided, given.network.legs)
   claim if succeeds { identical(result.model, old given) }
 
-  problem = Problem(given, divided)
+  // The event is solved from the resting stresses. That's the same as subtracting the resting state
+  // from the answer for all of the slip, unless the event unloads a patch that had slid.
+  // Subtracting would then take its slip back, against its stress, where friction holds it.
+  resting: Answer? = if given.event_only {
+    answer_to(given.without_event(), divided, none)
+  } else {
+    none
+  }
+
+  Answer { problem, outcomes } = answer_to(given, divided, resting?.outcomes)
+  Solution { model: given, problem, outcomes, resting }
+}
+
+fn answer_to(given: Model, take divided: List<Patch>, resting: [Outcome]?) -> Answer {
+  claim if succeeds {
+    identical(result.problem.patches, old divided)
+      and is_answer_to(given, resting, result.problem, result.outcomes)
+  }
+
+  problem = Problem(given, divided, resting)
   outcomes = equilibrium.solve(problem) catch e {
     fail Unsolved { fault_name: given.faults[problem.patches[e.patch].leg.fault].name }
   }
 
-  Solution { model: given, problem, outcomes }
+  Answer { problem, outcomes }
 }

@@ -193,3 +193,77 @@ test "a fault is called unsettled just if a run with half the patch length shows
     }
   }
 }
+
+// Three bent faults side by side, of which the first is imposed. The background puts up to 11 MPa
+// on them, and the same seed gives the same faults.
+data Scene { seed: u32, slip_m: F64, least_strength_mpa: F64 = 8.0 }
+
+fn Scene.results(self, event_only: Bool) -> Results {
+  var rng = random.new(@seed), faults = List<Text>()
+  for at in 0..3 {
+    top = 12.0 * rng.float()
+    points = List.filled_by(3, i => "[{2.5 * F64(at) + rng.float()}, {-top - 2.0 * F64(i)}]")
+    trace = (if rng.chance(0.5) { points } else { points.reversed() }).join(", ")
+    friction = @least_strength_mpa + 3.0 * rng.float()
+    faults.push("\{ \"name\": \"{at}\", \"trace_km\": [{trace}], \"friction\": {friction} }")
+  }
+
+  source = """
+    \{
+      "event_only": {event_only},
+      "patch_length_km": 1,
+      "background": \{ "shear_xz_mpa": 11, "shear_yz_mpa": 0, "normal_mpa": 1 },
+      "faults": [{faults.join(", ")}],
+      "imposed": \{ "fault": "0", "slip_m": {@slip_m} },
+      "map": \{ "points": 6 },
+      "surface": {if rng.chance(0.5) { "\{}" } else { "null" }}
+    }
+    """
+
+  run(source, Limits { patches: 100, map_points: 6 })
+}
+
+// Every slip, stress change and displacement in the tables, but for the blank ones. The Coulomb
+// change is in the sense of the run's own slip, so comparing two runs may need it turned.
+fn Results.changes(self, coulomb_sense: F64 = 1.0) -> List<F64> {
+  var changes = @patch_rows().flat_map(row => [number_in(row[7]), number_in(row[9])])
+  for file in @files[1..].filter(each => each.name.ends_with(".csv")) {
+    for row in csv.rows(file.contents, ',')[1..].filter(cells => cells[2] != "") {
+      changes.extend([number_in(row[2]), number_in(row[3])])
+      if row.get(4) is some(coulomb) { changes.push(coulomb_sense * number_in(coulomb)) }
+    }
+  }
+
+  changes
+}
+
+test "the event is the difference of two runs, unless that breaks the friction law" (seed: u32) {
+  scene = Scene { seed, slip_m: each(-1.0, 0.1, 1.0) }
+  (whole, event) = (scene.results(event_only: false), scene.results(event_only: true))
+  resting = Scene { ..scene, slip_m: 0.0 }.results(event_only: false)
+  (before, after) = (resting.patch_rows(), whole.patch_rows())
+  expect event.patch_rows().map(row => row[8]) == before.map(row => row[10])
+  expect not event.warnings.any(warning => warning.contains("background"))
+
+  for at, row in after {
+    added_m = number_in(row[7]) - number_in(before[at][7])
+    driving_mpa = added_m.sign() * number_in(row[10])
+    if row[6] != "imposed" and added_m != 0.0 and driving_mpa < number_in(row[11]) - 1e-6 { return }
+  }
+
+  (found, of_whole) = (event.changes(), whole.changes())
+  of_resting = resting.changes(coulomb_sense: scene.slip_m.sign())
+  expect found.size == of_whole.size
+  for at, change in found { expect change.is_near(of_whole[at] - of_resting[at], 1e-5) }
+}
+
+test "an event with no slip moves nothing, and changes no stress" (seed: u32) {
+  results = Scene { seed, slip_m: 0.0, least_strength_mpa: 0.0 }.results(event_only: true)
+  expect results.changes().all(change => change == 0.0)
+  expect results.patch_rows().all(row => row[6] != "sliding")
+}
+
+test "event_only changes no result if no fault is overloaded" (seed: u32) {
+  scene = Scene { seed, slip_m: each(-3.0, 1.0), least_strength_mpa: 11.0 }
+  expect scene.results(event_only: true) == scene.results(event_only: false)
+}
