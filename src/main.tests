@@ -737,3 +737,34 @@ test "the check of resolution compares the event's totals" with scenarios {
     expect ran.stderr == unsettled_warning("Weak", 3.64, 2.9)
   })
 }
+
+// Weak folds back on itself, in the shadow of the imposed slip. Patches of half a kilometer find no
+// equilibrium there unless that slip holds it still.
+fn folded(patch_length_km: F64) -> Text {
+  with_weak("[[-8, 2], [-4, 2], [-5, 2.1]]")
+    .replace(`"slip_m": 1`, `"slip_m": 2`)
+    .replace(`"patch_length_km": 0.5`, "\"patch_length_km\": {patch_length_km}")
+}
+
+test "a resting state with no equilibrium exits with 4, and leaves no results" with scenarios {
+  with_model(with_event_only(folded(0.5)), () => {
+    ran = run_command("model.json out")
+    expect ran.exit_code == 4 and ran.stdout == ""
+    expect ran.stderr.starts_with(`faultslip: no stable equilibrium was found on "Weak"; `)
+    expect read_file("out/patches.csv") is none
+
+    write_file("model.json", folded(0.5))
+    expect run_command("model.json out").exit_code == 0
+  })
+}
+
+test "if only the finer resting state has no equilibrium, the resolution is unchecked"
+    with scenarios {
+  with_model(with_event_only(folded(1.0)), () => {
+    ran = run_command("model.json out")
+    expect_summary(ran, ["Main 10 0 0 2", "Weak 0 0 6 0"])
+    expect ran.stderr.ends_with(
+      "the resolution is unchecked, since no stable equilibrium was found with patches half as long\n"
+    )
+  })
+}

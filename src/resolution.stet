@@ -1,7 +1,7 @@
 // Checks whether an answer has settled, by solving the model again with half the patch length.
 // Only warnings leave this module, so that the second answer can't get into the results.
 import printf
-import ./equilibrium { FaultOutcomes }
+import ./equilibrium { FaultOutcomes, Outcome }
 import ./model { Model }
 import ./patches
 import ./solution { Solution }
@@ -14,7 +14,8 @@ const fraction_of_own = 0.1
 const fraction_of_all = 0.01
 
 pub fn warnings(solved: Solution) -> List<Text> {
-  if solved.outcomes.count(outcome => outcome.state is :sliding(_)) > max_sliding {
+  if is_too_large(solved.outcomes)
+      or (solved.resting is some(before) and is_too_large(before.outcomes)) {
     return [unchecked("more than {max_sliding.with_commas()} patches slide")]
   }
 
@@ -30,6 +31,10 @@ pub fn warnings(solved: Solution) -> List<Text> {
   })
 
   unsettled(totals).map(each => each.warning())
+}
+
+fn is_too_large(outcomes: [Outcome]) -> Bool {
+  outcomes.count(outcome => outcome.state is :sliding(_)) > max_sliding
 }
 
 fn unchecked(reason: Str) -> Text { "the resolution is unchecked, since {reason}" }

@@ -15,9 +15,10 @@ test "it also has to change by more than 1% of the larger sum over all faults" {
 }
 
 // Slip is imposed on A, and the background alone makes all of B slide.
-fn solved_with(trace: Str, patch_length_km: F64) -> Solution {
+fn solved_with(trace: Str, patch_length_km: F64, event_only: Bool = false) -> Solution {
   given = model.parse("""
     \{
+      "event_only": {event_only},
       "patch_length_km": {patch_length_km},
       "background": \{ "shear_xz_mpa": 0, "shear_yz_mpa": 5, "normal_mpa": 1 },
       "faults": [
@@ -35,6 +36,14 @@ test "1,000 sliding patches are checked, and 1,001 aren't" {
   expect warnings(solved_with("[[0, 0], [1000, 0]]", 1.0)) == []
   expect warnings(solved_with("[[0, 0], [1001, 0]]", 1.0))
     == ["the resolution is unchecked, since more than 1,000 patches slide"]
+}
+
+test "the same goes for the resting state, even if nothing slides in the event" {
+  expect warnings(solved_with("[[9000, 0], [10000, 0]]", 1.0, event_only: true)) == []
+
+  solved = solved_with("[[9000, 0], [10001, 0]]", 1.0, event_only: true)
+  expect not solved.outcomes.any(outcome => outcome.state is :sliding(_))
+  expect warnings(solved) == ["the resolution is unchecked, since more than 1,000 patches slide"]
 }
 
 test "the shortest patch length that a model can give is halved too" {
