@@ -52,6 +52,17 @@ pub spec fn stress_from(patches: [Patch], slips_m: [F64], point: Vector, solid: 
   earlier.plus(stress_per_meter(patch, point, solid).times(slip_m))
 }
 
+// If nothing slips, no stress changes anywhere.
+pub proof fn needs_slip(patches: [Patch], slips_m: [F64], point: Vector, solid: Solid) {
+  require every slip_m in slips_m { slip_m == 0.0 }
+
+  claim stress_from(patches, slips_m, point, solid) == Vector { x: 0.0, y: 0.0 }
+
+  if not patches.is_empty() and not slips_m.is_empty() {
+    needs_slip(patches[..patches.size - 1], slips_m[..slips_m.size - 1], point, solid)
+  }
+}
+
 // No slip changes the yz stress on the surface, even by rounding. Right on a patch's end, the
 // formulas give no number at all.
 pub proof fn surface_is_free(patches: [Patch], slips_m: [F64], point: Vector, solid: Solid) {

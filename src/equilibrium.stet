@@ -139,8 +139,13 @@ pub fn by_fault(model: Model, problem: Problem, outcomes: [Outcome]) -> List<Fau
 // The search broke down at this patch.
 pub data NoEquilibrium { patch: Int }
 
+pub spec fn are_still(outcomes: [Outcome]) -> Bool {
+  every outcome in outcomes { outcome.state.slip_m() == 0.0 }
+}
+
 pub fn solve(problem: Problem) -> List<Outcome> {
   claim if succeeds { are_consistent(problem, result) }
+  claim if succeeds and problem.is_undisturbed() { are_still(result) }
   claim if succeeds {
     result.size == problem.conditions.size and every at, outcome in result {
       problem.conditions[at].allows(outcome.state, outcome.shear_mpa)
@@ -193,6 +198,9 @@ data Drag { ratio: F64, from_m: List<F64> }
 
 fn search(problem: Problem) -> List<Outcome> {
   claim if succeeds { are_consistent(problem, result) }
+  claim if succeeds and problem.is_undisturbed() { are_still(result) }
+
+  if problem.is_undisturbed() { return problem.held_outcomes() }
 
   all_held = List.filled(problem.patches.size, Guess.held)
   no_drag = Drag { ratio: 0.0, from_m: problem.held_slips() }
@@ -306,6 +314,25 @@ fn Problem.allows(self, outcomes: [Outcome]) -> Bool {
   }
 
   true
+}
+
+// No slip is imposed and no patch is above its strength, so there's nothing to search for.
+pub fn Problem.is_undisturbed(self) -> Bool {
+  @conditions.all(each => each.imposed_m == 0.0 or each.allows(:stuck, each.initial_mpa))
+}
+
+fn Problem.held_outcomes(self) -> List<Outcome> {
+  claim are_consistent(self, result)
+
+  slips = @held_slips()
+  shears = @shears_after(slips)
+  outcomes = List.filled_by(slips.size, at => Outcome {
+    state: state_of(@conditions[at], 0.0),
+    shear_mpa: shears[at],
+  })
+
+  prove identical(outcomes.map(each => each.state.slip_m()), slips)
+  outcomes
 }
 
 fn Problem.held_slips(self) -> List<F64> {

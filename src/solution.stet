@@ -23,6 +23,9 @@ pub type Solution {
     none => is_answer_to(@model, none, @problem, @outcomes)
   }
 
+  // The harm that `event_only` is there to rule out: some of the background's slip is shown.
+  claim if @model.event_only and @model.imposed.slip_m == 0.0 { equilibrium.are_still(@outcomes) }
+
 spec fn is_answer_to(
   given: Model,
   resting: [Outcome]?,
@@ -83,6 +86,8 @@ fn answer_to(given: Model, take divided: List<Patch>, resting: [Outcome]?) -> An
     identical(result.problem.patches, old divided)
       and is_answer_to(given, resting, result.problem, result.outcomes)
   }
+
+  claim if succeeds and result.problem.is_undisturbed() { equilibrium.are_still(result.outcomes) }
 
   problem = Problem(given, divided, resting)
   outcomes = equilibrium.solve(problem) catch e {
