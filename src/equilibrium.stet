@@ -28,7 +28,7 @@ pub spec fn is_problem_of(problem: Problem, model: Model, resting: [Outcome]?) -
     }
 }
 
-spec fn background_shear(model: Model, patch: Patch) -> F64 {
+pub spec fn background_shear(model: Model, patch: Patch) -> F64 {
   (background, normal) = (model.background, patch.normal())
   shear_xz_of(background, patch.center()) * normal.x + background.shear_yz_mpa * normal.y
 }

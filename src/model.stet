@@ -124,6 +124,11 @@ pub data Model {
 
 // The model whose answer is the resting state.
 pub fn Model.without_event(self) -> Model {
+  // Solution's claims call this too, so they rely on it to take away the slip and nothing else.
+  claim result.imposed.slip_m == 0.0 and not result.event_only
+  claim (result.imposed.fault, result.imposed.segment) == (@imposed.fault, @imposed.segment)
+  claim identical(self, Model { ..result, imposed: @imposed, event_only: @event_only })
+
   Model { ..self, imposed: Imposed { ..@imposed, slip_m: 0.0 }, event_only: false }
 }
 

@@ -32,11 +32,18 @@ spec fn is_row_of(cells: [List<u8>], solved: Solution, at: Int) -> Bool {
 
   (patch, outcome) = (solved.problem.patches[at], solved.outcomes[at])
   fault = solved.model.faults.get(patch.leg.fault) else return false
+  initial_mpa = match solved.resting {
+    some(before) => before.outcomes[at].shear_mpa
+    none => equilibrium.background_shear(solved.model, patch)
+  }
+
   cells.size == 12
     and cells[0] == fault.name
     and cells[1] == signed_decimal(patch.leg.listed_index + 1)
     and cells[3] == number(patch.center().x)
     and cells[4] == number(patch.center().y)
+    and cells[8] == number(initial_mpa)
+    and cells[9] == number(outcome.shear_mpa - initial_mpa)
     and cells[10] == number(outcome.shear_mpa)
     and cells[11] == number(model.strength_of(fault, patch.center()))
     and match outcome.state {
