@@ -38,6 +38,7 @@ A model is a JSON file such as [examples/stepover.json](examples/stepover.json).
 | `imposed` | A `fault` by name, a uniform `slip_m`, and a `segment`. Segment 1 joins the trace's first two points. Leave it out to slip the whole trace |
 | `map` | Optional, as are its fields: `x_km` and `y_km` as `[low, high]`, and `points`, the number along the longer side (201) |
 | `surface` | Optional, as are its fields: `x_km`, the range of the ground's profile, and `stations`, each with a `name` and an `x_km` |
+| `event_only` | `true` to [show only what the event adds](#only-what-the-event-adds). It's `false` if it's left out |
 
 Traces that cross or overlap are refused, but one may end on another, or on itself. A trace whose last point is its first is a ring, which has no ends.
 
@@ -91,6 +92,18 @@ Displacement is toward +z, and is zero far away. The second number is the part o
 - `shear_yz_mpa` must be 0, and `map.y_km` can't go above 0, which is the default map's top.
 - **The profile** goes beyond the faults on each side by three times their greatest depth, unless you give `surface.x_km`. A station may be outside it. A point or a station is blank just where a map point would be.
 
+## Only what the event adds
+A fault that the background alone overloads slides with no event at all, and that slip is mixed into the results. `"event_only": true` leaves it out, with or without `surface`.
+
+The command first finds the **resting state**, which is the answer for the same model with `slip_m` 0. It stands for the faults just before the event, so the event starts from its stresses. If it has no equilibrium, the exit code is 4.
+
+- Every slip, stress change and displacement is what the event adds, in the summary and in all of the files. Their names and columns are the same.
+- `initial_shear_mpa` is the patch's stress in the resting state. A patch is sliding only if it slides in the event.
+- There's no warning that the background is above a fault's strength. If it overloads no fault at either patch length, the field changes nothing.
+- There's twice as much to solve, so a run can take about twice as long.
+
+The results are what you'd get by subtracting the run with `slip_m` 0, **unless the event unloads a patch that slid in the resting state.** Subtracting would have that patch slip backward, though nothing pushes it back. Here friction holds it, and its stress drops. Its neighbors' slips, the map and the ground then differ from subtracting too.
+
 ## The physics
 - The solid is uniform and elastic. It's a half-space if the model has a `surface`, and otherwise unbounded. A patch has uniform slip, so it acts as a pair of screw dislocations, and its stress is taken at its center. A surface adds their mirror images, which are never shown or counted as patches.
 - **Signs.** Looking along a trace from its first point, slip is positive if the left side moves toward +z relative to the right. A patch's shear stress is positive if it drives positive slip. So on a trace drawn toward +x, it's the yz stress.
@@ -109,6 +122,8 @@ A fault's total is the sum of |slip| × length over its patches that aren't impo
 
 If more than 1,000 patches slide in the first answer, there's no second. Then, or if the second finds no equilibrium, a warning says that the resolution is unchecked.
 
+With `event_only`, the totals are the event's, and each patch length has its own resting state. The resolution is also unchecked if more than 1,000 patches slide in the first resting state, or if the second has no equilibrium.
+
 No warning doesn't mean that the answer is right. The check can miss:
 - Segments, or stretches between junctions, that are already no longer than half a patch. They're one patch in both answers. So for a trace with closely spaced points, make the patches shorter than that spacing.
 - Slip that changes by under 10% at each halving, but goes on changing. The second answer may itself be far from settled.
@@ -123,8 +138,9 @@ No warning doesn't mean that the answer is right. The check can miss:
 - **Crossings.** The check for crossings sees every segment of every trace, once the ends are joined. It refuses the traces exactly when some spot is passed through twice, by two traces or by one, whether that's inside a segment or at a listed point. Ending at a spot isn't passing through it.
 - **The surface.** Each joined trace is below it, but for ends that may lie on it, and no map point is above it. No slip changes the yz stress on it, wherever the formulas give a number, and the background has none. A model without `surface` has no rates, and is solved with no surface.
 - **Patches.** Each belongs to a segment of a trace, and no segment is left without one. Where they lie on it, and that they cover it just once, is only tested.
-- **Stresses.** Each patch's final stress is the background's at its center's depth, plus the change from every slip that's reported. What one patch's slip causes, and the patches' centers and normals, are only tested.
-- **patches.csv** reads back as one row for each patch, with its own fault, segment, center, label, slip, final stress and strength. The label is one of three, and a stuck patch's slip is written as `0`. The other four columns, and the digits of any number but zero, are only tested.
+- **Stresses.** Each patch's final stress is the background's at its center's depth, or with `event_only` its stress in the resting state, plus the change from every slip that's reported. What one patch's slip causes, and the patches' centers and normals, are only tested.
+- **The event.** There's a resting state just if the model says `event_only`. It has the same patches and no imposed slip, and its stresses are the background's plus the change from its own slips. With `event_only` and a `slip_m` of 0, no patch slips, and so no stress changes. That the ground is then still is only tested.
+- **patches.csv** reads back as one row for each patch, with its own fault, segment, center, label, slip, initial and final stresses, their difference, and strength. The label is one of three, and a stuck patch's slip is written as `0`. The other two columns, and the digits of any number but zero, are only tested.
 - **stress_map.csv** reads back as one row for each point of the grid, with its own coordinates. A point is blank exactly when it's nearer to an end of any patch than a quarter of that patch's length, as worked out in floating point. Any other has the xz and yz change from all of the reported slips. The grid's range and spacing, and the Coulomb column's value, are only tested.
 - **surface.csv** reads back as `map.points` rows with no station, and then one for each station, with its name and x, in the model's order. A row is blank by the map's rule. Any other has the displacement from all of the reported slips, and from the sliding ones alone. The profile's range and spacing, and what one patch's slip causes, are only tested.
 - **The pictures and the summary** are made from that same map and those same displacements, and from each fault's own patches, each once and in order. What they show is only tested.
@@ -135,7 +151,7 @@ No warning doesn't mean that the answer is right. The check can miss:
 - The check of resolution can't refuse a model or leave it unsolved, and the files and the summary are made from the first answer.
 
 **Checked on every run,** with a proof that no results can skip the check
-- The patches of the named fault and segment are labeled imposed and have the given slip, and no others are. No other patch is above its own fault's strength at its center's depth. Each sliding patch is at that strength, and has slipped the way that it's pushed. Stresses are compared to within 1 Pa.
+- The patches of the named fault and segment are labeled imposed and have the given slip, and no others are. No other patch is above its own fault's strength at its center's depth. Each sliding patch is at that strength, and has slipped the way that it's pushed. Stresses are compared to within 1 Pa. The same goes for a resting state.
 
 **Only tested,** besides what's named above
 - That a valid model is accepted and gets an answer, with no panic. The solver is tested against closed forms for a crack, for one that breaks the surface and for slip that spreads along a fault, and against a slow model on random faults, with and without a surface.
@@ -143,6 +159,7 @@ No warning doesn't mean that the answer is right. The check can miss:
 - That a patch which needs no slip is labeled stuck, even at its strength.
 - The elastic formulas and their units, against the gradient of the displacement, and the ground's displacement against the closed form for a vertical fault.
 - Which faults are called unsettled, against two runs of random faults, one with half the patch length.
+- That `event_only` gives the difference of two runs wherever that obeys friction, and that it changes nothing if no fault is overloaded, both on random faults.
 - The limits on numbers, the messages, the warnings and the exit codes.
 - That each file is the old one or the new one, and whole, after a kill, a power loss or a failing disk.
-- test/run.py recomputes the stresses in the built program's files with formulas of its own, and checks both pictures against the tables. test/section.py recomputes a section's stresses and displacements, and checks surface.svg.
+- test/run.py recomputes the stresses in the built program's files with formulas of its own, and checks both pictures against the tables. test/section.py recomputes a section's stresses and displacements, and checks surface.svg. test/event.py checks a large section's event against subtracting.
