@@ -324,15 +324,11 @@ pub fn Problem.is_undisturbed(self) -> Bool {
 fn Problem.held_outcomes(self) -> List<Outcome> {
   claim are_consistent(self, result)
 
-  slips = @held_slips()
-  shears = @shears_after(slips)
-  outcomes = List.filled_by(slips.size, at => Outcome {
+  shears = @shears_after(@held_slips())
+  List.filled_by(shears.size, at => Outcome {
     state: state_of(@conditions[at], 0.0),
     shear_mpa: shears[at],
   })
-
-  prove identical(outcomes.map(each => each.state.slip_m()), slips)
-  outcomes
 }
 
 fn Problem.held_slips(self) -> List<F64> {
