@@ -132,21 +132,25 @@ No warning doesn't mean that the answer is right. The check can miss:
 - A stretch that should slide, but is too short for the patches of either answer.
 
 ## How sure it is
+The proofs are about the patches as they're cut. They don't say that the patches are [short enough](#has-the-answer-settled), or that a valid model gets an answer. Exit code 4 means only that the search found no equilibrium, and there may still be one.
+
+They also take three things on trust, which are only tested: where each patch lies and which way it faces, the formulas for the stress and displacement that its slip causes, and how a number is written as digits.
+
 **Proved,** for any run that gives results
 - **The model** has every fault and every point that the decoded JSON lists, to the nearest millimeter, and each fault's friction, cohesion, normal stress and rate. Slip is imposed on the fault and segment that it names. Decoding the JSON is only tested.
 - **Joining** moves no trace by more than 2 mm. Each end stays within 2 mm of its rounded point, the other points don't move, and a segment only bends through points that are within 2 mm of it. Each piece keeps its segment's number. Which ends are joined, and where, is only tested.
 - **Crossings.** The check for crossings sees every segment of every trace, once the ends are joined. It refuses the traces exactly when some spot is passed through twice, by two traces or by one, whether that's inside a segment or at a listed point. Ending at a spot isn't passing through it.
 - **The surface.** Each joined trace is below it, but for ends that may lie on it, and no map point is above it. No slip changes the yz stress on it, wherever the formulas give a number, and the background has none. A model without `surface` has no rates, and is solved with no surface.
-- **Patches.** Each belongs to a segment of a trace, and no segment is left without one. Where they lie on it, and that they cover it just once, is only tested.
-- **Stresses.** Each patch's final stress is the background's at its center's depth, or with `event_only` its stress in the resting state, plus the change from every slip that's reported. What one patch's slip causes, and the patches' centers and normals, are only tested.
-- **The event.** There's a resting state just if the model says `event_only`. It has the same patches and no imposed slip, and its stresses are the background's plus the change from its own slips. With `event_only` and a `slip_m` of 0, no patch slips, and so no stress changes. That the ground is then still is only tested.
-- **patches.csv** reads back as one row for each patch, with its own fault, segment, center, label, slip, initial and final stresses, their difference, and strength. The label is one of three, and a stuck patch's slip is written as `0`. The other two columns, and the digits of any number but zero, are only tested.
+- **Patches.** Each belongs to a segment of a trace, and no segment is left without one. That they cover it just once, and are no longer than `patch_length_km`, is only tested.
+- **Stresses.** Each patch's final stress is its initial stress, plus the change from every slip that's reported. The initial stress is the background's at its center's depth, or with `event_only`, the resting state's.
+- **The event.** A resting state is used with `event_only`, and never without it. It has the same patches, with the imposed ones held at zero slip, and its stresses are the background's plus the change from its own slips. With `event_only` and a `slip_m` of 0, no patch slips, and so no stress changes. That the ground is then still is only tested.
+- **patches.csv** reads back as one row for each patch, with its own fault, segment, center, label, slip, initial and final stresses, their difference, and strength. The label is one of three, and a stuck patch's slip is written as `0`. The columns for length and distance along the trace are only tested.
 - **stress_map.csv** reads back as one row for each point of the grid, with its own coordinates. A point is blank exactly when it's nearer to an end of any patch than a quarter of that patch's length, as worked out in floating point. Any other has the xz and yz change from all of the reported slips. The grid's range and spacing, and the Coulomb column's value, are only tested.
-- **surface.csv** reads back as `map.points` rows with no station, and then one for each station, with its name and x, in the model's order. A row is blank by the map's rule. Any other has the displacement from all of the reported slips, and from the sliding ones alone. The profile's range and spacing, and what one patch's slip causes, are only tested.
+- **surface.csv** reads back as `map.points` rows with no station, and then one for each station, with its name and x, in the model's order. A row is blank by the map's rule. Any other has the displacement from all of the reported slips, and from the sliding ones alone. The profile's range and spacing are only tested.
 - **The pictures and the summary** are made from that same map and those same displacements, and from each fault's own patches, each once and in order. What they show is only tested.
 
 **Proved** of every run
-- Nothing is written until the model has been accepted and solved. All that's saved is those results, each under its own name, and a run that succeeds has saved all four, or all six with `surface`. No file is saved until the system has said that it isn't the model.
+- Nothing is written until the model has been accepted and solved. All that's saved is those results, and a run that succeeds has saved all four, or all six with `surface`. That each goes to its own name in your folder, and that none overwrites the model, is only tested.
 - No model is solved or mapped if its `points` is above `--max-map-points`. That the grid has no more than `points` along either side is only tested.
 - The check of resolution can't refuse a model or leave it unsolved, and the files and the summary are made from the first answer.
 
