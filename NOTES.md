@@ -1,7 +1,7 @@
 # Notes
 
 ## Open questions about the spec
-- With `event_only`, is it right that a fault which the event unloads locks? The ticket asks for what subtracting two runs gives. But if the event unloads a patch that slid in the resting state, subtracting has it slip backward, against its stress or while below its strength. That breaks rule 3, so the rule is kept: the event starts from the resting stresses, and the patch sticks unless it's pushed to its strength again. The results of such a model differ from subtracting, on the other faults too. Those of any other model don't.
+None.
 
 ## Rules that must always hold
 1. Every patch is in the results once, and is labeled exactly one of imposed, stuck or sliding. The imposed ones are those that I named, and have the slip that I gave.
@@ -17,6 +17,7 @@
 11. A model without `surface` is solved in an unbounded solid under uniform stress, and neither writes nor removes surface.csv or surface.svg.
 12. With `event_only`, an imposed slip of 0 moves nothing and changes no stress.
 13. Where the background alone overloads no fault at either patch length, `event_only` changes no result.
+14. With `event_only`, a fault that the event unloads locks, even if it slid in the resting state. Its patches slide again only where the event pushes them to their strength.
 
 ## Other rules
 - Coordinates are rounded to the millimeter, and must be within 100,000 km of the origin. Crossings are judged exactly on the rounded and joined points.
