@@ -768,3 +768,30 @@ test "if only the finer resting state has no equilibrium, the resolution is unch
     )
   })
 }
+
+// examples/section.json with another Splay, which goes from the surface at `x_km` down to Main.
+fn splayed_section(x_km: F64, depth_km: F64, wedge_km: F64, patch_length_km: F64 = 0.25) -> Text {
+  splay = "\"name\": \"Splay\", \"trace_km\": [[{x_km}, 0], [0, {-depth_km}]], "
+    + `"friction": 0.6, "normal_mpa_per_km": 8`
+  stations: List<(Text, F64)> = [("West", -8.0), ("Wedge", wedge_km), ("East", 8.0)]
+  Section { ..graded, others: [splay], stations }.model()
+    .replace(`"patch_length_km": 0.5`, "\"patch_length_km\": {patch_length_km}")
+}
+
+test "a splay that ends just inside the imposed segment gets the coarse warning" with scenarios {
+  with_model(splayed_section(2.5, 4.01, wedge_km: 1.5), () => {
+    ran = run_command("model.json out")
+    expect ran.exit_code == 0 and ran.stdout == """
+      fault  imposed  sliding  stuck  peak slip (m)
+      Main        33       18     30            1.5
+      Splay        0       19      0          1.455
+
+      station  displacement (m)  from sliding (m)
+      West              -0.4471           -0.1992
+      Wedge             -0.5912           -0.7031
+      East               0.4422            0.1943
+
+      """
+    expect ran.stderr.count("too coarse") == 1 and ran.stderr.contains(`"Splay" are too coarse`)
+  })
+}
