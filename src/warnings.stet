@@ -44,6 +44,28 @@ fn is_too_coarse(patch: Patch, problem: Problem) -> Bool {
     or has_gap_at(patch.end, reach_km, problem)
 }
 
+// Returns the ends of the patch at which its trace starts or stops.
+fn tips_of(patch: Patch) -> List<Vector> {
+  [patch.leg.segment.start, patch.leg.segment.end]
+    .filter(point => patch.leg.has_tip_at(point))
+    .map(Vector.of_point)
+    .filter(tip => tip == patch.start or tip == patch.end)
+}
+
+// Whether the patch's trace ends on the imposed stretch, so near one of its ends that the patch
+// acts as if they met there. `imposed` is that stretch's patches, in order.
+fn ends_just_inside(patch: Patch, imposed: [Patch]) -> Bool {
+  (first, last) = (imposed[0].start, imposed[imposed.size - 1].end)
+  if first == last { return false }  // A ring has no ends.
+
+  // The allowance keeps rounding from warning of a junction that's just one patch's length in.
+  reach_km = patch.length_km() * (1.0 - 1e-9)
+  tips_of(patch).any(tip => {
+    0.0 < min(tip.distance_to(first), tip.distance_to(last)) < reach_km
+      and imposed.any(other => other.end == tip)
+  })
+}
+
 fn starts_above_strength(condition: Condition) -> Bool {
   condition.imposed_m is none and not condition.allows(:stuck, condition.initial_mpa)
 }
@@ -56,6 +78,7 @@ pub fn find(model: Model, problem: Problem) -> List<Text> {
     "another segment"
   }
 
+  imposed = problem.patches.filter(patch => model.imposed.covers(patch.leg))
   var warnings = Set<Text>()
   for at, patch in problem.patches {
     name = model.faults[patch.leg.fault].name
@@ -67,7 +90,8 @@ pub fn find(model: Model, problem: Problem) -> List<Text> {
       )
     }
 
-    if condition.imposed_m is none and is_too_coarse(patch, problem) {
+    if condition.imposed_m is none
+        and (is_too_coarse(patch, problem) or ends_just_inside(patch, imposed)) {
       warnings.add(
         "the patches of \"{name}\" are too coarse for how close {neighbor} comes; "
           + "shorten patch_length_km, or join traces that are meant to meet"
