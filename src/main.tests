@@ -795,3 +795,53 @@ test "a splay that ends just inside the imposed segment gets the coarse warning"
     expect ran.stderr.count("too coarse") == 1 and ran.stderr.contains(`"Splay" are too coarse`)
   })
 }
+
+test "a steeper splay that ends there gets its results too" with scenarios {
+  with_model(splayed_section(1.5, 4.01, wedge_km: 0.75), () => {
+    ran = run_command("model.json out")
+    expect ran.exit_code == 0 and ran.stdout == """
+      fault  imposed  sliding  stuck  peak slip (m)
+      Main        33       16     32            1.5
+      Splay        0       18      0          1.608
+
+      station  displacement (m)  from sliding (m)
+      West              -0.4836           -0.2357
+      Wedge             -0.7274           -0.7861
+      East               0.4813            0.2334
+
+      """
+    expect ran.stderr.contains(`"Splay" are too coarse`)
+  })
+}
+
+test "such a splay gets its results with event_only" with scenarios {
+  with_model(
+    with_event_only(splayed_section(1.0, 4.001, wedge_km: 0.5, patch_length_km: 0.5)),
+    () => {
+      ran = run_command("model.json out")
+      expect ran.exit_code == 0 and ran.stdout == """
+        fault  imposed  sliding  stuck  peak slip (m)
+        Main        17        8     16            1.5
+        Splay        0        9      0          1.375
+
+        station  displacement (m)  from sliding (m)
+        West              -0.4479           -0.2001
+        Wedge             -0.6054           -0.6449
+        East               0.4468            0.1989
+
+        """
+      expect ran.stderr.contains(`"Splay" are too coarse`)
+    },
+  )
+}
+
+test "splays that end 1 m and 50 m inside get results, with or without event_only" with scenarios {
+  (x_km, depth_km) = each((1.0, 4.001), (2.0, 4.05))
+  with_model(
+    with_event_only(splayed_section(x_km, depth_km, wedge_km: 0.5), each("true", "false")),
+    () => {
+      ran = run_command("model.json out")
+      expect ran.exit_code == 0 and ran.stderr.contains(`"Splay" are too coarse`)
+    },
+  )
+}
