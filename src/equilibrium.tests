@@ -424,3 +424,43 @@ test "a wedge a few meters thick isn't carried away by rounding" {
     has_surface: true,
   })
 }
+
+// It goes from the surface at `x_km` down to the main fault.
+data Splay { x_km: F64, depth_km: F64, friction: F64 = 0.6 }
+
+// examples/section.json with these splays. Slip is imposed from 4 km deep to 12.
+fn splayed(splays: [Splay], patch_length_km: F64, slip_m: F64 = 1.5) -> Problem {
+  others = List.filled_by(splays.size, at => {
+    Splay { x_km, depth_km, friction: coefficient } = splays[at]
+    "\{ \"name\": \"{at}\", \"trace_km\": [[{x_km}, 0], [0, {-depth_km}]], "
+      + "\"friction\": {coefficient}, \"normal_mpa_per_km\": 8 }"
+  })
+
+  given = model.parse("""
+    \{
+      "patch_length_km": {patch_length_km},
+      "surface": \{},
+      "background": \{
+        "shear_xz_mpa": 1, "shear_xz_mpa_per_km": 5.8, "shear_yz_mpa": 0,
+        "normal_mpa": 2, "normal_mpa_per_km": 10
+      },
+      "faults": [
+        \{ "name": "Main", "trace_km": [[0, 0], [0, -4], [0, -12], [0, -20]], "friction": 0.6 },
+        {others.join(", ")}
+      ],
+      "imposed": \{ "fault": "Main", "segment": 2, "slip_m": {slip_m} }
+    }
+    """)
+
+  Problem(given, patches.divide(given.network, patch_length_km, 10_000))
+}
+
+test "matches a slow model on splays that end near either end of the imposed segment" (seed: u32) {
+  var rng = random.new(seed)
+  end_km = each(4.0, 12.0)
+  offset_km = F64(10).pow(-1.0 - 3.0 * rng.float()) * each(1.0, -1.0)
+
+  // They branch at 19 to 39 degrees. A sharper one may have no equilibrium on such long patches.
+  splay = Splay { x_km: end_km * (0.35 + 0.45 * rng.float()), depth_km: end_km + offset_km }
+  expect_same_as_relaxing(splayed([splay], patch_length_km: 0.25 + 0.75 * rng.float()))
+}
