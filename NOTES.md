@@ -41,6 +41,7 @@ None.
 - An `event_only` that's `null` is refused.
 - A patch that's exactly at its strength, and needs no slip to stay there, is stuck.
 - A closed ring of faults with little or no strength may have no answer, and exit with 4, since nothing holds the block inside it. Where a block could rest in several places, it's left where it first comes to rest as it creeps. Both go for a wedge that faults cut off against the surface too.
+- An unstable guess at which patches slide doesn't end the search. The faults then creep, and the command exits with 4 if they keep running away, or if they stop with a block or a wedge carried away. That means that the faults around it all slip the same way round, but for an imposed stretch that's shorter than a patch beside it.
 - Coarse patches are warned of, and never refused. That warning is given when another patch's end is within 0.4 of a patch's length from its center, or within 0.2 of it from one of its ends with a gap between them. Mirror images in the surface count too, and can only add warnings. So a tip that's buried by less than 0.1 of its patch's length gets it. An imposed patch never gets it, even at such a tip.
 - For the coarse warning at a junction just inside the imposed stretch, the distance to the stretch's end is a straight line, once ends are joined. A trace that's imposed whole is one stretch, whose bends aren't ends, and if it's a ring it has none.
 - The warnings about resolution come after the others, and give totals to three significant digits.

@@ -109,7 +109,7 @@ The results are what you'd get by subtracting the run with `slip_m` 0, **unless 
 - **Signs.** Looking along a trace from its first point, slip is positive if the left side moves toward +z relative to the right. A patch's shear stress is positive if it drives positive slip. So on a trace drawn toward +x, it's the yz stress.
 - **Strength** is cohesion + friction × normal stress. Antiplane slip doesn't change the normal stress, so a patch's strength stays as it was. A sliding patch ends at its strength, and a stuck one at or below it, to within 1 Pa. Imposed patches ignore their strength.
 - **The map's Coulomb change** is the change in shear stress on planes parallel to the imposed segment, in the sense of its slip. It includes the slip that was triggered. For a fault at another angle, read `shear_change_mpa` in patches.csv.
-- **Resolution.** The error in slip shrinks with the patch length, and the command [checks whether it has settled](#has-the-answer-settled). Keep patches shorter than the gap between faults. Where they're much longer, or at a branch sharper than about 10°, you may get a warning, exit code 4, or a poor answer with neither. Shorter patches are the remedy, though a branch sharper than 6° keeps its warning. A trace's mirror image counts as a neighbor, so the same goes for a barely buried tip, or a dip of half those angles. Weak faults around a block or a wedge need short patches too.
+- **Resolution.** The error in slip shrinks with the patch length, and the command [checks whether it has settled](#has-the-answer-settled). Keep patches shorter than the gap between faults. Where they're much longer, or at a branch sharper than about 10°, you may get a warning, exit code 4, or a poor answer with neither. Shorter patches are the remedy, though a branch sharper than 6° keeps its warning. A trace's mirror image counts as a neighbor, so the same goes for a barely buried tip, or a dip of half those angles. Weak faults around a block or a wedge need short patches too, and so may a splay sharper than about 16° that ends just inside the imposed stretch.
 - **A junction near the rupture's end.** A fault gets the warning of coarse patches if its trace ends on the imposed stretch, not at an end of that stretch, but nearer to one than the length of its own patch there. Such patches can move a wedge the wrong way. A junction further in gets no such warning, but can still need shorter patches.
 
 Time grows as the cube of the number of sliding patches. On four cores, 1,800 take a quarter of a second, and 11,000 take a minute and 1 GB. Weak faults that slide all around a block are slower, at up to 20 seconds for 2,000. So are faults around a wedge: the section above takes three minutes when it's cut so finely that 8,500 slide. In case the patch length is a typo, a model of more than 20,000 patches is refused unless you raise `--max-patches`.

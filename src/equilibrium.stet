@@ -2,8 +2,10 @@
 //
 // It guesses the way that each patch slides, solves for the slips that put those patches at their
 // strength, and corrects the guess until no patch objects (block principal pivoting). Where that
-// doesn't settle, it lets the faults creep toward the answer, in steps that do.
+// doesn't settle, or a guess is unstable, it lets the faults creep toward the answer in small
+// steps.
 import parallel
+import ./blocks
 import ./elastic { Field, Solid }
 import ./friction { Condition, State }
 import ./linear
@@ -189,8 +191,18 @@ table Guess | sign: F64 {
 // The way that each patch was taken to slide, and the slips and stresses that came of it.
 data Trial { guesses: List<Guess>, outcomes: List<Outcome> }
 
-// The corrections were getting nowhere, and this patch was still in doubt.
-data Unsettled { patch: Int }
+// The corrections were getting nowhere, and this patch was still in doubt. A guess is unstable if
+// some motion of its sliding patches would feed itself.
+data Unsettled { patch: Int, is_unstable: Bool = false }
+
+// A guess can be unstable just because it lets too much slide. But faults that stay unstable as
+// they creep are running away.
+const max_unstable = 5
+
+fn count_if_unstable(unsettled: Unsettled, edit unstable_count: Int) {
+  if unsettled.is_unstable { unstable_count += 1 }
+  if unstable_count > max_unstable { fail NoEquilibrium { patch: unsettled.patch } }
+}
 
 // Creep is held back by a spring on each patch, which pulls it toward the slip that it had before
 // the step. `ratio` is the spring's stiffness over the patch's own.
@@ -204,11 +216,24 @@ fn search(problem: Problem) -> List<Outcome> {
 
   all_held = List.filled(problem.patches.size, Guess.held)
   no_drag = Drag { ratio: 0.0, from_m: problem.held_slips() }
-  settled = settle(problem, all_held, no_drag) catch Unsettled(_) {
-    crept = creep(problem, all_held)
+  var unstable_count = 0
+  settled = settle(problem, all_held, no_drag) catch Unsettled(first) {
+    count_if_unstable(first, edit unstable_count)
+    crept = creep(problem, all_held, edit unstable_count)
 
     // Creep ends within the tolerance. This makes it exact, unless a block is left free to move.
-    settle(problem, crept.guesses, no_drag) catch Unsettled(_) { crept }
+    settle(problem, crept.guesses, no_drag) catch Unsettled(last) {
+      if last.is_unstable { fail NoEquilibrium { patch: last.patch } }
+      crept
+    }
+  }
+
+  // Faults that ran away may have come to rest after all, but with a block far from its place.
+  if unstable_count > 0 {
+    states = settled.outcomes.map(outcome => outcome.state)
+    if blocks.find_carried(problem.patches, states, problem.solid) is some(patch) {
+      fail NoEquilibrium { patch }
+    }
   }
 
   settled.outcomes
@@ -224,13 +249,14 @@ const rest_fraction = 0.01
 // Faults that slide all around a block leave it free to move, so a guess that's slightly off sends
 // it far away. Drag keeps it near. A step that settles is followed by one with less drag, and one
 // that doesn't is tried again with more.
-fn creep(problem: Problem, take guesses: List<Guess>) -> Trial {
+fn creep(problem: Problem, take guesses: List<Guess>, edit unstable_count: Int) -> Trial {
   claim if succeeds { are_consistent(problem, result.outcomes) }
 
   var drag = Drag { ratio: 0.1, from_m: problem.held_slips() }
   var restless = 0  // The patch to name if there's no answer.
   for _ in 0..max_creep_steps {
     step = settle(problem, guesses, drag) catch Unsettled(e) {
+      count_if_unstable(e, edit unstable_count)
       restless = e.patch
       drag.ratio *= 4.0
       continue
@@ -372,7 +398,7 @@ fn Problem.slips_for(self, guesses: [Guess], held_shears: [F64], drag: Drag) -> 
   found = linear.solve(rows, scales) catch e {
     match e {
       :loose(row) => fail Unsettled { patch: moving[row] }
-      :unstable(row) => fail NoEquilibrium { patch: moving[row] }
+      :unstable(row) => fail Unsettled { patch: moving[row], is_unstable: true }
     }
   }
 

@@ -261,7 +261,7 @@ fn relax(problem: Problem) -> (List<F64>, List<F64>) {
       slips[at] = slip
     }
 
-    if largest_move < 1e-11 { return (slips, shears) }
+    if largest_move < 1e-12 { return (slips, shears) }
   }
 }
 
@@ -463,4 +463,18 @@ test "matches a slow model on splays that end near either end of the imposed seg
   // They branch at 19 to 39 degrees. A sharper one may have no equilibrium on such long patches.
   splay = Splay { x_km: end_km * (0.35 + 0.45 * rng.float()), depth_km: end_km + offset_km }
   expect_same_as_relaxing(splayed([splay], patch_length_km: 0.25 + 0.75 * rng.float()))
+}
+
+// Creep comes to rest with a wedge 713 m out in the first, and over 100 m in the second.
+test "a wedge isn't carried away to get past an unstable guess" {
+  (first, second, slip_m) =
+    each(((0.74, 4.39916), (2.5, 4.41054), 2.54), ((1.03, 4.39298), (-2.0, 4.55029), 2.64))
+
+  splays = [first, second].map(((x_km, depth_km)) => Splay { x_km, depth_km, friction: 0.4 })
+  expect solve(splayed(splays, 1.0, slip_m)) fails NoEquilibrium { .. }
+  expect_same_as_relaxing(splayed(splays, 0.25, slip_m))
+}
+
+test "a splay that runs away as it creeps has no answer" {
+  expect solve(splayed([Splay { x_km: 0.72, depth_km: 4.076 }], 0.25)) fails NoEquilibrium { .. }
 }

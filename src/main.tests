@@ -250,7 +250,7 @@ test "the limit on patches doesn't apply to the second answer" with scenarios {
 }
 
 test "a second answer that isn't found only adds a warning" with scenarios {
-  sharp = row_of_three.replace("[[4, 0], [6, 0]]", "[[3, 0], [1, 0.3]]")
+  sharp = row_of_three.replace("[[4, 0], [6, 0]]", "[[3, 0], [0.9, 0.1]]")
   with_model(sharp, () => {
     ran = run_command("model.json out")
     expect_summary(ran, ["野島 1 2 0 1", "B, east 0 0 2 0"])
@@ -741,7 +741,7 @@ test "the check of resolution compares the event's totals" with scenarios {
 // Weak folds back on itself, in the shadow of the imposed slip. Patches of half a kilometer find no
 // equilibrium there unless that slip holds it still.
 fn folded(patch_length_km: F64) -> Text {
-  with_weak("[[-8, 2], [-4, 2], [-5, 2.1]]")
+  with_weak("[[-8, 2], [-4, 2], [-5.5, 2.1]]")
     .replace(`"slip_m": 1`, `"slip_m": 2`)
     .replace(`"patch_length_km": 0.5`, "\"patch_length_km\": {patch_length_km}")
 }
@@ -844,4 +844,17 @@ test "splays that end 1 m and 50 m inside get results, with or without event_onl
       expect ran.exit_code == 0 and ran.stderr.contains(`"Splay" are too coarse`)
     },
   )
+}
+
+test "a sharp branch or a fold gets its results if only a guess was unstable" with scenarios {
+  branch = row_of_three
+    .replace("[[4, 0], [6, 0]]", "[[3, 0], [1, 0.3]]")
+    .replace(`"patch_length_km": 2`, `"patch_length_km": 1`)
+
+  with_model(branch, () => {
+    expect_summary(run_command("model.json out"), ["野島 2 2 0 1", "B, east 0 0 3 0"])
+
+    write_file("model.json", with_event_only(folded(0.5).replace("-5.5", "-5")))
+    expect_summary(run_command("model.json out"), ["Main 20 0 0 2", "Weak 0 0 11 0"])
+  })
 }
