@@ -858,3 +858,61 @@ test "a sharp branch or a fold gets its results if only a guess was unstable" wi
     expect_summary(run_command("model.json out"), ["Main 20 0 0 2", "Weak 0 0 11 0"])
   })
 }
+
+// examples/stepover.json with more faults, each a name, a trace and a friction.
+fn stepover_with(others: List<(Text, Text, F64)>) -> Text {
+  added = others.map(((name, trace, friction)) => {
+    ", \{ \"name\": \"{name}\", \"trace_km\": {trace}, \"friction\": {friction} }"
+  })
+
+  """
+    \{
+      "patch_length_km": 0.25,
+      "background": \{ "shear_xz_mpa": 0, "shear_yz_mpa": 11, "normal_mpa": 20 },
+      "faults": [
+        \{ "name": "Main", "trace_km": [[-22, -2], [-8, 0], [6, 0], [14, 0]], "friction": 0.6 },
+        \{ "name": "Stepover", "trace_km": [[12, 3], [22, 4], [32, 7]], "friction": 0.56 },
+        \{ "name": "Splay", "trace_km": [[6, 0], [17, -6]], "friction": 0.55 },
+        \{ "name": "Shadowed", "trace_km": [[-8, 7], [3, 8]], "friction": 0.56 }
+        {added.join("")}
+      ],
+      "imposed": \{ "fault": "Main", "segment": 2, "slip_m": 1 },
+      "map": \{ "points": 11 }
+    }
+    """
+}
+
+test "a slanted stretch that's traced twice is refused" with scenarios {
+  trace = "[[7, -0.545455], [8, -1.090909], [10, -2.181818]]"
+  with_model(stepover_with([("Copy", trace, 0.55)]), () => {
+    expect run_command("model.json out") == failure(
+      1,
+      `segment 1 of "Splay" overlaps segment 1 of "Copy"; traces may only meet where one of them ends`,
+    )
+    expect read_file("out/patches.csv") is none
+  })
+}
+
+fn with_twin(y_km: F64) -> Text {
+  stepover_with([
+    ("Far", "[[-4, 12], [2, 12]]", 0.7),
+    ("Twin", "[[-3, 13], [-2, {y_km}], [0, {y_km}], [1, 13]]", 0.7),
+  ])
+}
+
+test "a stretch 2 mm from another overlaps it, and one 3 mm away doesn't" with scenarios {
+  with_model(with_twin(12.000002), () => {
+    ran = run_command("model.json out")
+    expect ran.exit_code == 1 and ran.stderr.contains(`"Far" overlaps segment 2 of "Twin"`)
+
+    write_file("model.json", with_twin(12.000003))
+    expect_summary(run_command("model.json out"), [
+      "Main 56 57 32 1",
+      "Stepover 0 35 48 0.02761",
+      "Splay 0 16 35 0.2603",
+      "Shadowed 0 0 45 0",
+      "Far 0 0 24 0",
+      "Twin 0 0 20 0",
+    ])
+  })
+}
