@@ -1,3 +1,6 @@
+import math
+import random
+
 const sample = """
   \{
     "patch_length_km": 0.5,
@@ -180,4 +183,62 @@ test "stations are named as faults are, and the profile's range is like the map'
   expect refusal("東", "A", source) == `two stations are named "A"`
   expect refusal("東", each("", " ", `a\nb`), source).contains("can't be blank")
   expect refusal("[-5, 5]", each("[5, -5]", "[5, 5]", "[0, 2e9]"), source).contains("surface.x_km")
+}
+
+// Returns why these traces are refused. Each point is in meters along a drawn line, and in
+// millimeters across it. The traces' order and directions are drawn too.
+fn verdict_along_line(traces: List<List<(F64, F64)>>, edit rng: random.Rng) -> Text {
+  origin = Vector { x: 5000.0 * rng.float(), y: 100.0 + rng.float() }
+  strike = math.tau * rng.float()
+  ahead = Vector { x: strike.cos(), y: strike.sin() }
+  var faults = List<Text>()
+  for at, trace in traces {
+    points = (if rng.chance(0.5) { trace } else { trace.reversed() }).map(
+      ((along_m, across_mm)) => {
+        point =
+          origin.plus(ahead.times(along_m / 1e3)).plus(ahead.turned_left().times(across_mm / 1e6))
+        "[{point.x}, {point.y}]"
+      }
+    )
+
+    faults.push("\{ \"name\": \"{at}\", \"trace_km\": [{points.join(", ")}], \"friction\": 1 },")
+  }
+
+  rng.shuffle(edit faults)
+  refusal(`"faults": [`, `"faults": [` + faults.join(""))
+}
+
+// Rounding moves a point and a segment by up to 0.71 mm each, which the offsets below allow for.
+test "a stretch that's traced twice overlaps, at any slant and in any order" (seed: u32) {
+  var rng = random.new(seed)
+  size = 1.01 * F64(10).pow(5.0 * rng.float())
+  [start, end] = [(0.0, 0.0), (3.0 * size, 0.0)]
+  [from, to] = [(size, rng.float() - 0.5), (2.0 * size, rng.float() - 0.5)]
+  aside = 1000.0 * size
+  layouts: List<List<List<(F64, F64)>>> = [
+    [[start, end], [from, to]],
+    [[start, end], [start, from, to, end]],
+    [[start, (2.0 * size, 0.0)], [from, end]],
+    [[start, end], [(0.0, aside), from, to, (3.0 * size, aside)]],
+    [[start, end], [(0.0, aside), from, to, (3.0 * size, -aside)]],
+    [[start, end, from, (0.0, aside)]],
+  ]
+
+  for traces in layouts {
+    expect verdict_along_line(traces, edit rng).contains(" overlaps ")
+  }
+}
+
+test "traces that only come close, branch or go straight on don't overlap" (seed: u32) {
+  var rng = random.new(seed)
+  size = 1.01 * F64(10).pow(5.0 * rng.float())
+  [start, middle, end] = [(0.0, 0.0), (size, 0.0), (3.0 * size, 0.0)]
+  layouts: List<List<List<(F64, F64)>>> = [
+    [[start, end], [(size, 3.5), (2.0 * size, 3.5)]],
+    [[start, end], [middle, (2.0 * size, 3.5)]],
+    [[start, middle], [middle, end]],
+    [[start, middle, end]],
+  ]
+
+  for traces in layouts { expect verdict_along_line(traces, edit rng) == "accepted" }
 }
