@@ -18,6 +18,7 @@ None.
 12. With `event_only`, an imposed slip of 0 moves nothing and changes no stress.
 13. Where the background alone overloads no fault at either patch length, `event_only` changes no result.
 14. With `event_only`, a fault that the event unloads locks, even if it slid in the resting state. Its patches slide again only where the event pushes them to their strength.
+15. Traces that overlap are refused, whichever way they slant and in whichever order they're listed.
 
 ## Other rules
 - Coordinates are rounded to the millimeter, and must be within 100,000 km of the origin. Crossings are judged exactly on the rounded and joined points.
@@ -26,6 +27,7 @@ None.
 - The 2 mm are measured from where an end is listed. It doesn't follow another end that has moved further away than that.
 - An end isn't joined if that would leave its own segment with no length, nor to a segment that its own trace leads into within 2 mm.
 - A trace may end on another, so faults can branch or join end to end. Any other contact is refused, including a shared stretch, or a shared point that both traces go on from. An X is accepted if one stroke is given as two traces that end on the other.
+- A model with a stretch that's traced twice is refused for that, even if traces cross too. The overlap is judged a pair of segments at a time, so a copy whose points are 1 m apart or less can be missed.
 - A ring has no ends. Another trace may end on it, but it can't end on another trace. To hang a loop on a fault, give it as two traces.
 - A trace can't repeat a point twice in a row, cross itself or double back. It may end on itself.
 - A ring can't touch the surface, since it has no ends. Ends are joined with no regard to the surface, so joining one to another trace can move it onto the surface or off it.

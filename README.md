@@ -44,6 +44,8 @@ Traces that cross or overlap are refused, but one may end on another, or on itse
 
 Points are rounded to the millimeter. An end that's then within 2 mm of another segment, short of it or past it, is joined to it, as if both traces listed the junction. Segments keep their numbers, and an imposed one slips along its whole length. If a listed point is within 2 mm, that's the junction, and of two ends the one listed later moves. So a ring that misses closing by 1 mm is a ring. A wider gap stays a gap.
 
+A stretch that's traced twice overlaps, even if rounding leaves the copies slightly apart. Two segments, of two traces or one, overlap if two of their four ends, more than 1 m apart, are each within 2 mm of the other segment. That's judged on the listed points, once they're rounded, and exactly 2 mm counts as within.
+
 ## A vertical section
 A `surface` object, even `{}`, makes y = 0 a free surface with rock below it. Depth is −y. In [examples/section.json](examples/section.json), a strike-slip fault slips from 4 km deep to 12, and a weaker splay cuts off a wedge above that:
 
@@ -161,6 +163,7 @@ They also take three things on trust, which are only tested: where each patch li
 **Only tested,** besides what's named above
 - That a valid model is accepted and gets an answer, with no panic. The solver is tested against closed forms for a crack, for one that breaks the surface and for slip that spreads along a fault, and against a slow model on random faults, with and without a surface.
 - How far a block or a wedge moves when faults slide all around it. That changes no stress, so the check above can't see it.
+- That a stretch which is traced twice within 2 mm is refused, at random slants and in any order.
 - That a patch which needs no slip is labeled stuck, even at its strength.
 - The elastic formulas and their units, against the gradient of the displacement, and the ground's displacement against the closed form for a vertical fault.
 - Which faults are called unsettled, against two runs of random faults, one with half the patch length.

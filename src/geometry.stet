@@ -97,6 +97,32 @@ pub fn Segment.passes_near(self, point: Point) -> Bool {
   is_near
 }
 
+// Whether the point is near any spot on the segment, which includes its ends.
+fn Segment.comes_near(self, point: Point) -> Bool {
+  @passes_near(point) or @start.is_near(point) or @end.is_near(point)
+}
+
+// Segments may be near each other for this long, as they are around a junction.
+const junction_mm = 1000
+
+// Whether the two trace the same stretch, as nearly as rounding lets slanted segments do.
+pub fn Segment.retraces(self, other: Segment) -> Bool {
+  // This test only saves time.
+  if are_apart(@start.x, @end.x, other.start.x, other.end.x)
+      or are_apart(@start.y, @end.y, other.start.y, other.end.y) {
+    return false
+  }
+
+  near = [@start, @end].filter(end => other.comes_near(end))
+    + [other.start, other.end].filter(end => @comes_near(end))
+  near.any(a => near.any(b => a.squared_distance_to(b) > junction_mm * junction_mm))
+}
+
+// Whether the ranges between two pairs of coordinates are out of each other's reach.
+fn are_apart(a0: Millimeters, a1: Millimeters, b0: Millimeters, b1: Millimeters) -> Bool {
+  min(a0, a1) - max(b0, b1) > reach_mm or min(b0, b1) - max(a0, a1) > reach_mm
+}
+
 // These spell out the distances, so that they share nothing with the code.
 pub spec fn are_within_2_mm(a: Point, b: Point) -> Bool { is_within(a.x - b.x, a.y - b.y, 2) }
 

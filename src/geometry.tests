@@ -79,3 +79,22 @@ test "contact agrees with listing the shared points, for every pair on a small g
     }
   }
 }
+
+test "a stretch is retraced if it's over 1 m long and within 2 mm, even beyond an end" {
+  base = segment(0, 0, 3000, 4000)
+  cases = [
+    (segment(2, 1, 605, 805), true),   // Both ends are just 2 mm across.
+    (segment(2, 1, 602, 801), false),  // They're just 1 m apart.
+    (segment(2, 1, 605, 803), false),
+    (segment(-2, 0, 3000, 4002), true),
+    (segment(-3000, -4000, 1, 1), false),
+  ]
+
+  for (other, expected) in cases {
+    expect base.retraces(other) == expected and other.retraces(base) == expected
+  }
+
+  gap = each(-3..=3)
+  expect segment(0, 0, 1001, 0).retraces(segment(0, gap, 1001, gap)) == (gap.abs() <= 2)
+  expect segment(0, 0, 0, 1001).retraces(segment(gap, 1001, gap, 0)) == (gap.abs() <= 2)
+}

@@ -3,7 +3,7 @@ import json { Json }
 import ./friction { Strength }
 import ./geometry { Point }
 import ./junctions
-import ./network { Leg, Network, Trace }
+import ./network { Crossing, Leg, Network, Trace }
 import ./surface
 import ./vector { Vector }
 
@@ -326,17 +326,22 @@ fn read_network(entries: [FaultEntry]) -> Network {
 
   var traces = List<Trace>()
   for entry in entries { traces.push(entry.trace()) }
+  if network.find_retraced(traces) is some(pair) { fail clash(pair, "overlaps", entries) }
   Network(junctions.join(traces)) catch e {
-    earlier = describe_leg(e.earlier, entries[e.earlier.fault].name)
-    later = describe_leg(e.later, entries[e.later.fault].name)
     verb = match geometry.contact(e.earlier.segment, e.later.segment) {
       :overlap => "overlaps"
       :touch(_) => "crosses or touches"
       else => "crosses"
     }
 
-    fail invalid("{earlier} {verb} {later}; traces may only meet where one of them ends")
+    fail clash(e, verb, entries)
   }
+}
+
+fn clash(pair: Crossing, verb: Str, entries: [FaultEntry]) -> InvalidModel {
+  earlier = describe_leg(pair.earlier, entries[pair.earlier.fault].name)
+  later = describe_leg(pair.later, entries[pair.later.fault].name)
+  invalid("{earlier} {verb} {later}; traces may only meet where one of them ends")
 }
 
 fn describe_leg(leg: Leg, fault_name: Str) -> Text {
