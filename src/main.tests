@@ -916,3 +916,16 @@ test "a stretch 2 mm from another overlaps it, and one 3 mm away doesn't" with s
     ])
   })
 }
+
+test "more segments than the limit on patches get advice that can help" with scenarios {
+  longest = stepover_with([]).replace(`"patch_length_km": 0.25`, `"patch_length_km": 1000`)
+  with_model(longest, () => {
+    expect run_command("--max-patches 6 model.json out") == failure(
+      1,
+      "the traces have 7 segments, so there would be more than 6 patches; "
+        + "list fewer points or raise --max-patches",
+    )
+    expect read_file("out/patches.csv") is none
+    expect run_command("--max-patches 7 model.json out").exit_code == 0
+  })
+}

@@ -1,0 +1,33 @@
+#!/usr/bin/env python3
+"""Checks how long the built program, $PROGRAM, takes. It counts processor time, since other scripts run beside it."""
+import json
+import math
+import os
+import resource
+import subprocess
+
+
+def run(faults, slip_m=1, **fields):
+    """Returns the finished process, and the seconds that it took."""
+    main = {"name": "Main", "trace_km": [[0, 0], [10, 0], [11, 0], [22, 0]], "friction": 0.5}
+    model = {
+        "patch_length_km": 0.008,
+        "background": {"shear_xz_mpa": 0, "shear_yz_mpa": 11, "normal_mpa": 20},
+        "faults": [main] + faults,
+        "imposed": {"fault": "Main", "segment": 2, "slip_m": slip_m},
+        "map": {"points": 11},
+        **fields,
+    }
+    with open("speed.json", "w") as file:
+        json.dump(model, file)
+    before = resource.getrusage(resource.RUSAGE_CHILDREN).ru_utime
+    ran = subprocess.run([os.environ["PROGRAM"], "speed.json", "speed"], capture_output=True, timeout=120)
+    return ran, resource.getrusage(resource.RUSAGE_CHILDREN).ru_utime - before
+
+
+straight = [[i / 1000, 30] for i in range(200_000)]
+curved = [[30 * math.cos(i / 50_000), 70 + 30 * math.sin(i / 50_000)] for i in range(200_000)]
+for traces in [straight], [curved], [straight[i:i + 2] for i in range(0, 200_000, 2)]:
+    ran, seconds = run([{"name": str(at), "trace_km": trace, "friction": 0.7} for at, trace in enumerate(traces)])
+    assert ran.returncode == 1 and b"fewer points" in ran.stderr and b"patch_length_km" not in ran.stderr, ran
+    assert seconds < 3, seconds
