@@ -2,8 +2,10 @@
 import ./equilibrium
 import ./ground { Ground }
 import ./ground_picture
+import ./junctions
 import ./map_picture
 import ./model
+import ./network
 import ./patches
 import ./profile_picture
 import ./resolution
@@ -59,6 +61,11 @@ pub fn run(source: [u8], limits: Limits) -> Results {
   // No model is solved, and no map is made, unless the map is within the limit.
   claim before Solution.new(given, _) { given.map.points <= limits.map_points }
   claim before StressMap.new(solved) { solved.model.map.points <= limits.map_points }
+
+  // These compare segments in pairs, so they'd take minutes over a model that's far too large.
+  claim before network.find_retraced(traces) { traces.sum(each => each.size - 1) <= limits.patches }
+  claim before junctions.join(traces) { traces.sum(each => each.size - 1) <= limits.patches }
+  claim before network.Network.new(routes) { junctions.join returned routes }
 
   report(solve(source, limits))
 }
