@@ -114,7 +114,7 @@ The results are what you'd get by subtracting the run with `slip_m` 0, **unless 
 - **Resolution.** The error in slip shrinks with the patch length, and the command [checks whether it has settled](#has-the-answer-settled). Keep patches shorter than the gap between faults. Where they're much longer, or at a branch sharper than about 10°, you may get a warning, exit code 4, or a poor answer with neither. Shorter patches are the remedy, though a branch sharper than 6° keeps its warning. A trace's mirror image counts as a neighbor, so the same goes for a barely buried tip, or a dip of half those angles. Weak faults around a block or a wedge need short patches too, and so may a splay sharper than about 16° that ends just inside the imposed stretch.
 - **A junction near the rupture's end.** A fault gets the warning of coarse patches if its trace ends on the imposed stretch, not at an end of that stretch, but nearer to one than the length of its own patch there. Such patches can move a wedge the wrong way. A junction further in gets no such warning, but can still need shorter patches.
 
-Time grows as the cube of the number of sliding patches. On four cores, 1,800 take a quarter of a second, and 11,000 take a minute and 1 GB. Weak faults that slide all around a block are slower, at up to 20 seconds for 2,000. So are faults around a wedge: the section above takes three minutes when it's cut so finely that 8,500 slide. In case the patch length is a typo, a model of more than 20,000 patches is refused unless you raise `--max-patches`.
+Time grows as the cube of the number of sliding patches. On four cores, 1,800 take a quarter of a second, and 11,000 take a minute and 1 GB. Weak faults that slide all around a block are slower, at up to 20 seconds for 2,000. So are faults around a wedge: the section above takes three minutes when it's cut so finely that 8,500 slide. In case the patch length is a typo, a model of more than 20,000 patches is refused unless you raise `--max-patches`. Each segment needs a patch, so a model that lists more segments than that is refused at once.
 
 The map's memory and files grow as the square of its `points`, to about 500 MB and 300 MB for a square map of 2,001. So a model whose `points`, given or default, is above 2,001 is refused before it's solved. `--max-map-points N` sets another limit, of at least 2.
 
@@ -155,6 +155,7 @@ They also take three things on trust, which are only tested: where each patch li
 **Proved** of every run
 - Nothing is written until the model has been accepted and solved. All that's saved is those results, and a run that succeeds has saved all four, or all six with `surface`. That each goes to its own name in your folder, and that none overwrites the model, is only tested.
 - No model is solved or mapped if its `points` is above `--max-map-points`. That the grid has no more than `points` along either side is only tested.
+- No traces are joined, or checked for overlaps or crossings, if they list more segments than the limit on patches.
 - The check of resolution can't refuse a model or leave it unsolved, and the files and the summary are made from the first answer.
 
 **Checked on every run,** with a proof that no results can skip the check

@@ -266,9 +266,17 @@ test "a second answer that isn't found only adds a warning" with scenarios {
 
 test "the limit on patches can be changed" with scenarios {
   with_model(row_of_three, () => {
-    expect run_command("model.json out --max-patches 2")
-      == failure(1, "there would be more than 2 patches; raise patch_length_km or --max-patches")
+    expect run_command("model.json out --max-patches 2") == failure(
+      1,
+      "the traces have 3 segments, so there would be more than 2 patches; "
+        + "list fewer points or raise --max-patches",
+    )
     expect run_command("model.json out --max-patches 3").exit_code == 0
+
+    write_file("model.json", row_of_three.replace(`"patch_length_km": 2`, `"patch_length_km": 1`))
+    expect run_command("model.json out --max-patches 5")
+      == failure(1, "there would be more than 5 patches; raise patch_length_km or --max-patches")
+    expect run_command("model.json out --max-patches 6").exit_code == 0
   })
 }
 

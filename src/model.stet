@@ -136,10 +136,10 @@ pub data InvalidModel { message: Text }
 
 fn invalid(take message: Text) -> InvalidModel { InvalidModel { message } }
 
-pub fn parse(source: [u8]) -> Model {
+pub fn parse(source: [u8], max_patches: Int = Int.max_value()) -> Model {
   claim if succeeds { decode(source) returns file and is_model_of(result, file) }
 
-  decode(source).to_model()
+  decode(source).to_model(max_patches)
 }
 
 fn decode(source: [u8]) -> ModelFile {
@@ -207,7 +207,7 @@ spec fn is_imposed_of(imposed: Imposed, named: ImposedEntry, entries: [FaultEntr
     }
 }
 
-fn ModelFile.to_model(self) -> Model {
+fn ModelFile.to_model(self, max_patches: Int) -> Model {
   claim if succeeds { is_model_of(result, self) }
 
   check_names(@faults.map(entry => entry.name), "faults")
@@ -220,7 +220,7 @@ fn ModelFile.to_model(self) -> Model {
     patch_length_km: @patch_length_km,
     background: @background,
     faults: @faults.map(entry => entry.to_fault(@background)),
-    network: read_network(@faults),
+    network: read_network(@faults, max_patches),
     imposed: @imposed.resolve(@faults),
     map: @map,
     surface: @surface,
@@ -318,7 +318,7 @@ fn FaultEntry.trace(self) -> Trace {
   }
 }
 
-fn read_network(entries: [FaultEntry]) -> Network {
+fn read_network(entries: [FaultEntry], max_patches: Int) -> Network {
   claim if succeeds {
     result.routes.size == entries.size
       and every at, entry in entries { is_trace_of(result.routes[at].listed, entry) }
@@ -326,6 +326,16 @@ fn read_network(entries: [FaultEntry]) -> Network {
 
   var traces = List<Trace>()
   for entry in entries { traces.push(entry.trace()) }
+
+  // Each segment needs a patch, however long the patches are.
+  segment_count = traces.sum(each => each.size - 1)
+  if segment_count > max_patches {
+    fail invalid(
+      "the traces have {segment_count} segments, so there would be more than {max_patches} patches; "
+        + "list fewer points or raise --max-patches"
+    )
+  }
+
   if network.find_retraced(traces) is some(pair) { fail clash(pair, "overlaps", entries) }
   Network(junctions.join(traces)) catch e {
     verb = match geometry.contact(e.earlier.segment, e.later.segment) {

@@ -28,10 +28,10 @@ const unsolved_advice = "shorten patch_length_km where faults run close together
 
 fn solve(source: [u8], limits: Limits) -> Solution {
   claim if succeeds {
-    model.parse(source) returns given and identical(result.model, given)
+    model.parse(source, limits.patches) returns given and identical(result.model, given)
   }
 
-  given = model.parse(source) catch e { fail Failure.refused(e.message) }
+  given = model.parse(source, limits.patches) catch e { fail Failure.refused(e.message) }
   if given.map.points > limits.map_points {
     fail Failure.refused(
       "map.points is {given.map.points}, which is more than {limits.map_points}; "
