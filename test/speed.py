@@ -31,3 +31,14 @@ for traces in [straight], [curved], [straight[i:i + 2] for i in range(0, 200_000
     ran, seconds = run([{"name": str(at), "trace_km": trace, "friction": 0.7} for at, trace in enumerate(traces)])
     assert ran.returncode == 1 and b"fewer points" in ran.stderr and b"patch_length_km" not in ran.stderr, ran
     assert seconds < 3, seconds
+
+
+def check_event_time(faults, **fields):
+    """With 1 m of slip, everything slides. At rest, and in the event alone, a stretch has to be found that sticks."""
+    runs = [run(faults, **fields), run(faults, slip_m=0, **fields), run(faults, event_only=True, **fields)]
+    assert all(ran.returncode == 0 for ran, _ in runs), runs
+    plain, resting, event = [seconds for _, seconds in runs]
+    assert resting < 3 * plain and event < 4 * plain, (plain, resting, event)  # This allows for a busy machine.
+
+
+check_event_time([{"name": "Weak", "trace_km": [[18, 8], [31, 8]], "friction": 0.05}])
