@@ -3,6 +3,7 @@
 import json
 import math
 import os
+import random
 import resource
 import subprocess
 
@@ -42,3 +43,10 @@ def check_event_time(faults, **fields):
 
 
 check_event_time([{"name": "Weak", "trace_km": [[18, 8], [31, 8]], "friction": 0.05}])
+
+# The same goes wherever the weak fault's shadow falls, and however the traces are listed.
+rng = random.Random(1)
+for _ in range(3):
+    x, y, side = rng.uniform(16, 19), rng.choice([-1, 1]) * rng.uniform(7, 9), rng.choice([-1, 1])
+    trace = [[11 + side * (x - 11), y], [11 + side * (x + 2), y + rng.uniform(-1, 1)]][::rng.choice([-1, 1])]
+    check_event_time([{"name": "Weak", "trace_km": trace, "friction": rng.uniform(0.02, 0.1)}], patch_length_km=0.0125)
