@@ -378,24 +378,27 @@ fn Problem.shears_after(self, slips_m: [F64]) -> List<F64> {
   )
 }
 
+// The stress in MPa that a patch sheds for each meter of slip on the source, with any drag.
+fn Problem.relief(self, at: Int, source: Int, drag: Drag) -> F64 {
+  relief = -elastic.shear_per_meter(@patches[source], @patches[at], @solid)
+  if source == at { relief + drag.ratio * @stiffness(at) } else { relief }
+}
+
 // Slip that sheds less stress than this is an error of rounding, on a patch that needs none.
 const rounding_mpa = friction.tolerance_mpa / 1000.0
 
 // Returns every patch's slip, given the stresses that there are when all are held.
 fn Problem.slips_for(self, guesses: [Guess], held_shears: [F64], drag: Drag) -> List<F64> {
   moving = positions_of(guesses).filter(at => guesses[at] != :held)
-  rows = parallel.map(moving, at => {
-    spring = drag.ratio * @stiffness(at)
+  scales = moving.map(at => @stiffness(at) + drag.ratio * @stiffness(at))
+  loads = moving.map(at => {
     excess_mpa = held_shears[at] - guesses[at].sign * @conditions[at].strength_mpa
-    List.filled_by(moving.size + 1, column => {
-      source = moving.get(column) else return excess_mpa + spring * drag.from_m[at]
-      relief = -elastic.shear_per_meter(@patches[source], @patches[at], @solid)
-      if source == at { relief + spring } else { relief }
-    })
+    excess_mpa + drag.ratio * @stiffness(at) * drag.from_m[at]
   })
 
-  scales = moving.map(at => @stiffness(at) + drag.ratio * @stiffness(at))
-  found = linear.solve(rows, scales) catch e {
+  found = linear.Factors()
+      .extended(scales, (row, column) => @relief(moving[row], moving[column], drag))
+      .solve(loads) catch e {
     match e {
       :loose(row) => fail Unsettled { patch: moving[row] }
       :unstable(row) => fail Unsettled { patch: moving[row], is_unstable: true }

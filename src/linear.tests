@@ -1,5 +1,12 @@
 import random
 
+// Each row has its coefficients, and then its right-hand side.
+fn solve(rows: List<List<F64>>, scales: [F64]) -> List<F64> {
+  Factors()
+    .extended(scales, (at, column) => rows[at][column])
+    .solve(rows.map(row => row[rows.size]))
+}
+
 test "a known answer is recovered, at sizes on both sides of a panel's edge" {
   size = each(0, 1, 2, 31, 32, 33, 70)
   var rng = random.new(size)
@@ -31,4 +38,20 @@ test "a motion that meets no resistance is refused, however it's pushed" {
 test "a pivot that's only rounding at its row's scale is loose, whatever its sign" {
   expect solve([[each(1e-15, -1e-15), 1.0]], [1.0]) fails BadPivot.loose(0)
   expect solve([[1e-15, 1e-15]], [1e-15]) == [1.0]
+}
+
+test "factors that are extended in steps are the same as those made at once" (seed: u32) {
+  var rng = random.new(seed)
+  size = rng.below(80)
+  rows = List.filled_by(size, at => {
+    List.filled_by(size, column => rng.float() + if column == at { F64(size) } else { 0.0 })
+  })
+
+  scales = List.filled(size, F64(size))
+  var grown = Factors()
+  for step in [rng.below(size + 1), rng.below(size + 1), size].sorted() {
+    grown = grown.extended(scales[..step], (at, column) => rows[at][column])
+  }
+
+  expect grown.rows == Factors().extended(scales, (at, column) => rows[at][column]).rows
 }
