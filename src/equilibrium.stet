@@ -8,9 +8,9 @@ import parallel
 import ./blocks
 import ./elastic { Field, Solid }
 import ./friction { Condition, State }
-import ./linear
 import ./model { Model, shear_xz_of, strength_of }
 import ./patches { Patch }
+import ./subsystem { Subsystem }
 
 pub data Problem { patches: List<Patch>, conditions: List<Condition>, solid: Solid }
   where conditions.size == patches.size
@@ -284,9 +284,9 @@ fn settle(problem: Problem, take guesses: List<Guess>, drag: Drag) -> Trial {
   claim if succeeds { are_consistent(problem, result.outcomes) }
 
   held_shears = problem.shears_after(problem.held_slips())
-  var fewest_wrong = Int.max_value(), setbacks = 0
+  var fewest_wrong = Int.max_value(), setbacks = 0, system = Subsystem()
   loop {
-    found = problem.slips_for(guesses, held_shears, drag)
+    found = problem.slips_for(guesses, held_shears, drag, edit system)
 
     // The stresses come from the states, so that they're those of the slips that get reported.
     states = List.filled_by(problem.patches.size, at => state_of(problem.conditions[at], found[at]))
@@ -388,17 +388,23 @@ fn Problem.relief(self, at: Int, source: Int, drag: Drag) -> F64 {
 const rounding_mpa = friction.tolerance_mpa / 1000.0
 
 // Returns every patch's slip, given the stresses that there are when all are held.
-fn Problem.slips_for(self, guesses: [Guess], held_shears: [F64], drag: Drag) -> List<F64> {
+fn Problem.slips_for(
+  self,
+  guesses: [Guess],
+  held_shears: [F64],
+  drag: Drag,
+  edit system: Subsystem,
+) -> List<F64> {
   moving = positions_of(guesses).filter(at => guesses[at] != :held)
-  scales = moving.map(at => @stiffness(at) + drag.ratio * @stiffness(at))
-  loads = moving.map(at => {
-    excess_mpa = held_shears[at] - guesses[at].sign * @conditions[at].strength_mpa
-    excess_mpa + drag.ratio * @stiffness(at) * drag.from_m[at]
-  })
-
-  found = linear.Factors()
-      .extended(scales, (row, column) => @relief(moving[row], moving[column], drag))
-      .solve(loads) catch e {
+  found = system.solve(
+    moving,
+    load: at => {
+      excess_mpa = held_shears[at] - guesses[at].sign * @conditions[at].strength_mpa
+      excess_mpa + drag.ratio * @stiffness(at) * drag.from_m[at]
+    },
+    scale: at => @stiffness(at) + drag.ratio * @stiffness(at),
+    entry: (at, source) => @relief(at, source, drag),
+  ) catch e {
     match e {
       :loose(row) => fail Unsettled { patch: moving[row] }
       :unstable(row) => fail Unsettled { patch: moving[row], is_unstable: true }

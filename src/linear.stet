@@ -48,6 +48,14 @@ fn first_new_column(row: Int, known: Int) -> Int {
   if row < known { known } else { 0 }
 }
 
+pub fn Factors.has_pivots_above(self, fraction: F64, scales: [F64]) -> Bool {
+  for at, row in @rows {
+    if row[at] <= fraction * scales[at] { return false }
+  }
+
+  true
+}
+
 pub fn Factors.solve(self, right_side: [F64]) -> List<F64> {
   var answer = copy right_side
   for at, row in @rows {
