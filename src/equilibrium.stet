@@ -301,6 +301,13 @@ fn settle(problem: Problem, take guesses: List<Guess>, drag: Drag) -> Trial {
     if wrong.is_empty() {
       outcomes =
         List.filled_by(states.size, at => Outcome { state: states[at], shear_mpa: shears[at] })
+
+      // Updates add rounding, which under vast stress can be what breaks the friction law.
+      if system.was_updated and drag.ratio == 0.0 and not problem.allows(outcomes) {
+        system = Subsystem()
+        continue
+      }
+
       prove identical(outcomes.map(each => each.state.slip_m()), slips)
       return Trial { guesses, outcomes }
     }

@@ -478,3 +478,14 @@ test "a wedge isn't carried away to get past an unstable guess" {
 test "a splay that runs away as it creeps has no answer" {
   expect solve(splayed([Splay { x_km: 0.72, depth_km: 4.076 }], 0.25)) fails NoEquilibrium { .. }
 }
+
+test "rounding in updated factors doesn't lose the answer for kilometers of slip" {
+  problem = Setup {
+    traces: [source_trace, [(0.0, 0.0), (0.00001, 0.0), (9.0, 0.0)], [(-1.0, 3.0), (9.0, 3.0)]],
+    slip_m: 22_000.0,
+    shear_yz_mpa: 11_000.0,
+    strength_mpa: 1000.0,
+  }.problem()
+
+  expect solve(problem).size == problem.patches.size
+}

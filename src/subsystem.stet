@@ -9,7 +9,12 @@ import ./linear { Factors }
 // `pins` is the position of the unknown that this one holds at zero, if it's a pin.
 data Unknown { member: Int, pins: Int? = none }
 
-pub type Subsystem { chosen: Set<Int>, unknowns: List<Unknown>, factors: Factors }
+pub type Subsystem {
+  chosen: Set<Int>,
+  unknowns: List<Unknown>,
+  factors: Factors,
+  pub readonly was_updated: Bool = false,  // Whether the last answer built on earlier factors.
+}
 
 pub fn Subsystem.new() -> Subsystem {
   Subsystem { chosen: Set(), unknowns: [], factors: Factors() }
@@ -30,7 +35,8 @@ pub fn Subsystem.solve(
   scale: pure fn(Int) -> F64,
   entry: pure fn(Int, Int) -> F64,
 ) -> List<F64> {
-  if not @update(chosen, scale, entry) {
+  @was_updated = @update(chosen, scale, entry)
+  if not @was_updated {
     self = Subsystem()  // This frees the old factors first.
     @factors =
       Factors().extended(chosen.map(scale), (row, column) => entry(chosen[row], chosen[column]))
