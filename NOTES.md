@@ -1,7 +1,7 @@
 # Notes
 
 ## Open questions about the spec
-None.
+- Should a carried wedge always exit with 4? It does if the search met an unstable guess. Otherwise it's still reported, since models that had results must keep them. That's rare, and was only seen with coarse patches at a junction just inside the imposed stretch, with two splays or very weak faults. But the slip can be over a hundred meters.
 
 ## Rules that must always hold
 1. Every patch is in the results once, and is labeled exactly one of imposed, stuck or sliding. The imposed ones are those that I named, and have the slip that I gave.
@@ -48,6 +48,7 @@ None.
 - For the coarse warning at a junction just inside the imposed stretch, the distance to the stretch's end is a straight line, once ends are joined. A trace that's imposed whole is one stretch, whose bends aren't ends, and if it's a ring it has none.
 - The warnings about resolution come after the others, and give totals to three significant digits.
 - A map point near a patch's end is blank whether or not the patch slipped.
+- The advice to list fewer points is given only if the listed segments outnumber `--max-patches`. If junctions take them over it, the advice is the usual one.
 - The map's `points` is at most 1e9, however high `--max-map-points` is.
 - By default the map goes beyond the faults on every side, by a fifth of their longer extent. With `surface` its top is y = 0, however deep the faults are.
 - If a bent trace is imposed whole, the map's planes are parallel to the line from its first point to its last.

@@ -102,7 +102,7 @@ The command first finds the **resting state**, which is the answer for the same 
 - Every slip, stress change and displacement is what the event adds, in the summary and in all of the files. Their names and columns are the same.
 - `initial_shear_mpa` is the patch's stress in the resting state. A patch is sliding only if it slides in the event.
 - There's no warning that the background is above a fault's strength. If it overloads no fault at either patch length, the field changes nothing.
-- There's twice as much to solve, so a run can take about twice as long.
+- There's twice as much to solve, so a run takes two or three times as long, if about as many patches slide in each.
 
 The results are what you'd get by subtracting the run with `slip_m` 0, **unless the event unloads a patch that slid in the resting state.** Subtracting would have that patch slip backward, though nothing pushes it back. Here friction holds it, and its stress drops. Its neighbors' slips, the map and the ground then differ from subtracting too.
 
@@ -114,7 +114,7 @@ The results are what you'd get by subtracting the run with `slip_m` 0, **unless 
 - **Resolution.** The error in slip shrinks with the patch length, and the command [checks whether it has settled](#has-the-answer-settled). Keep patches shorter than the gap between faults. Where they're much longer, or at a branch sharper than about 10°, you may get a warning, exit code 4, or a poor answer with neither. Shorter patches are the remedy, though a branch sharper than 6° keeps its warning. A trace's mirror image counts as a neighbor, so the same goes for a barely buried tip, or a dip of half those angles. Weak faults around a block or a wedge need short patches too, and so may a splay sharper than about 16° that ends just inside the imposed stretch.
 - **A junction near the rupture's end.** A fault gets the warning of coarse patches if its trace ends on the imposed stretch, not at an end of that stretch, but nearer to one than the length of its own patch there. Such patches can move a wedge the wrong way. A junction further in gets no such warning, but can still need shorter patches.
 
-Time grows as the cube of the number of sliding patches. On four cores, 1,800 take a quarter of a second, and 11,000 take a minute and 1 GB. Weak faults that slide all around a block are slower, at up to 20 seconds for 2,000. So are faults around a wedge: the section above takes three minutes when it's cut so finely that 8,500 slide. In case the patch length is a typo, a model of more than 20,000 patches is refused unless you raise `--max-patches`. Each segment needs a patch, so a model that lists more segments than that is refused at once.
+Time grows as the cube of the number of sliding patches. On four cores, 1,800 take a quarter of a second, and 11,000 take a minute and 1 GB. Weak faults that slide all around a block are slower, at up to 20 seconds for 2,000. So are faults around a wedge: the section above takes most of a minute when it's cut so finely that 8,500 slide. In case the patch length is a typo, a model of more than 20,000 patches is refused unless you raise `--max-patches`. Each segment needs a patch, so a model that lists more segments than that is refused at once.
 
 The map's memory and files grow as the square of its `points`, to about 500 MB and 300 MB for a square map of 2,001. So a model whose `points`, given or default, is above 2,001 is refused before it's solved. `--max-map-points N` sets another limit, of at least 2.
 
@@ -162,13 +162,14 @@ They also take three things on trust, which are only tested: where each patch li
 - The patches of the named fault and segment are labeled imposed and have the given slip, and no others are. No other patch is above its own fault's strength at its center's depth. Each sliding patch is at that strength, and has slipped the way that it's pushed. Stresses are compared to within 1 Pa. The same goes for a resting state.
 
 **Only tested,** besides what's named above
-- That a valid model is accepted and gets an answer, with no panic. The solver is tested against closed forms for a crack, for one that breaks the surface and for slip that spreads along a fault, and against a slow model on random faults, with and without a surface.
+- That a valid model is accepted and gets an answer, with no panic. The solver is tested against closed forms for a crack, for one that breaks the surface and for slip that spreads along a fault, and against a slow model on random faults, with and without a surface, and on splays that end near an end of the imposed segment.
 - How far a block or a wedge moves when faults slide all around it. That changes no stress, so the check above can't see it.
 - That a stretch which is traced twice within 2 mm is refused, at random slants and in any order.
 - That a patch which needs no slip is labeled stuck, even at its strength.
 - The elastic formulas and their units, against the gradient of the displacement, and the ground's displacement against the closed form for a vertical fault.
 - Which faults are called unsettled, against two runs of random faults, one with half the patch length.
 - That `event_only` gives the difference of two runs wherever that obeys friction, and that it changes nothing if no fault is overloaded, both on random faults.
+- How long a run takes. test/speed.py times `event_only` and a slip of 0 against a plain run, and the refusal of 200,000 points.
 - The limits on numbers, the messages, the warnings and the exit codes.
 - That each file is the old one or the new one, and whole, after a kill, a power loss or a failing disk.
 - test/run.py recomputes the stresses in the built program's files with formulas of its own, and checks both pictures against the tables. test/section.py recomputes a section's stresses and displacements, and checks surface.svg. test/event.py checks a large section's event against subtracting.
