@@ -188,7 +188,7 @@ test "stations are named as faults are, and the profile's range is like the map'
 // Returns why these traces are refused. Each point is in meters along a drawn line, and in
 // millimeters across it. The traces' order and directions are drawn too.
 fn verdict_along_line(traces: List<List<(F64, F64)>>, edit rng: random.Rng) -> Text {
-  origin = Vector { x: 5000.0 * rng.float(), y: 100.0 + rng.float() }
+  origin = Vector { x: 5000.0 * rng.float(), y: 400.0 + rng.float() }  // Clear of the sample.
   strike = math.tau * rng.float()
   ahead = Vector { x: strike.cos(), y: strike.sin() }
   var faults = List<Text>()
