@@ -95,7 +95,7 @@ Displacement is toward +z, and is zero far away. The second number is the part o
 - **The profile** goes beyond the faults on each side by three times their greatest depth, unless you give `surface.x_km`. A station may be outside it. A point or a station is blank just where a map point would be.
 
 ## Only what the event adds
-A fault that the background alone overloads slides with no event at all, and that slip is mixed into the results. `"event_only": true` leaves it out, with or without `surface`.
+A fault that the background alone overloads slides with no event at all, and that slip is mixed into the results, with a warning. `"event_only": true` leaves it out, with or without `surface`.
 
 The command first finds the **resting state**, which is the answer for the same model with `slip_m` 0. It stands for the faults just before the event, so the event starts from its stresses. If it has no equilibrium, the exit code is 4.
 
@@ -133,6 +133,15 @@ No warning doesn't mean that the answer is right. The check can miss:
 - A fault whose change is small beside the slip on all the others.
 - Slip that moves along a fault, or changes its sign or its peak, while the total stays the same.
 - A stretch that should slide, but is too short for the patches of either answer.
+
+## Known limits
+- A peak slip can be a quarter too low with no warning, as on the section example's Splay.
+- Where the patches around a wedge are warned of as coarse or unsettled, its slip can be many times too large, so shorten them before using the answer.
+- `event_only` doesn't say when it differs from subtracting.
+- A copy of a trace whose points are 1 m apart or less can escape the overlap rule.
+- A zoomed map can lose a fault's name.
+- Old surface files stay in the folder, and two runs at once can mix their files.
+- If the summary can't be written, the exit code is 101.
 
 ## How sure it is
 The proofs are about the patches as they're cut. They don't say that the patches are [short enough](#has-the-answer-settled), or that a valid model gets an answer. Exit code 4 means only that the search found no equilibrium, and there may still be one.
