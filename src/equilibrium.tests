@@ -1,6 +1,7 @@
 import math { pi }
 import random
-import ./model { Background, Fault, Imposed, MapOptions, SurfaceOptions }
+import ./model { Background, Fault, Imposed, MapOptions, Model, SurfaceOptions }
+import ./patches
 import ./samples { Trace, network_in_km }
 import ./vector { Vector }
 

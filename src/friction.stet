@@ -29,6 +29,12 @@ pub type Strength = F64 where it >= 0.0
 // What the model says of one patch. `initial_mpa` is the shear stress that it starts with.
 pub data Condition { imposed_m: F64?, strength_mpa: Strength, initial_mpa: F64 }
 
+// An imposed patch has its own slip, whatever is given here.
+pub fn Condition.state_after(self, slip_m: F64) -> State {
+  if @imposed_m is some(imposed_m) { return :imposed(imposed_m) }
+  if slip_m == 0.0 { :stuck } else { :sliding(slip_m) }
+}
+
 // Whether the patch may be in this state, under this final shear stress.
 pub fn Condition.allows(self, state: State, shear_mpa: F64) -> Bool {
   match state {

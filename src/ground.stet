@@ -1,9 +1,9 @@
 // The displacement of the ground surface, along a profile and at the model's stations.
 import parallel
 import ./elastic
-import ./equilibrium { Outcome }
 import ./model { Range, SurfaceOptions }
 import ./patches { Patch }
+import ./problems { Outcome }
 import ./solution { Solution }
 import ./stress_map { Axis, extent }
 import ./vector { Vector }

@@ -1,7 +1,7 @@
 // Draws the Coulomb stress change, with the faults on top of it.
 import markup
-import ./equilibrium { FaultOutcomes }
 import ./friction
+import ./grouping { FaultOutcomes }
 import ./stress_map { Change, StressMap, span }
 import ./svg { Frame, Scale, pixels }
 

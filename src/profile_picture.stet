@@ -1,6 +1,6 @@
 // Draws slip against distance along the trace, with a panel for each fault.
 import markup
-import ./equilibrium { FaultOutcomes, PatchOutcome }
+import ./grouping { FaultOutcomes, PatchOutcome }
 import ./svg { Frame, Scale }
 
 const page_width = 820.0

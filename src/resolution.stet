@@ -1,9 +1,10 @@
 // Checks whether an answer has settled, by solving the model again with half the patch length.
 // Only warnings leave this module, so that the second answer can't get into the results.
 import printf
-import ./equilibrium { FaultOutcomes, Outcome }
+import ./grouping { FaultOutcomes }
 import ./model { Model }
 import ./patches
+import ./problems { Outcome }
 import ./solution { Solution }
 
 // The second answer takes about eight times as long as the first.
@@ -23,7 +24,7 @@ pub fn warnings(solved: Solution) -> List<Text> {
     return [unchecked("no stable equilibrium was found with patches half as long")]
   }
 
-  faults = equilibrium.by_fault(solved.model, solved.problem, solved.outcomes)
+  faults = grouping.by_fault(solved.model, solved.problem, solved.outcomes)
   totals = List.filled_by(faults.size, at => Totals {
     name: faults[at].name,
     given: total_of(faults[at]),
@@ -50,7 +51,7 @@ fn solve_halved(model: Model) -> List<FaultOutcomes> {
   }
 
   halved = Solution.on_patches(model, halves)
-  equilibrium.by_fault(model, halved.problem, halved.outcomes)
+  grouping.by_fault(model, halved.problem, halved.outcomes)
 }
 
 // Slip times length in m·km, whichever way it goes, over the patches that aren't imposed.

@@ -1,7 +1,8 @@
 // A solved model, and the rules that tie its answer to what the model says.
-import ./equilibrium { Outcome, Problem }
+import ./equilibrium
 import ./model { Model }
 import ./patches { Patch }
+import ./problems { Outcome, Problem }
 
 // `outcomes[at]` is what became of `problem.patches[at]`.
 pub data Answer { problem: Problem, outcomes: List<Outcome> }
@@ -24,7 +25,7 @@ pub type Solution {
   }
 
   // The harm that `event_only` is there to rule out: some of the background's slip is shown.
-  claim if @model.event_only and @model.imposed.slip_m == 0.0 { equilibrium.are_still(@outcomes) }
+  claim if @model.event_only and @model.imposed.slip_m == 0.0 { problems.are_still(@outcomes) }
 
 spec fn is_answer_to(
   given: Model,
@@ -32,8 +33,8 @@ spec fn is_answer_to(
   problem: Problem,
   outcomes: [Outcome],
 ) -> Bool {
-  equilibrium.is_problem_of(problem, given, resting)
-    and equilibrium.are_consistent(problem, outcomes)
+  problems.is_problem_of(problem, given, resting)
+    and problems.are_consistent(problem, outcomes)
     and every at, outcome in outcomes { obeys_model(problem.patches[at], outcome, given) }
 }
 
@@ -87,7 +88,7 @@ fn answer_to(given: Model, take divided: List<Patch>, resting: [Outcome]?) -> An
       and is_answer_to(given, resting, result.problem, result.outcomes)
   }
 
-  claim if succeeds and result.problem.is_undisturbed() { equilibrium.are_still(result.outcomes) }
+  claim if succeeds and result.problem.is_undisturbed() { problems.are_still(result.outcomes) }
 
   problem = Problem(given, divided, resting)
   outcomes = equilibrium.solve(problem) catch e {

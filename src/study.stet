@@ -1,7 +1,7 @@
 // One whole run, from a model's bytes to the results. It uses no ports.
-import ./equilibrium
 import ./ground { Ground }
 import ./ground_picture
+import ./grouping
 import ./junctions
 import ./map_picture
 import ./model
@@ -78,7 +78,7 @@ fn report(solved: Solution) -> Results {
   claim tables.lists_patches(result.files[0].contents, solved)
   claim tables.lists_points(result.files[2].contents, StressMap(solved))
 
-  spec grouped = equilibrium.by_fault(solved.model, solved.problem, solved.outcomes)
+  spec grouped = grouping.by_fault(solved.model, solved.problem, solved.outcomes)
   claim result.files[1].contents == profile_picture.draw(grouped)
   claim result.files[3].contents == map_picture.draw(StressMap(solved), grouped)
   claim if solved.model.surface is none { result.summary == tables.summary(grouped) }
@@ -92,7 +92,7 @@ fn report(solved: Solution) -> Results {
   }
 
   (given, problem, outcomes) = (solved.model, solved.problem, solved.outcomes)
-  faults = equilibrium.by_fault(given, problem, outcomes)
+  faults = grouping.by_fault(given, problem, outcomes)
   map = StressMap(solved)
   var files: List<ResultFile> = [
     ResultFile { name: "patches.csv", contents: tables.patches_csv(solved) },

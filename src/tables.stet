@@ -2,9 +2,10 @@
 import csv
 import printf
 import unicode
-import ./equilibrium { FaultOutcomes }
 import ./ground { Reading }
+import ./grouping { FaultOutcomes }
 import ./model
+import ./problems
 import ./solution { Solution }
 import ./stress_map { StressMap }
 
@@ -34,7 +35,7 @@ spec fn is_row_of(cells: [List<u8>], solved: Solution, at: Int) -> Bool {
   fault = solved.model.faults.get(patch.leg.fault) else return false
   initial_mpa = match solved.resting {
     some(before) => before.outcomes[at].shear_mpa
-    none => equilibrium.background_shear(solved.model, patch)
+    none => problems.background_shear(solved.model, patch)
   }
 
   cells.size == 12

@@ -1,8 +1,8 @@
 // Things that don't stop a run, but that change how its results should be read.
-import ./equilibrium { Problem }
 import ./friction { Condition }
 import ./model { Model }
 import ./patches { Patch }
+import ./problems { Problem }
 import ./vector { Vector }
 
 // A patch's own ends are half its length from its center. Once another's end is nearer than this
