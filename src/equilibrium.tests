@@ -1,5 +1,6 @@
 import math { pi }
 import random
+import ./friction { Condition }
 import ./model { Background, Fault, Imposed, MapOptions, Model, SurfaceOptions }
 import ./patches
 import ./samples { Trace, network_in_km }
