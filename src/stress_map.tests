@@ -1,21 +1,23 @@
 import math { pi }
 import random
+import ./samples { Trace }
+import ./sketches { Background, Fault, Grid, Imposed, Sketch, Surface }
+
+const grid = Grid { x_km: (-5, 5), y_km: (-4, 4), points: 41 }
 
 // One patch slips, from (-2, 0) to (2, 0). A short one that's too strong to slip is above it.
-const sample = """
-  \{
-    "patch_length_km": 4,
-    "background": \{ "shear_xz_mpa": 1, "shear_yz_mpa": 2, "normal_mpa": 1000 },
-    "faults": [
-      \{ "name": "A", "trace_km": [[-2, 0], [2, 0]], "friction": 0.6 },
-      \{ "name": "B", "trace_km": [[0, 3], [1, 3]], "friction": 0.6 }
-    ],
-    "imposed": \{ "fault": "A", "slip_m": 2 },
-    "map": \{ "x_km": [-5, 5], "y_km": [-4, 4], "points": 41 }
-  }
-  """
+const sample = Sketch {
+  patch_length_km: 4,
+  background: Background { shear_xz_mpa: 1, shear_yz_mpa: 2, normal_mpa: 1000 },
+  faults: [
+    Fault("A", [(-2, 0), (2, 0)], friction: 0.6),
+    Fault("B", [(0, 3), (1, 3)], friction: 0.6),
+  ],
+  imposed: Imposed { fault: "A", slip_m: 2 },
+  map: grid,
+}
 
-fn map_of(text: Str) -> StressMap { StressMap(Solution(model.parse(text), 1000)) }
+fn map_of(sketch: Sketch) -> StressMap { StressMap(sketch.solved()) }
 
 test "the points near each end are blank, even a stuck patch's, and the rest have the closed form" {
   map = map_of(sample)
@@ -39,27 +41,22 @@ test "the points near each end are blank, even a stuck patch's, and the rest hav
 }
 
 test "the Coulomb change is a shadow beside the slip and a load ahead, however it's drawn" {
-  trace = each("[[-2, 0], [2, 0]]", "[[2, 0], [-2, 0]]", "[[-2, 0], [-1, 1], [2, 0]]")
-  slip = each(`"slip_m": 2`, `"slip_m": -2`)
-  map = map_of(sample.replace("[[-2, 0], [2, 0]]", trace).replace(`"slip_m": 2`, slip))
+  trace: Trace = each([(-2, 0), (2, 0)], [(2, 0), (-2, 0)], [(-2, 0), (-1, 1), (2, 0)])
+  map = map_of(sample.with_trace("A", trace).with_slip(each(2, -2)))
   expect map.rows[0][20] is some(beside) and beside.coulomb_mpa < -1.0
   expect map.rows[16][40] is some(ahead) and ahead.coulomb_mpa > 1.0
 }
 
 test "the Coulomb change is on planes along the imposed segment, or a whole trace's chord" {
-  (segment, normal) = each(
-    (`"segment": 1,`, Vector { x: -0.8, y: 0.6 }),
-    (`"segment": 2,`, Vector { x: 1.0, y: 0.0 }),
-    ("", Vector { x: 0.8, y: 0.6 }),
+  (segment, normal) = each<(Int?, Vector)>(
+    (1, Vector { x: -0.8, y: 0.6 }),
+    (2, Vector { x: 1.0, y: 0.0 }),
+    (none, Vector { x: 0.8, y: 0.6 }),
   )
 
   sense = each(1.0, -1.0)
-  map = map_of(
-    sample
-      .replace("[[-2, 0], [2, 0]]", "[[-5, -2], [-2, 2], [-2, -6]]")
-      .replace(`"slip_m": 2`, "{segment} \"slip_m\": {sense}")
-  )
-
+  bent = sample.with_trace("A", [(-5, -2), (-2, 2), (-2, -6)])
+  map = map_of(Sketch { ..bent, imposed: Imposed { fault: "A", segment, slip_m: sense } })
   changes = map.rows.flat_map(row => row.filter_map(change => change))
   expect changes.size > 1000
   for change in changes {
@@ -68,39 +65,42 @@ test "the Coulomb change is on planes along the imposed segment, or a whole trac
 }
 
 test "at a patch's center, the map has the stress that the solver left there" {
-  weak = sample.replace("1000", "1").replace(`"points": 41`, `"points": 21`)
+  var weak = sample.with_map(Grid { ..grid, points: 21 })
+  weak.background.normal_mpa = 1
   change = map_of(weak).rows[14][11] else panic("B's center isn't blank")
   expect (2.0 + change.shear_mpa.y).is_near(-0.6, 1e-9)
 }
 
 test "slip around a closed trace moves the block, and changes no stress" {
-  map = map_of(sample.replace("[[-2, 0], [2, 0]]", "[[-2, 0], [2, 0], [0, -2], [-2, 0]]"))
+  map = map_of(sample.with_trace("A", [(-2, 0), (2, 0), (0, -2), (-2, 0)]))
   expect map.rows.all(row => row.all(change => (change?.coulomb_mpa else 0.0).abs() < 1e-12))
 }
 
 test "by default the map has a margin around the faults" {
-  map = map_of(sample.replace(`"x_km": [-5, 5], "y_km": [-4, 4], "points": 41`, ""))
+  map = map_of(sample.with_map(Grid {}))
   expect (map.x.at(0), map.x.at(200), map.x.count) == (-2.8, 2.8, 201)
   expect (map.y.at(0), map.y.at(164), map.y.count) == (-0.8, 3.8, 165)
 }
 
 test "the margin follows the faults' height if that's their longer extent" {
-  tall = sample.replace("[[0, 3], [1, 3]]", "[[0, 3], [1, 10]]")
-  map = map_of(tall.replace(`"x_km": [-5, 5], "y_km": [-4, 4], "points": 41`, `"points": 15`))
+  tall = sample.with_trace("B", [(0, 3), (1, 10)])
+  map = map_of(tall.with_map(Grid { points: 15 }))
   expect (map.x.range, map.x.count) == ((-4.0, 4.0), 9)
   expect (map.y.range, map.y.count) == ((-2.0, 12.0), 15)
 }
 
 test "a thin map still has both of its edges" {
-  map = map_of(sample.replace("[-4, 4]", "[1, 1.001]"))
+  map = map_of(sample.with_map(Grid { ..grid, y_km: (1, 1.001) }))
   expect (map.y.at(0), map.y.at(1), map.rows.size) == (1.0, 1.001, 2)
 }
 
 test "a range that's backward or empty, or a single point, is refused" {
-  expect model.parse(
-    sample.replace("[-4, 4]", each("[4, -4]", "[4, 4]"))
-  ) fails model.InvalidModel { .. }
-  expect model.parse(sample.replace("41", "1")) fails model.InvalidModel { .. }
+  map = each(
+    Grid { ..grid, y_km: (4, -4) },
+    Grid { ..grid, y_km: (4, 4) },
+    Grid { ..grid, points: 1 },
+  )
+  expect sample.with_map(map).parsed() fails model.InvalidModel { .. }
 }
 
 fn random_range(edit rng: random.Rng) -> Range? {
@@ -115,26 +115,24 @@ test "whatever its ranges, the map has `points` along one side, and no more alon
 ) {
   var rng = random.new(seed)
   options = MapOptions { x_km: random_range(edit rng), y_km: random_range(edit rng), points }
-  (x, y) = axes(options, patches.divide(model.parse(sample).network, 4.0, 2), has_surface: false)
+  (x, y) = axes(options, sample.problem().patches, has_surface: false)
   expect max(x.count, y.count) == points
 }
 
 // One patch slips, from 1 km deep to 6.
-fn section_map(map: Str) -> StressMap {
-  map_of("""
-    \{
-      "patch_length_km": 5,
-      "surface": \{},
-      "background": \{ "shear_xz_mpa": 1, "shear_yz_mpa": 0, "normal_mpa": 1000 },
-      "faults": [\{ "name": "A", "trace_km": [[0, -1], [0, -6]], "friction": 0.6 }],
-      "imposed": \{ "fault": "A", "slip_m": 2 },
-      "map": \{ {map} }
-    }
-    """)
+fn section_map(map: Grid) -> StressMap {
+  map_of(Sketch {
+    patch_length_km: 5,
+    background: Background { shear_xz_mpa: 1, normal_mpa: 1000 },
+    faults: [Fault("A", [(0, -1), (0, -6)], friction: 0.6)],
+    imposed: Imposed { fault: "A", slip_m: 2 },
+    map,
+    surface: Surface {},
+  })
 }
 
 test "by default the map's top is the surface, where only the xz stress changes" {
-  map = section_map(`"points": 15`)
+  map = section_map(Grid { points: 15 })
   expect (map.x.range, map.y.range) == ((-1.0, 1.0), (-7.0, 0.0))
   expect map.rows[14].map(change => change is none) == [false, true, true, true, false]
 
@@ -145,6 +143,6 @@ test "by default the map's top is the surface, where only the xz stress changes"
 
 test "however deep the map goes, its top row isn't above the surface" (seed: u32) {
   var rng = random.new(seed)
-  map = section_map("\"y_km\": [{-1.0 - 9e8 * rng.float()}, 0], \"points\": {2 + rng.below(50)}")
+  map = section_map(Grid { y_km: (-1.0 - 9e8 * rng.float(), 0), points: 2 + rng.below(50) })
   expect -1e-6 < map.y.at(map.y.count - 1) <= 0.0
 }

@@ -1,0 +1,97 @@
+// The one way that tests write a model. A Sketch has the fields of the JSON file but none of its
+// checks, so it can hold a mistake too. A field that's none is left out of the file.
+import json { Json }
+import ./model { Model }
+import ./patches
+import ./problems { Outcome, Problem }
+import ./samples { Trace }
+import ./solution { Solution }
+
+pub data Sketch {
+  shear_modulus_gpa: F64? = none,
+  patch_length_km: F64,
+  background: Background,
+  faults: List<Fault>,
+  imposed: Imposed,
+  map: Grid? = none,
+  surface: Surface? = none,
+  event_only: Bool? = none,
+}
+
+Sketch is Json
+
+pub data Background {
+  shear_xz_mpa: F64 = 0,
+  shear_xz_mpa_per_km: F64? = none,
+  shear_yz_mpa: F64 = 0,
+  normal_mpa: F64,
+  normal_mpa_per_km: F64? = none,
+}
+
+pub data Fault {
+  name: Text,
+  trace_km: Trace,
+  friction: F64,
+  cohesion_mpa: F64? = none,
+  normal_mpa: F64? = none,
+  normal_mpa_per_km: F64? = none,
+}
+
+pub fn Fault.new(name: Str, trace_km: Trace, friction: F64) -> Fault {
+  Fault { name, trace_km, friction }
+}
+
+// A fault for each trace, named by its index.
+pub fn numbered(traces: [Trace], friction: F64) -> List<Fault> {
+  List.filled_by(traces.size, at => Fault("{at}", traces[at], friction))
+}
+
+pub data Imposed { fault: Text, segment: Int? = none, slip_m: F64 }
+pub data Grid { x_km: (F64, F64)? = none, y_km: (F64, F64)? = none, points: Int? = none }
+pub data Surface { x_km: (F64, F64)? = none, stations: List<Station>? = none }
+pub data Station { name: Text, x_km: F64 }
+
+pub fn Sketch.json(self) -> Text { json.encode(self) }
+pub fn Sketch.parsed(self) -> Model { model.parse(@json()) }
+
+const max_patches = 10_000
+
+pub fn Sketch.solved(self) -> Solution { Solution(@parsed(), max_patches) }
+
+pub fn Sketch.problem(self, resting: [Outcome]? = none) -> Problem {
+  given = @parsed()
+  Problem(given, patches.divide(given.network, given.patch_length_km, max_patches), resting)
+}
+
+pub fn Sketch.with_patch_length(self, km: F64) -> Sketch { Sketch { ..self, patch_length_km: km } }
+pub fn Sketch.with_map(self, map: Grid) -> Sketch { Sketch { ..self, map } }
+
+pub fn Sketch.with_slip(self, slip_m: F64) -> Sketch {
+  Sketch { ..self, imposed: Imposed { ..@imposed, slip_m } }
+}
+
+pub fn Sketch.with_event_only(self, event_only: Bool = true) -> Sketch {
+  Sketch { ..self, event_only }
+}
+
+// Each station is a name and an x. The profile gets its default range.
+pub fn Sketch.with_stations(self, places: List<(Text, F64)>) -> Sketch {
+  stations = places.map(((name, x_km)) => Station { name, x_km })
+  Sketch { ..self, surface: Surface { stations } }
+}
+
+pub fn Sketch.with_trace(self, name: Str, trace_km: Trace) -> Sketch {
+  var changed = self
+  changed.faults[@position_of(name)].trace_km = trace_km
+  changed
+}
+
+pub fn Sketch.with_friction(self, name: Str, friction: F64) -> Sketch {
+  var changed = self
+  changed.faults[@position_of(name)].friction = friction
+  changed
+}
+
+fn Sketch.position_of(self, name: Str) -> Int {
+  @faults.find_where(fault => fault.name == name) else panic("no fault is named {name}")
+}
