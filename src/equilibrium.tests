@@ -1,9 +1,8 @@
 import math { pi }
 import random
 import ./friction { Condition }
-import ./model { Background, Fault, Imposed, MapOptions, Model, SurfaceOptions }
-import ./patches
-import ./samples { Trace, network_in_km }
+import ./samples { Trace }
+import ./sketches { Background, Imposed, Sketch, Splay, Surface, numbered, splayed }
 import ./vector { Vector }
 
 // Slip is imposed on the first trace, and every fault has the same strength.
@@ -18,29 +17,17 @@ data Setup {
 }
 
 fn Setup.problem(self, resting: [Outcome]? = none) -> Problem {
-  model = Model {
-    shear_modulus_gpa: 30.0,
+  Sketch {
     patch_length_km: @patch_length_km,
     background: Background {
       shear_xz_mpa: @shear_xz_mpa,
       shear_yz_mpa: @shear_yz_mpa,
-      normal_mpa: 0.0,
+      normal_mpa: 1,
     },
-    faults: @traces.map(_ => Fault {
-      name: "fault",
-      friction: 0.0,
-      cohesion_mpa: @strength_mpa,
-      normal_mpa: 0.0,
-      normal_mpa_per_km: none,
-    }),
-    network: network_in_km(@traces),
-    imposed: Imposed { fault: 0, segment: none, slip_m: @slip_m },
-    map: MapOptions { x_km: none, y_km: none },
-    surface: if @has_surface { SurfaceOptions {} } else { none },
-    event_only: resting is not none,
-  }
-
-  Problem(model, patches.divide(model.network, @patch_length_km, 10_000), resting)
+    faults: numbered(@traces, friction: @strength_mpa),
+    imposed: Imposed { fault: "0", slip_m: @slip_m },
+    surface: if @has_surface { Surface {} } else { none },
+  }.problem(resting)
 }
 
 const far_away: Trace = [(900.0, 900.0), (900.1, 900.0)]
@@ -339,7 +326,8 @@ fn random_ring(edit rng: random.Rng, x_km: F64) -> Trace {
 // Moving a whole block changes no stress, so the friction check can't see it. But the forces on a
 // block balance, so its ring or wedge, which is the second trace, can't slip one way all around.
 fn expect_block_is_held(setup: Setup) {
-  outcomes = solve(setup.problem()) catch _ {
+  problem = setup.problem()
+  outcomes = solve(problem) catch _ {
     expect setup.strength_mpa < 0.1  // Only a ring with little or no strength may have no answer.
     return
   }
@@ -427,36 +415,6 @@ test "a wedge a few meters thick isn't carried away by rounding" {
   })
 }
 
-// It goes from the surface at `x_km` down to the main fault.
-data Splay { x_km: F64, depth_km: F64, friction: F64 = 0.6 }
-
-// examples/section.json with these splays. Slip is imposed from 4 km deep to 12.
-fn splayed(splays: [Splay], patch_length_km: F64, slip_m: F64 = 1.5) -> Problem {
-  others = List.filled_by(splays.size, at => {
-    Splay { x_km, depth_km, friction: coefficient } = splays[at]
-    "\{ \"name\": \"{at}\", \"trace_km\": [[{x_km}, 0], [0, {-depth_km}]], "
-      + "\"friction\": {coefficient}, \"normal_mpa_per_km\": 8 }"
-  })
-
-  given = model.parse("""
-    \{
-      "patch_length_km": {patch_length_km},
-      "surface": \{},
-      "background": \{
-        "shear_xz_mpa": 1, "shear_xz_mpa_per_km": 5.8, "shear_yz_mpa": 0,
-        "normal_mpa": 2, "normal_mpa_per_km": 10
-      },
-      "faults": [
-        \{ "name": "Main", "trace_km": [[0, 0], [0, -4], [0, -12], [0, -20]], "friction": 0.6 },
-        {others.join(", ")}
-      ],
-      "imposed": \{ "fault": "Main", "segment": 2, "slip_m": {slip_m} }
-    }
-    """)
-
-  Problem(given, patches.divide(given.network, patch_length_km, 10_000))
-}
-
 test "matches a slow model on splays that end near either end of the imposed segment" (seed: u32) {
   var rng = random.new(seed)
   end_km = each(4.0, 12.0)
@@ -464,7 +422,7 @@ test "matches a slow model on splays that end near either end of the imposed seg
 
   // They branch at 19 to 39 degrees. A sharper one may have no equilibrium on such long patches.
   splay = Splay { x_km: end_km * (0.35 + 0.45 * rng.float()), depth_km: end_km + offset_km }
-  expect_same_as_relaxing(splayed([splay], patch_length_km: 0.25 + 0.75 * rng.float()))
+  expect_same_as_relaxing(splayed([splay]).with_patch_length(0.25 + 0.75 * rng.float()).problem())
 }
 
 // Creep comes to rest with a wedge 713 m out in the first, and over 100 m in the second.
@@ -472,13 +430,18 @@ test "a wedge isn't carried away to get past an unstable guess" {
   (first, second, slip_m) =
     each(((0.74, 4.39916), (2.5, 4.41054), 2.54), ((1.03, 4.39298), (-2.0, 4.55029), 2.64))
 
-  splays = [first, second].map(((x_km, depth_km)) => Splay { x_km, depth_km, friction: 0.4 })
-  expect solve(splayed(splays, 1.0, slip_m)) fails NoEquilibrium { .. }
-  expect_same_as_relaxing(splayed(splays, 0.25, slip_m))
+  sketch = splayed([
+    Splay { name: "First", x_km: first.0, depth_km: first.1, friction: 0.4 },
+    Splay { name: "Second", x_km: second.0, depth_km: second.1, friction: 0.4 },
+  ]).with_slip(slip_m)
+
+  expect solve(sketch.with_patch_length(1).problem()) fails NoEquilibrium { .. }
+  expect_same_as_relaxing(sketch.with_patch_length(0.25).problem())
 }
 
 test "a splay that runs away as it creeps has no answer" {
-  expect solve(splayed([Splay { x_km: 0.72, depth_km: 4.076 }], 0.25)) fails NoEquilibrium { .. }
+  problem = splayed([Splay { x_km: 0.72, depth_km: 4.076 }]).with_patch_length(0.25).problem()
+  expect solve(problem) fails NoEquilibrium { .. }
 }
 
 test "rounding in updated factors doesn't lose the answer for kilometers of slip" {

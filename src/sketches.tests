@@ -95,3 +95,33 @@ pub fn Sketch.with_friction(self, name: Str, friction: F64) -> Sketch {
 fn Sketch.position_of(self, name: Str) -> Int {
   @faults.find_where(fault => fault.name == name) else panic("no fault is named {name}")
 }
+
+const stepover_json: Str = embed "../examples/stepover.json"
+const section_json: Str = embed "../examples/section.json"
+
+// This keeps a test quick if it doesn't look at the map.
+pub const small_map = Grid { points: 11 }
+
+fn example(source: Str) -> Sketch { json.decode_strict<Sketch>(source).with_map(small_map) }
+
+pub fn stepover_example() -> Sketch { example(stepover_json) }
+
+// Slip is imposed on Main, which is vertical, from 4 km deep to 12.
+pub fn section_example() -> Sketch { example(section_json) }
+
+// It goes from the surface at `x_km` down to Main.
+pub data Splay { x_km: F64, depth_km: F64, friction: F64 = 0.6, name: Text = "Splay" }
+
+// The section example, with these splays in place of its own.
+pub fn splayed(splays: [Splay]) -> Sketch {
+  section = section_example()
+  [main, own] = section.faults else panic("the example has one splay")
+  others = splays.map(splay => Fault {
+    ..own,
+    name: splay.name,
+    trace_km: [(splay.x_km, 0), (0, -splay.depth_km)],
+    friction: splay.friction,
+  })
+
+  Sketch { ..section, faults: [main] + others }
+}

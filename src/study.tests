@@ -1,30 +1,32 @@
 import csv
 import math { tau }
 import random
+import ./samples { Trace }
+import ./sketches { Background, Fault, Grid, Imposed, Sketch, Station, Surface, numbered }
 import ./vector { Vector }
 
 // Values at the ends of their ranges, where a formula or a picture's scale could overflow.
-table Magnitude | text: Str {
-  least         | "0.000001"
-  ordinary      | "1.5"
-  greatest      | "1e9"
+table Magnitude | value: F64 {
+  least         | 0.000001
+  ordinary      | 1.5
+  greatest      | 1e9
 }
 
-table Layout | first: Str                        | second: Str {
-  tiny       | "[[0, 0], [0.000001, 0]]"         | "[[0.000001, 0], [0.000002, 0.000001]]"
-  tiny_far   | "[[99999, 0], [99999.000001, 0]]" | "[[99999, 0.000002], [99999, 0.000001]]"
-  ordinary   | "[[0, 0], [3, 0]]"                | "[[3, 0], [3.000001, 0], [8, 1]]"
-  huge       | "[[-1e5, -1e5], [1e5, 1e5]]"      | "[[0, 0], [1e5, -1e5]]"
+table Layout | first: Trace                    | second: Trace {
+  tiny       | [(0, 0), (0.000001, 0)]         | [(0.000001, 0), (0.000002, 0.000001)]
+  tiny_far   | [(99999, 0), (99999.000001, 0)] | [(99999, 0.000002), (99999, 0.000001)]
+  ordinary   | [(0, 0), (3, 0)]                | [(3, 0), (3.000001, 0), (8, 1)]
+  huge       | [(-1e5, -1e5), (1e5, 1e5)]      | [(0, 0), (1e5, -1e5)]
 }
 
-table View | ranges: Str {
-  default  | ""
-  vast     | `, "x_km": [-1e9, 1e9], "y_km": [0, 0.000001]`
-  remote   | `, "x_km": [999999999.999999, 1e9], "y_km": [0, 0.000001]`
+table View | map: Grid {
+  default  | Grid { points: 4 }
+  vast     | Grid { points: 4, x_km: (-1e9, 1e9), y_km: (0, 0.000001) }
+  remote   | Grid { points: 4, x_km: (999999999.999999, 1e9), y_km: (0, 0.000001) }
 }
 
-fn expect_finite(source: Str, file_count: Int, is_vast: Bool) {
-  results = run(source, Limits { patches: 50, map_points: 4 }) catch failure {
+fn expect_finite(sketch: Sketch, file_count: Int, is_vast: Bool) {
+  results = run(sketch.json(), Limits { patches: 50, map_points: 4 }) catch failure {
     match failure {
       :refused(message) => expect message.starts_with("there would be more than 50 patches")
       // Only stresses too large for a float to hold to a pascal may go unsolved here.
@@ -46,54 +48,48 @@ test "extreme values give finite results, or a failure that says why" (
   view: View,
   sizes: [Magnitude; 5],
 ) {
-  source = """
-    \{
-      "shear_modulus_gpa": {sizes[0].text},
-      "patch_length_km": {sizes[1].text},
-      "background": \{ "shear_xz_mpa": 0, "shear_yz_mpa": -{sizes[2].text}, "normal_mpa": 1 },
-      "faults": [
-        \{ "name": "A", "trace_km": {layout.first}, "friction": 0 },
-        \{ "name": "B", "trace_km": {layout.second}, "friction": {sizes[3].text} }
-      ],
-      "imposed": \{ "fault": "A", "slip_m": {sizes[4].text} },
-      "map": \{ "points": 4 {view.ranges} }
-    }
-    """
+  sketch = Sketch {
+    shear_modulus_gpa: sizes[0].value,
+    patch_length_km: sizes[1].value,
+    background: Background { shear_yz_mpa: -sizes[2].value, normal_mpa: 1 },
+    faults: [
+      Fault("A", layout.first, friction: 0),
+      Fault("B", layout.second, friction: sizes[3].value),
+    ],
+    imposed: Imposed { fault: "A", slip_m: sizes[4].value },
+    map: view.map,
+  }
 
-  expect_finite(source, file_count: 4, is_vast: [sizes[0], sizes[2], sizes[4]].has(:greatest))
+  expect_finite(sketch, file_count: 4, is_vast: [sizes[0], sizes[2], sizes[4]].has(:greatest))
 }
 
-table Section | first: Str                          | second: Str {
-  tiny        | "[[0, 0], [0, -0.000001]]"          | "[[0.000003, -0.000001], [0.000004, 0]]"
-  tiny_deep   | "[[0, -99999], [0.000001, -99999]]" | "[[0.000004, -99999], [0.000005, -99999]]"
-  ordinary    | "[[0, -1], [0, -3]]"                | "[[0, -1], [2, -0.000001]]"
-  huge        | "[[-1e5, -1e5], [1e5, 0]]"          | "[[0, -5e4], [1e5, -1e5]]"
+table Section | first: Trace                      | second: Trace {
+  tiny        | [(0, 0), (0, -0.000001)]          | [(0.000003, -0.000001), (0.000004, 0)]
+  tiny_deep   | [(0, -99999), (0.000001, -99999)] | [(0.000004, -99999), (0.000005, -99999)]
+  ordinary    | [(0, -1), (0, -3)]                | [(0, -1), (2, -0.000001)]
+  huge        | [(-1e5, -1e5), (1e5, 0)]          | [(0, -5e4), (1e5, -1e5)]
 }
 
 test "extreme values under a surface give finite results too" (
   section: Section,
   sizes: [Magnitude; 5],
 ) {
-  range = each("null", "[-1e9, 1e9]", "[999999999.999999, 1e9]", "[0, 1e-7]")
-  source = """
-    \{
-      "shear_modulus_gpa": {sizes[0].text},
-      "patch_length_km": {sizes[1].text},
-      "background": \{
-        "shear_xz_mpa": 0, "shear_xz_mpa_per_km": -{sizes[2].text}, "shear_yz_mpa": 0,
-        "normal_mpa": 0, "normal_mpa_per_km": {sizes[3].text}
-      },
-      "faults": [
-        \{ "name": "A", "trace_km": {section.first}, "friction": 1e9 },
-        \{ "name": "B", "trace_km": {section.second}, "friction": 0.1 }
-      ],
-      "imposed": \{ "fault": "A", "slip_m": {sizes[4].text} },
-      "map": \{ "points": 4 },
-      "surface": \{ "x_km": {range}, "stations": [\{ "name": "S", "x_km": 1e9 }] }
-    }
-    """
+  x_km = each<(F64, F64)?>(none, (-1e9, 1e9), (999999999.999999, 1e9), (0, 1e-7))
+  sketch = Sketch {
+    shear_modulus_gpa: sizes[0].value,
+    patch_length_km: sizes[1].value,
+    background: Background {
+      shear_xz_mpa_per_km: -sizes[2].value,
+      normal_mpa: 0,
+      normal_mpa_per_km: sizes[3].value,
+    },
+    faults: [Fault("A", section.first, friction: 1e9), Fault("B", section.second, friction: 0.1)],
+    imposed: Imposed { fault: "A", slip_m: sizes[4].value },
+    map: Grid { points: 4 },
+    surface: Surface { x_km, stations: [Station { name: "S", x_km: 1e9 }] },
+  }
 
-  expect_finite(source, file_count: 6, is_vast: [sizes[0], sizes[2], sizes[4]].has(:greatest))
+  expect_finite(sketch, file_count: 6, is_vast: [sizes[0], sizes[2], sizes[4]].has(:greatest))
 }
 
 fn Vector.ahead(self, distance_km: F64, angle: F64) -> Vector {
@@ -102,22 +98,15 @@ fn Vector.ahead(self, distance_km: F64, angle: F64) -> Vector {
 
 // The results for faults with these traces, each named by its index. The first is imposed.
 fn results_for(traces: [List<Vector>], patch_length_km: F64 = 1.0) -> Results {
-  faults = List.filled_by(traces.size, at => {
-    points = traces[at].map(point => "[{point.x}, {point.y}]").join(", ")
-    "\{ \"name\": \"{at}\", \"trace_km\": [{points}], \"friction\": 0.1 }"
-  })
+  sketch = Sketch {
+    patch_length_km,
+    background: Background { shear_xz_mpa: 1, shear_yz_mpa: 1.5, normal_mpa: 20 },
+    faults: numbered(traces.map(trace => trace.map(point => (point.x, point.y))), friction: 0.1),
+    imposed: Imposed { fault: "0", slip_m: 2 },
+    map: Grid { points: 2 },
+  }
 
-  source = """
-    \{
-      "patch_length_km": {patch_length_km},
-      "background": \{ "shear_xz_mpa": 1, "shear_yz_mpa": 1.5, "normal_mpa": 20 },
-      "faults": [{faults.join(", ")}],
-      "imposed": \{ "fault": "0", "slip_m": 2 },
-      "map": \{ "points": 2 }
-    }
-    """
-
-  run(source, Limits { patches: 100, map_points: 2 })
+  run(sketch.json(), Limits { patches: 100, map_points: 2 })
 }
 
 fn Results.patch_rows(self) -> List<List<Text>> { copy csv.rows(@files[0].contents, ',')[1..] }
@@ -199,28 +188,25 @@ test "a fault is called unsettled just if a run with half the patch length shows
 data Scene { seed: u32, slip_m: F64, least_strength_mpa: F64 = 8.0 }
 
 fn Scene.results(self, event_only: Bool) -> Results {
-  var rng = random.new(@seed), faults = List<Text>()
+  var rng = random.new(@seed), faults = List<Fault>()
   for at in 0..3 {
     top = 12.0 * rng.float()
-    points = List.filled_by(3, i => "[{2.5 * F64(at) + rng.float()}, {-top - 2.0 * F64(i)}]")
-    trace = (if rng.chance(0.5) { points } else { points.reversed() }).join(", ")
-    friction = @least_strength_mpa + 3.0 * rng.float()
-    faults.push("\{ \"name\": \"{at}\", \"trace_km\": [{trace}], \"friction\": {friction} }")
+    points = List.filled_by(3, i => (2.5 * F64(at) + rng.float(), -top - 2.0 * F64(i)))
+    trace = if rng.chance(0.5) { points } else { points.reversed() }
+    faults.push(Fault("{at}", trace, friction: @least_strength_mpa + 3.0 * rng.float()))
   }
 
-  source = """
-    \{
-      "event_only": {event_only},
-      "patch_length_km": 1,
-      "background": \{ "shear_xz_mpa": 11, "shear_yz_mpa": 0, "normal_mpa": 1 },
-      "faults": [{faults.join(", ")}],
-      "imposed": \{ "fault": "0", "slip_m": {@slip_m} },
-      "map": \{ "points": 6 },
-      "surface": {if rng.chance(0.5) { "\{}" } else { "null" }}
-    }
-    """
+  sketch = Sketch {
+    patch_length_km: 1,
+    background: Background { shear_xz_mpa: 11, normal_mpa: 1 },
+    faults,
+    imposed: Imposed { fault: "0", slip_m: @slip_m },
+    map: Grid { points: 6 },
+    surface: if rng.chance(0.5) { Surface {} } else { none },
+    event_only,
+  }
 
-  run(source, Limits { patches: 100, map_points: 6 })
+  run(sketch.json(), Limits { patches: 100, map_points: 6 })
 }
 
 // Every slip, stress change and displacement in the tables, but for the blank ones. The Coulomb
