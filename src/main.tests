@@ -1,8 +1,51 @@
-// These tests run the real main on a simulated machine.
+// What the tests in command/ share. They run the real main on a simulated machine.
 import csv
 import math { pi }
 import server/scenarios { CommandResult, read_file, run_command, write_file }
+import ./sketches { Sketch }
 import ./svg
+
+// The scene starts with this in model.json.
+pub fn with_model(sketch: Sketch, scene: fn()) { with_source(sketch.json(), scene) }
+
+pub fn with_source(text: Str, scene: fn()) {
+  scenarios.run(main, autostart: false, files: [("model.json", text.bytes)], scene)
+}
+
+pub fn write_model(sketch: Sketch) { write_file("model.json", sketch.json()) }
+
+pub fn read_table(path: Str) -> List<List<Text>> {
+  csv.rows(read_file(path) else panic("{path} wasn't written"), ',')
+}
+
+pub const result_names: List<Text> = [
+  "patches.csv", "slip_profiles.svg", "stress_map.csv", "stress_map.svg",
+]
+
+pub fn read_results(folder: Str, names: [Text] = result_names) -> List<Text> {
+  names.map(name => read_file("{folder}/{name}") else panic("{name} is missing"))
+}
+
+pub fn expect_numbers(cells: [Text], expected: [F64]) {
+  expect cells.size == expected.size
+  for at, cell in cells {
+    expect (cell.to_float() else F64.nan()).is_near(expected[at], 1e-12)
+  }
+}
+
+pub fn expect_summary(ran: CommandResult, rows: [Text]) {
+  expect ran.exit_code == 0
+  expect ran.stdout.lines()[1..].map(line => line.words().list().join(" ")) == rows
+}
+
+pub fn failure(exit_code: u8, message: Str) -> CommandResult {
+  CommandResult { exit_code, stderr: "faultslip: {message}\n" }
+}
+
+pub fn unsettled_warning(name: Str, given: F64, halved: F64) -> Text {
+  "faultslip: warning: the slip on \"{name}\" hasn't settled: slip times length is {given} m·km, "
+    + "but {halved} with patches half as long; shorten patch_length_km\n"
+}
 
 // Three patches in a row, each 2 km long. The first is imposed, and the second is weak.
 const row_of_three = """
@@ -18,151 +61,8 @@ const row_of_three = """
   }
   """
 
-fn with_model(text: Str, scene: fn()) {
-  scenarios.run(main, autostart: false, files: [("model.json", text.bytes)], scene)
-}
-
-fn read_table(path: Str) -> List<List<Text>> {
-  csv.rows(read_file(path) else panic("{path} wasn't written"), ',')
-}
-
-fn expect_numbers(cells: [Text], expected: [F64]) {
-  expect cells.size == expected.size
-  for at, cell in cells {
-    expect (cell.to_float() else F64.nan()).is_near(expected[at], 1e-12)
-  }
-}
-
-fn unsettled_warning(name: Str, given: F64, halved: F64) -> Text {
-  "faultslip: warning: the slip on \"{name}\" hasn't settled: slip times length is {given} m·km, "
-    + "but {halved} with patches half as long; shorten patch_length_km\n"
-}
-
-// A meter of slip changes the stress by -30 / pi on its own patch, 10 / pi on the next, and 2 / pi
-// on the one after. The second patch slips until it's back down to 5 MPa.
-const second_slip_m = (4.0 + 10.0 / pi - 5.0) / (30.0 / pi)
-
-test "a model that can be solved by hand" with scenarios {
-  with_model(row_of_three, () => {
-    summary = """
-      fault    imposed  sliding  stuck  peak slip (m)
-      野島           1        1      0              1
-      B, east        0        0      1              0
-
-      """
-    expect run_command("model.json out")
-      == CommandResult { stdout: summary, stderr: unsettled_warning("野島", 0.457, 0.586) }
-
-    rows = read_table("out/patches.csv")
-    expect rows.map(row => row[..7].join("|")) == [
-      "fault|segment|along_km|x_km|y_km|length_km|state",
-      "野島|1|1|1|0|2|imposed",
-      "野島|2|3|3|0|2|sliding",
-      "B, east|1|1|5|0|2|stuck",
-    ]
-    expect rows[0][7..].join("|")
-      == "slip_m|initial_shear_mpa|shear_change_mpa|final_shear_mpa|strength_mpa"
-    first_change = (10.0 * second_slip_m - 30.0) / pi
-    third_change = (10.0 * second_slip_m + 2.0) / pi
-    expect_numbers(rows[1][7..], [1.0, 4.0, first_change, 4.0 + first_change, 5.0])
-    expect_numbers(rows[2][7..], [second_slip_m, 4.0, 1.0, 5.0, 5.0])
-    expect_numbers(rows[3][7..], [0.0, 4.0, third_change, 4.0 + third_change, 7.0])
-    expect rows[3][7] == "0"
-  })
-}
-
-test "the map's file has a row for each point, with empty cells at a patch's end" with scenarios {
-  with_model(row_of_three, () => {
-    expect run_command("model.json out").exit_code == 0
-    rows = read_table("out/stress_map.csv")
-    expect rows[0].join(",")
-      == "x_km,y_km,shear_xz_change_mpa,shear_yz_change_mpa,coulomb_change_mpa"
-    expect rows.size == 7
-    expect rows[1] == ["0", "0", "", "", ""] and rows[3] == ["2", "0", "", "", ""]
-
-    xz = 30.0 / pi * second_slip_m * 0.2
-    yz = 30.0 / pi * (second_slip_m * 0.1 - 0.5)
-    expect_numbers(rows[5], [1.0, 1.0, xz, yz, yz])
-  })
-}
-
-test "the profiles have a panel for each fault, with each state in its own pen" with scenarios {
-  with_model(row_of_three, () => {
-    expect run_command("model.json out").exit_code == 0
-    picture = read_file("out/slip_profiles.svg") else panic("it's written")
-    expect picture.contains(">野島</text>") and picture.contains(">B, east</text>")
-
-    // The first panel's slip runs from -0.1 m at 200 pixels to 1.1 m at 75.
-    expect picture.contains(`"80.00,85.42 435.00,85.42" fill="none" stroke="#f0b400"`)
-    expect picture.contains(`"435.00,165.77 790.00,165.77" fill="none" stroke="#00a067"`)
-    expect picture.contains(`"80.00,337.50 790.00,337.50" fill="none" stroke="#222222"`)
-  })
-}
-
-test "a fault that the background alone overloads gets one warning" with scenarios {
-  with_model(row_of_three.replace(`"shear_yz_mpa": 4`, `"shear_yz_mpa": -6`), () => {
-    ran = run_command("model.json out")
-    expect ran.exit_code == 0
-    expect ran.stderr
-      == "faultslip: warning: the background stress alone is above the strength "
-        + "of \"野島\", so its slip isn't all due to the imposed slip\n"
-  })
-}
-
-test "patches that are too coarse for a gap get a warning, until they're shortened" with scenarios {
-  close = row_of_three.replace("[[4, 0], [6, 0]]", "[[3, 0.5], [3, 6]]")
-  with_model(close, () => {
-    ran = run_command("model.json out")
-    expect ran.exit_code == 0
-    expect ran.stderr.starts_with(`faultslip: warning: the patches of "野島" are too coarse`)
-    expect ran.stderr.cut('\n').1 == unsettled_warning("野島", 0.457, 0.586)
-
-    write_file("model.json", close.replace(`"patch_length_km": 2`, `"patch_length_km": 1`))
-    expect run_command("model.json out").stderr == unsettled_warning("野島", 0.586, 0.654)
-  })
-}
-
-test "the coarse warning starts at 0.4 of a patch's length, and spares an imposed patch"
-    with scenarios {
-  (x, y, is_warned) = each((3, 0.79, true), (3, 0.81, false), (1, 0.5, false))
-  with_model(row_of_three.replace("[[4, 0], [6, 0]]", "[[{x}, {y}], [{x}, 6]]"), () => {
-    ran = run_command("model.json out")
-    expect ran.exit_code == 0
-    expect ran.stderr.contains("too coarse") == is_warned
-  })
-}
-
-test "a ring that misses closing by a meter gets the coarse warning" with scenarios {
-  with_model(
-    row_of_three.replace("[[4, 0], [6, 0]]", "[[6, 1], [9, 1], [9, 4], [6, 4], [6, 1.001]]"),
-    () => {
-      expect run_command("model.json out").stderr.contains(`"B, east" are too coarse`)
-    },
-  )
-}
-
-test "the summary counts each state, and its peak keeps the slip's sign" with scenarios {
-  backward = row_of_three
-    .replace(`"patch_length_km": 2`, `"patch_length_km": 0.4`)
-    .replace(`"shear_yz_mpa": 4`, `"shear_yz_mpa": 0`)
-    .replace(`"slip_m": 1`, `"slip_m": -1`)
-
-  with_model(backward, () => {
-    ran = run_command("model.json out")
-    states = read_table("out/patches.csv")[1..11].map(row => row[6])
-    counts = ["imposed", "sliding", "stuck"].map(label => states.count(state => state == label))
-    expect Set.of(counts).size == 3  // So that no column can pass for another.
-    expect ran.stdout.lines()[1].words().list().join(" ")
-      == "野島 {counts[0]} {counts[1]} {counts[2]} -1"
-  })
-}
-
-fn failure(exit_code: u8, message: Str) -> CommandResult {
-  CommandResult { exit_code, stderr: "faultslip: {message}\n" }
-}
-
 test "crossing traces are refused, and nothing is written" with scenarios {
-  with_model(row_of_three.replace("[[4, 0], [6, 0]]", "[[3, -1], [3, 1]]"), () => {
+  with_source(row_of_three.replace("[[4, 0], [6, 0]]", "[[3, -1], [3, 1]]"), () => {
     expect run_command("model.json out") == failure(
       1,
       `segment 2 of "野島" crosses segment 1 of "B, east"; traces may only meet where one of them ends`,
@@ -187,32 +87,27 @@ fn slanted_model(branch: Str, friction: F64, imposed_segment: Int) -> Text {
     """
 }
 
-fn expect_summary(ran: CommandResult, rows: [Text]) {
-  expect ran.exit_code == 0
-  expect ran.stdout.lines()[1..].map(line => line.words().list().join(" ")) == rows
-}
-
 test "a branch that rounding leaves short of a slanted segment ends on it" with scenarios {
-  with_model(slanted_model("[[4, 1.333333333], [11, -1]]", 0.56, 1), () => {
+  with_source(slanted_model("[[4, 1.333333333], [11, -1]]", 0.56, 1), () => {
     expect_summary(run_command("model.json out"), ["Main 20 18 8 1", "Branch 0 8 7 0.07017"])
   })
 }
 
 test "a branch that rounding takes past a slanted segment ends on it" with scenarios {
-  with_model(slanted_model("[[4, 1.333333333], [10, 5]]", 0.56, 1), () => {
+  with_source(slanted_model("[[4, 1.333333333], [10, 5]]", 0.56, 1), () => {
     expect_summary(run_command("model.json out"), ["Main 20 18 8 1", "Branch 0 0 15 0"])
   })
 }
 
 test "an imposed segment slips on both sides of a junction, and keeps its number" with scenarios {
-  with_model(slanted_model("[[2, 6], [4, 1.333333333]]", 0.6, 2), () => {
+  with_source(slanted_model("[[2, 6], [4, 1.333333333]]", 0.6, 2), () => {
     expect_summary(run_command("model.json out"), ["Main 26 15 5 1", "Branch 0 0 11 0"])
     expect read_table("out/patches.csv")[21..47].all(row => row[1] == "2" and row[6] == "imposed")
   })
 }
 
 test "a branch that goes 5 mm past a slanted segment crosses it" with scenarios {
-  with_model(slanted_model("[[4, 1.333328], [10, 5]]", 0.56, 1), () => {
+  with_source(slanted_model("[[4, 1.333328], [10, 5]]", 0.56, 1), () => {
     expect run_command("model.json out") == failure(
       1,
       `segment 2 of "Main" crosses segment 1 of "Branch"; traces may only meet where one of them ends`,
@@ -220,52 +115,8 @@ test "a branch that goes 5 mm past a slanted segment crosses it" with scenarios 
   })
 }
 
-// The branch leaves at 12 degrees, which patches of half a kilometer are too long for.
-const sharp_branch = """
-  \{
-    "patch_length_km": 0.5,
-    "background": \{ "shear_xz_mpa": 0, "shear_yz_mpa": 11, "normal_mpa": 20 },
-    "faults": [
-      \{ "name": "Main", "trace_km": [[-14, 0], [0, 0], [8, 0]], "friction": 0.6 },
-      \{ "name": "Branch", "trace_km": [[0, 0], [4.9, -1]], "friction": 0.6 }
-    ],
-    "imposed": \{ "fault": "Main", "segment": 1, "slip_m": 2 },
-    "map": \{ "points": 11 }
-  }
-  """
-
-test "slip that hasn't settled is warned of, and is still what's reported" with scenarios {
-  with_model(sharp_branch, () => {
-    ran = run_command("model.json out")
-    expect_summary(ran, ["Main 28 16 0 2", "Branch 0 11 0 1.326"])
-    expect ran.stderr
-      == unsettled_warning("Main", 2.24, 3.64) + unsettled_warning("Branch", 2.6, 1.54)
-  })
-}
-
-test "the limit on patches doesn't apply to the second answer" with scenarios {
-  with_model(sharp_branch, () => {
-    expect run_command("model.json out --max-patches 55") == run_command("model.json out")
-  })
-}
-
-test "a second answer that isn't found only adds a warning" with scenarios {
-  sharp = row_of_three.replace("[[4, 0], [6, 0]]", "[[3, 0], [0.9, 0.1]]")
-  with_model(sharp, () => {
-    ran = run_command("model.json out")
-    expect_summary(ran, ["野島 1 2 0 1", "B, east 0 0 2 0"])
-    expect ran.stderr
-      == "faultslip: warning: the resolution is unchecked, since no stable equilibrium was found "
-        + "with patches half as long\n"
-    expect read_table("out/patches.csv").size == 6
-
-    write_file("model.json", sharp.replace(`"patch_length_km": 2`, `"patch_length_km": 1`))
-    expect run_command("model.json out").exit_code == 4
-  })
-}
-
 test "the limit on patches can be changed" with scenarios {
-  with_model(row_of_three, () => {
+  with_source(row_of_three, () => {
     expect run_command("model.json out --max-patches 2") == failure(
       1,
       "the traces have 3 segments, so there would be more than 2 patches; "
@@ -281,7 +132,7 @@ test "the limit on patches can be changed" with scenarios {
 }
 
 test "by default, more than 20,000 patches are refused" with scenarios {
-  with_model(row_of_three.replace(`"patch_length_km": 2`, `"patch_length_km": 0.0003`), () => {
+  with_source(row_of_three.replace(`"patch_length_km": 2`, `"patch_length_km": 0.0003`), () => {
     expect run_command("model.json out").stderr.contains("more than 20000 patches;")
   })
 }
@@ -312,102 +163,32 @@ fn map_refusal(points: Int, limit: Int) -> CommandResult {
 
 test "by default, more than 2,001 map points are refused, and nothing is written" with scenarios {
   (map, points) = each((long_thin_map, 2002), (`"points": 1000000000`, 1_000_000_000))
-  with_model(two_faults(map), () => {
+  with_source(two_faults(map), () => {
     expect run_command("model.json out") == map_refusal(points, 2001)
     expect read_file("out/patches.csv") is none
   })
 }
 
 test "the option is named even for more than a billion map points" with scenarios {
-  with_model(two_faults(`"points": ` + each("1000000001", "9223372036854775807")), () => {
+  with_source(two_faults(`"points": ` + each("1000000001", "9223372036854775807")), () => {
     ran = run_command("model.json out")
     expect ran.exit_code == 1 and ran.stderr.contains("--max-map-points")
   })
 }
 
 test "the limit on map points can be raised" with scenarios {
-  with_model(two_faults(long_thin_map), () => {
+  with_source(two_faults(long_thin_map), () => {
     ran = run_command("--max-map-points 2002 model.json out")
     expect_summary(ran, ["Main 20 0 0 1", "Next 0 16 0 0.1754"])
   })
 }
 
 test "the limit on map points applies to the default too, and is at least 2" with scenarios {
-  with_model(two_faults(""), () => {
+  with_source(two_faults(""), () => {
     expect run_command("model.json out --max-map-points 200") == map_refusal(201, 200)
     expect run_command("model.json out --max-map-points 2") == map_refusal(201, 2)
     expect run_command("model.json out --max-map-points 1").exit_code == 2
   })
-}
-
-test "a ring with no strength can't hold what pushes it" with scenarios {
-  ring = `[[3, 1], [6, 1], [3, 3], [3, 1]], "friction": 0`
-  with_model(
-    row_of_three.replace(`[[4, 0], [6, 0]], "friction": 0.6, "cohesion_mpa": 1`, ring),
-    () => {
-      ran = run_command("model.json out")
-      expect ran.exit_code == 4
-      expect ran.stderr.starts_with(`faultslip: no stable equilibrium was found on "B, east"; `)
-      expect read_file("out/patches.csv") is none
-    },
-  )
-}
-
-test "files that can't be read or written" with scenarios {
-  with_model(row_of_three, () => {
-    expect run_command("missing out") == failure(2, `"missing": no such file or folder`)
-    expect run_command("model.json model.json").exit_code == 3
-
-    write_file("patches.csv", row_of_three)
-    expect run_command("patches.csv .")
-      == failure(2, "the model would be overwritten by patches.csv")
-    expect read_file("patches.csv") == row_of_three
-  })
-}
-
-const result_names: List<Text> = [
-  "patches.csv", "slip_profiles.svg", "stress_map.csv", "stress_map.svg",
-]
-
-fn read_results(folder: Str, names: [Text] = result_names) -> List<Text> {
-  names.map(name => read_file("{folder}/{name}") else panic("{name} is missing"))
-}
-
-test "a model that's refused or has no answer leaves earlier results as they were" with scenarios {
-  (trace, exit_code) = each(("[[3, -1], [3, 1]]", 1), ("[[3, 1], [6, 1], [3, 3], [3, 1]]", 4))
-  with_model(row_of_three, () => {
-    expect run_command("model.json out").exit_code == 0
-    earlier = read_results("out")
-    write_file(
-      "model.json",
-      row_of_three.replace(
-        `[[4, 0], [6, 0]], "friction": 0.6, "cohesion_mpa": 1`,
-        "{trace}, \"friction\": 0",
-      ),
-    )
-
-    expect run_command("model.json out").exit_code == exit_code
-    expect read_results("out") == earlier
-  })
-}
-
-fn expect_whole_files(model: Str, names: [Text]) {
-  with_model(model, () => {
-    write_file("next.json", model.replace(`"slip_m": 1`, `"slip_m": 3`))
-    expect run_command("model.json out").exit_code == 0
-    expect run_command("next.json fresh").exit_code == 0
-    (earlier, fresh) = (read_results("out", names), read_results("fresh", names))
-
-    ran = simulate(() => run_command("next.json out"))
-    for at, contents in read_results("out", names) {
-      expect earlier[at] != fresh[at]
-      expect contents == fresh[at] or (ran.exit_code != 0 and contents == earlier[at])
-    }
-  })
-}
-
-test "whatever fails, each file is whole, and all are new if the run succeeded" with scenarios {
-  expect_whole_files(row_of_three, result_names)
 }
 
 // A vertical section. Slip is imposed on Main, and `others` are the faults that come after it.
@@ -439,7 +220,7 @@ fn Section.model(self) -> Text {
 
 test "a trace that touches the surface at a bend is refused" with scenarios {
   ridge = `"name": "Ridge", "trace_km": [[3, -4], [5, 0], [7, -4]], "friction": 0.6`
-  with_model(Section { others: [ridge] }.model(), () => {
+  with_source(Section { others: [ridge] }.model(), () => {
     expect run_command("model.json out") == failure(
       1,
       `"Ridge" touches the surface at a point that isn't an end; `
@@ -451,7 +232,7 @@ test "a trace that touches the surface at a bend is refused" with scenarios {
 
 test "a background that loads the surface is refused" with scenarios {
   background = `"shear_xz_mpa": 11, "shear_yz_mpa": 3, "normal_mpa": 20`
-  with_model(Section { background }.model(), () => {
+  with_source(Section { background }.model(), () => {
     expect run_command("model.json out")
       == failure(1, "background.shear_yz_mpa must be 0, since the surface is free")
   })
@@ -459,7 +240,7 @@ test "a background that loads the surface is refused" with scenarios {
 
 test "a shallow fault's name is inside the map" with scenarios {
   flat = `"name": "Flat", "trace_km": [[1, -0.1], [1.5, -0.1]], "friction": 0.6`
-  with_model(Section { others: [flat] }.model(), () => {
+  with_source(Section { others: [flat] }.model(), () => {
     expect run_command("model.json out").exit_code == 0
 
     // The surface is at 90 pixels, and the fault at 96.
@@ -470,7 +251,7 @@ test "a shallow fault's name is inside the map" with scenarios {
 
 test "a barely buried tip gets the coarse warning, and no image is counted" with scenarios {
   main_trace = "[[0, -0.01], [0, -4], [0, -12]]"
-  with_model(Section { main_trace, imposed: `"slip_m": 1, "segment": 2` }.model(), () => {
+  with_source(Section { main_trace, imposed: `"slip_m": 1, "segment": 2` }.model(), () => {
     ran = run_command("model.json out")
     expect_summary(ran, ["Main 16 8 0 1"])
     expect ran.stderr.contains(`"Main" are too coarse for how close another segment or the surface`)
@@ -490,7 +271,7 @@ const graded = Section {
 }
 
 test "each patch has the initial shear and the strength at its center's depth" with scenarios {
-  with_model(graded.model(), () => {
+  with_source(graded.model(), () => {
     expect_summary(run_command("model.json out"), [
       "Main 16 16 8 1.5",
       "Deep 0 11 9 -0.05907",
@@ -506,14 +287,14 @@ test "each patch has the initial shear and the strength at its center's depth" w
 
 test "a rate without a surface is refused" with scenarios {
   unbounded = Section {}.model().replace(`"surface": {},`, "")
-  with_model(unbounded.replace("0.6", `0.6, "normal_mpa_per_km": 10`), () => {
+  with_source(unbounded.replace("0.6", `0.6, "normal_mpa_per_km": 10`), () => {
     expect run_command("model.json out")
       == failure(1, `the normal_mpa_per_km of "Main" needs "surface", which depth is measured from`)
   })
 }
 
 fn expect_output(section: Section, stdout: Str) {
-  with_model(section.model(), () => {
+  with_source(section.model(), () => {
     ran = run_command("model.json out")
     expect ran.exit_code == 0 and ran.stdout == stdout
   })
@@ -593,7 +374,7 @@ test "a station may stand on a wedge" with scenarios {
 }
 
 test "surface.csv has the profile, and then the stations in the model's order" with scenarios {
-  with_model(Section { stations: [("遠, east", 99.0), ("Trace", 0.1)] }.model(), () => {
+  with_source(Section { stations: [("遠, east", 99.0), ("Trace", 0.1)] }.model(), () => {
     expect run_command("model.json out").exit_code == 0
     rows = read_table("out/surface.csv")
     expect rows.size == 14 and rows[0].join(",") == "station,x_km,displacement_m,from_sliding_m"
@@ -611,7 +392,7 @@ test "surface.csv has the profile, and then the stations in the model's order" w
 
 test "without a surface, its files are neither written nor removed" with scenarios {
   path = each("out/surface.csv", "out/surface.svg")
-  with_model(row_of_three, () => {
+  with_source(row_of_three, () => {
     expect run_command("model.json out").exit_code == 0 and read_file(path) is none
 
     write_file("section.json", Section {}.model())
@@ -623,16 +404,11 @@ test "without a surface, its files are neither written nor removed" with scenari
 
 test "the surface's files don't overwrite the model" with scenarios {
   name = each("surface.csv", "surface.svg")
-  with_model("", () => {
+  with_source("", () => {
     write_file(name, rupture.model())
     expect run_command("{name} .") == failure(2, "the model would be overwritten by {name}")
     expect read_file(name) == rupture.model() and read_file("patches.csv") is none
   })
-}
-
-test "whatever fails, each of a vertical section's six files is whole" with scenarios {
-  short = Section { main_trace: "[[0, 0], [0, -1]]" }
-  expect_whole_files(short.model(), result_names + ["surface.csv", "surface.svg"])
 }
 
 fn with_event_only(model: Str, value: Str = "true") -> Text {
@@ -648,7 +424,7 @@ fn with_weak(trace: Str = "[[1, 1], [9, 1]]") -> Text {
 }
 
 test "with event_only, an overloaded fault starts at its strength, with no warning" with scenarios {
-  with_model(with_event_only(with_weak()), () => {
+  with_source(with_event_only(with_weak()), () => {
     ran = run_command("model.json out")
     expect_summary(ran, ["Main 20 0 0 1", "Weak 0 16 0 0.2216"])
     expect ran.stderr == ""
@@ -659,7 +435,7 @@ test "with event_only, an overloaded fault starts at its strength, with no warni
 }
 
 test "an event_only that's false is the same as none" with scenarios {
-  with_model(with_event_only(with_weak(), "false"), () => {
+  with_source(with_event_only(with_weak(), "false"), () => {
     ran = run_command("model.json out")
     expect_summary(ran, ["Main 20 0 0 1", "Weak 0 16 0 0.7484"])
     expect ran.stderr.contains("the background stress alone")
@@ -671,7 +447,7 @@ test "an event_only that's false is the same as none" with scenarios {
 
 test "event_only changes nothing if the background overloads no fault" with scenarios {
   plain = two_faults(`"points": 11`)
-  with_model(with_event_only(plain), () => {
+  with_source(with_event_only(plain), () => {
     ran = run_command("model.json out")
     expect_summary(ran, ["Main 20 0 0 1", "Next 0 16 0 0.1754"])
 
@@ -681,7 +457,7 @@ test "event_only changes nothing if the background overloads no fault" with scen
 }
 
 test "an event_only that isn't true or false is refused by name" with scenarios {
-  with_model(with_event_only(with_weak(), each(`"yes"`, `"true"`, "1", "0", "null")), () => {
+  with_source(with_event_only(with_weak(), each(`"yes"`, `"true"`, "1", "0", "null")), () => {
     ran = run_command("model.json out")
     expect ran.exit_code == 1 and ran.stdout == "" and ran.stderr.contains("event_only")
     expect read_file("out/patches.csv") is none
@@ -697,7 +473,7 @@ test "with event_only, stations see only what the event adds" with scenarios {
     stations: [("West", -8.0), ("East", 1.5)],
   }
 
-  with_model(with_event_only(creeping.model()), () => {
+  with_source(with_event_only(creeping.model()), () => {
     ran = run_command("model.json out")
     expect ran.exit_code == 0 and ran.stdout == """
       fault  imposed  sliding  stuck  peak slip (m)
@@ -713,7 +489,7 @@ test "with event_only, stations see only what the event adds" with scenarios {
 
 test "the resting state's slip loads the faults beyond it" with scenarios {
   beyond = `0.45 }, { "name": "Beyond", "trace_km": [[9.5, 0], [17, 0]], "friction": 0.59`
-  with_model(with_event_only(with_weak("[[9, 1], [1, 1]]").replace("0.45", beyond)), () => {
+  with_source(with_event_only(with_weak("[[9, 1], [1, 1]]").replace("0.45", beyond)), () => {
     expect_summary(run_command("model.json out"), [
       "Main 20 0 0 1",
       "Weak 0 16 0 -0.2233",
@@ -724,7 +500,7 @@ test "the resting state's slip loads the faults beyond it" with scenarios {
 
 // Subtracting two runs would have Weak slide back by up to 0.46 m, against 9 MPa.
 test "a fault that slid at rest locks when the event unloads it" with scenarios {
-  with_model(with_event_only(with_weak("[[-9, 2], [-1, 2]]")), () => {
+  with_source(with_event_only(with_weak("[[-9, 2], [-1, 2]]")), () => {
     expect_summary(run_command("model.json out"), ["Main 20 0 0 1", "Weak 0 0 16 0"])
     for row in read_table("out/patches.csv")[21..] {
       x = row[3].to_float() else panic("it's a number")
@@ -739,7 +515,7 @@ test "the check of resolution compares the event's totals" with scenarios {
     .replace("0.45", "0.3")
     .replace(`"patch_length_km": 0.5`, `"patch_length_km": 2`)
 
-  with_model(with_event_only(coarse), () => {
+  with_source(with_event_only(coarse), () => {
     ran = run_command("model.json out")
     expect_summary(ran, ["Main 5 0 0 1", "Weak 0 6 0 0.424"])
     expect ran.stderr == unsettled_warning("Weak", 3.64, 2.9)
@@ -755,7 +531,7 @@ fn folded(patch_length_km: F64) -> Text {
 }
 
 test "a resting state with no equilibrium exits with 4, and leaves no results" with scenarios {
-  with_model(with_event_only(folded(0.5)), () => {
+  with_source(with_event_only(folded(0.5)), () => {
     ran = run_command("model.json out")
     expect ran.exit_code == 4 and ran.stdout == ""
     expect ran.stderr.starts_with(`faultslip: no stable equilibrium was found on "Weak"; `)
@@ -768,7 +544,7 @@ test "a resting state with no equilibrium exits with 4, and leaves no results" w
 
 test "if only the finer resting state has no equilibrium, the resolution is unchecked"
     with scenarios {
-  with_model(with_event_only(folded(1.0)), () => {
+  with_source(with_event_only(folded(1.0)), () => {
     ran = run_command("model.json out")
     expect_summary(ran, ["Main 10 0 0 2", "Weak 0 0 6 0"])
     expect ran.stderr.ends_with(
@@ -787,7 +563,7 @@ fn splayed_section(x_km: F64, depth_km: F64, wedge_km: F64, patch_length_km: F64
 }
 
 test "a splay that ends just inside the imposed segment gets the coarse warning" with scenarios {
-  with_model(splayed_section(2.5, 4.01, wedge_km: 1.5), () => {
+  with_source(splayed_section(2.5, 4.01, wedge_km: 1.5), () => {
     ran = run_command("model.json out")
     expect ran.exit_code == 0 and ran.stdout == """
       fault  imposed  sliding  stuck  peak slip (m)
@@ -805,7 +581,7 @@ test "a splay that ends just inside the imposed segment gets the coarse warning"
 }
 
 test "a steeper splay that ends there gets its results too" with scenarios {
-  with_model(splayed_section(1.5, 4.01, wedge_km: 0.75), () => {
+  with_source(splayed_section(1.5, 4.01, wedge_km: 0.75), () => {
     ran = run_command("model.json out")
     expect ran.exit_code == 0 and ran.stdout == """
       fault  imposed  sliding  stuck  peak slip (m)
@@ -823,7 +599,7 @@ test "a steeper splay that ends there gets its results too" with scenarios {
 }
 
 test "such a splay gets its results with event_only" with scenarios {
-  with_model(
+  with_source(
     with_event_only(splayed_section(1.0, 4.001, wedge_km: 0.5, patch_length_km: 0.5)),
     () => {
       ran = run_command("model.json out")
@@ -845,7 +621,7 @@ test "such a splay gets its results with event_only" with scenarios {
 
 test "splays that end 1 m and 50 m inside get results, with or without event_only" with scenarios {
   (x_km, depth_km) = each((1.0, 4.001), (2.0, 4.05))
-  with_model(
+  with_source(
     with_event_only(splayed_section(x_km, depth_km, wedge_km: 0.5), each("true", "false")),
     () => {
       ran = run_command("model.json out")
@@ -859,7 +635,7 @@ test "a sharp branch or a fold gets its results if only a guess was unstable" wi
     .replace("[[4, 0], [6, 0]]", "[[3, 0], [1, 0.3]]")
     .replace(`"patch_length_km": 2`, `"patch_length_km": 1`)
 
-  with_model(branch, () => {
+  with_source(branch, () => {
     expect_summary(run_command("model.json out"), ["野島 2 2 0 1", "B, east 0 0 3 0"])
 
     write_file("model.json", with_event_only(folded(0.5).replace("-5.5", "-5")))
@@ -892,7 +668,7 @@ fn stepover_with(others: List<(Text, Text, F64)>) -> Text {
 
 test "a slanted stretch that's traced twice is refused" with scenarios {
   trace = "[[7, -0.545455], [8, -1.090909], [10, -2.181818]]"
-  with_model(stepover_with([("Copy", trace, 0.55)]), () => {
+  with_source(stepover_with([("Copy", trace, 0.55)]), () => {
     expect run_command("model.json out") == failure(
       1,
       `segment 1 of "Splay" overlaps segment 1 of "Copy"; traces may only meet where one of them ends`,
@@ -909,7 +685,7 @@ fn with_twin(y_km: F64) -> Text {
 }
 
 test "a stretch 2 mm from another overlaps it, and one 3 mm away doesn't" with scenarios {
-  with_model(with_twin(12.000002), () => {
+  with_source(with_twin(12.000002), () => {
     ran = run_command("model.json out")
     expect ran.exit_code == 1 and ran.stderr.contains(`"Far" overlaps segment 2 of "Twin"`)
 
@@ -927,7 +703,7 @@ test "a stretch 2 mm from another overlaps it, and one 3 mm away doesn't" with s
 
 test "more segments than the limit on patches get advice that can help" with scenarios {
   longest = stepover_with([]).replace(`"patch_length_km": 0.25`, `"patch_length_km": 1000`)
-  with_model(longest, () => {
+  with_source(longest, () => {
     expect run_command("--max-patches 6 model.json out") == failure(
       1,
       "the traces have 7 segments, so there would be more than 6 patches; "

@@ -70,6 +70,11 @@ pub fn Sketch.with_slip(self, slip_m: F64) -> Sketch {
   Sketch { ..self, imposed: Imposed { ..@imposed, slip_m } }
 }
 
+// With none, the whole trace slips.
+pub fn Sketch.with_imposed_segment(self, segment: Int?) -> Sketch {
+  Sketch { ..self, imposed: Imposed { ..@imposed, segment } }
+}
+
 pub fn Sketch.with_event_only(self, event_only: Bool = true) -> Sketch {
   Sketch { ..self, event_only }
 }
@@ -96,11 +101,50 @@ fn Sketch.position_of(self, name: Str) -> Int {
   @faults.find_where(fault => fault.name == name) else panic("no fault is named {name}")
 }
 
+// Three patches in a row, each 2 km long. The first is imposed, and the second is weak.
+pub const row_of_three = Sketch {
+  patch_length_km: 2,
+  background: Background { shear_xz_mpa: 7, shear_yz_mpa: 4, normal_mpa: 10 },
+  faults: [
+    Fault("野島", [(0, 0), (2, 0), (4, 0)], friction: 0.5),
+    Fault { name: "B, east", trace_km: [(4, 0), (6, 0)], friction: 0.6, cohesion_mpa: 1 },
+  ],
+  imposed: Imposed { fault: "野島", segment: 1, slip_m: 1 },
+  map: Grid { x_km: (0, 2), y_km: (0, 1), points: 3 },
+}
+
+// This keeps a test quick.
+const small_map = Grid { points: 11 }
+
+// A model with no surface, in which the first fault's first segment slips a meter. The background
+// alone overloads a fault along x whose friction is under 0.55.
+pub fn plan_of(faults: List<Fault>) -> Sketch {
+  Sketch {
+    patch_length_km: 0.5,
+    background: Background { shear_yz_mpa: 11, normal_mpa: 20 },
+    faults,
+    imposed: Imposed { fault: faults[0].name, segment: 1, slip_m: 1 },
+    map: small_map,
+  }
+}
+
+// The same, with one fault near a straight Main.
+pub fn main_and(other: Fault) -> Sketch {
+  plan_of([Fault("Main", [(-10, 0), (0, 0)], friction: 0.6), other])
+}
+
+// A vertical section, in which all of the first fault slips a meter. The background alone overloads
+// a vertical fault whose friction is under 0.55.
+pub fn section_of(faults: List<Fault>) -> Sketch {
+  Sketch {
+    ..plan_of(faults).with_imposed_segment(none),
+    background: Background { shear_xz_mpa: 11, normal_mpa: 20 },
+    surface: Surface {},
+  }
+}
+
 const stepover_json: Str = embed "../examples/stepover.json"
 const section_json: Str = embed "../examples/section.json"
-
-// This keeps a test quick if it doesn't look at the map.
-pub const small_map = Grid { points: 11 }
 
 fn example(source: Str) -> Sketch { json.decode_strict<Sketch>(source).with_map(small_map) }
 
