@@ -61,82 +61,6 @@ const row_of_three = """
   }
   """
 
-test "crossing traces are refused, and nothing is written" with scenarios {
-  with_source(row_of_three.replace("[[4, 0], [6, 0]]", "[[3, -1], [3, 1]]"), () => {
-    expect run_command("model.json out") == failure(
-      1,
-      `segment 2 of "野島" crosses segment 1 of "B, east"; traces may only meet where one of them ends`,
-    )
-    expect read_file("out/patches.csv") is none
-  })
-}
-
-// Main's second segment is slanted, so few of its points are whole millimeters.
-fn slanted_model(branch: Str, friction: F64, imposed_segment: Int) -> Text {
-  """
-    \{
-      "patch_length_km": 0.5,
-      "background": \{ "shear_xz_mpa": 0, "shear_yz_mpa": 11, "normal_mpa": 20 },
-      "faults": [
-        \{ "name": "Main", "trace_km": [[-10, 0], [0, 0], [12, 4]], "friction": {friction} },
-        \{ "name": "Branch", "trace_km": {branch}, "friction": {friction} }
-      ],
-      "imposed": \{ "fault": "Main", "segment": {imposed_segment}, "slip_m": 1 },
-      "map": \{ "points": 11 }
-    }
-    """
-}
-
-test "a branch that rounding leaves short of a slanted segment ends on it" with scenarios {
-  with_source(slanted_model("[[4, 1.333333333], [11, -1]]", 0.56, 1), () => {
-    expect_summary(run_command("model.json out"), ["Main 20 18 8 1", "Branch 0 8 7 0.07017"])
-  })
-}
-
-test "a branch that rounding takes past a slanted segment ends on it" with scenarios {
-  with_source(slanted_model("[[4, 1.333333333], [10, 5]]", 0.56, 1), () => {
-    expect_summary(run_command("model.json out"), ["Main 20 18 8 1", "Branch 0 0 15 0"])
-  })
-}
-
-test "an imposed segment slips on both sides of a junction, and keeps its number" with scenarios {
-  with_source(slanted_model("[[2, 6], [4, 1.333333333]]", 0.6, 2), () => {
-    expect_summary(run_command("model.json out"), ["Main 26 15 5 1", "Branch 0 0 11 0"])
-    expect read_table("out/patches.csv")[21..47].all(row => row[1] == "2" and row[6] == "imposed")
-  })
-}
-
-test "a branch that goes 5 mm past a slanted segment crosses it" with scenarios {
-  with_source(slanted_model("[[4, 1.333328], [10, 5]]", 0.56, 1), () => {
-    expect run_command("model.json out") == failure(
-      1,
-      `segment 2 of "Main" crosses segment 1 of "Branch"; traces may only meet where one of them ends`,
-    )
-  })
-}
-
-test "the limit on patches can be changed" with scenarios {
-  with_source(row_of_three, () => {
-    expect run_command("model.json out --max-patches 2") == failure(
-      1,
-      "the traces have 3 segments, so there would be more than 2 patches; "
-        + "list fewer points or raise --max-patches",
-    )
-    expect run_command("model.json out --max-patches 3").exit_code == 0
-
-    write_file("model.json", row_of_three.replace(`"patch_length_km": 2`, `"patch_length_km": 1`))
-    expect run_command("model.json out --max-patches 5")
-      == failure(1, "there would be more than 5 patches; raise patch_length_km or --max-patches")
-    expect run_command("model.json out --max-patches 6").exit_code == 0
-  })
-}
-
-test "by default, more than 20,000 patches are refused" with scenarios {
-  with_source(row_of_three.replace(`"patch_length_km": 2`, `"patch_length_km": 0.0003`), () => {
-    expect run_command("model.json out").stderr.contains("more than 20000 patches;")
-  })
-}
-
 fn two_faults(map: Str) -> Text {
   """
     \{
@@ -150,45 +74,6 @@ fn two_faults(map: Str) -> Text {
       "map": \{ {map} }
     }
     """
-}
-
-const long_thin_map = `"x_km": [-10, 10], "y_km": [3, 3.01], "points": 2002`
-
-fn map_refusal(points: Int, limit: Int) -> CommandResult {
-  failure(
-    1,
-    "map.points is {points}, which is more than {limit}; lower it or raise --max-map-points",
-  )
-}
-
-test "by default, more than 2,001 map points are refused, and nothing is written" with scenarios {
-  (map, points) = each((long_thin_map, 2002), (`"points": 1000000000`, 1_000_000_000))
-  with_source(two_faults(map), () => {
-    expect run_command("model.json out") == map_refusal(points, 2001)
-    expect read_file("out/patches.csv") is none
-  })
-}
-
-test "the option is named even for more than a billion map points" with scenarios {
-  with_source(two_faults(`"points": ` + each("1000000001", "9223372036854775807")), () => {
-    ran = run_command("model.json out")
-    expect ran.exit_code == 1 and ran.stderr.contains("--max-map-points")
-  })
-}
-
-test "the limit on map points can be raised" with scenarios {
-  with_source(two_faults(long_thin_map), () => {
-    ran = run_command("--max-map-points 2002 model.json out")
-    expect_summary(ran, ["Main 20 0 0 1", "Next 0 16 0 0.1754"])
-  })
-}
-
-test "the limit on map points applies to the default too, and is at least 2" with scenarios {
-  with_source(two_faults(""), () => {
-    expect run_command("model.json out --max-map-points 200") == map_refusal(201, 200)
-    expect run_command("model.json out --max-map-points 2") == map_refusal(201, 2)
-    expect run_command("model.json out --max-map-points 1").exit_code == 2
-  })
 }
 
 // A vertical section. Slip is imposed on Main, and `others` are the faults that come after it.
@@ -640,76 +525,5 @@ test "a sharp branch or a fold gets its results if only a guess was unstable" wi
 
     write_file("model.json", with_event_only(folded(0.5).replace("-5.5", "-5")))
     expect_summary(run_command("model.json out"), ["Main 20 0 0 2", "Weak 0 0 11 0"])
-  })
-}
-
-// examples/stepover.json with more faults, each a name, a trace and a friction.
-fn stepover_with(others: List<(Text, Text, F64)>) -> Text {
-  added = others.map(((name, trace, friction)) => {
-    ", \{ \"name\": \"{name}\", \"trace_km\": {trace}, \"friction\": {friction} }"
-  })
-
-  """
-    \{
-      "patch_length_km": 0.25,
-      "background": \{ "shear_xz_mpa": 0, "shear_yz_mpa": 11, "normal_mpa": 20 },
-      "faults": [
-        \{ "name": "Main", "trace_km": [[-22, -2], [-8, 0], [6, 0], [14, 0]], "friction": 0.6 },
-        \{ "name": "Stepover", "trace_km": [[12, 3], [22, 4], [32, 7]], "friction": 0.56 },
-        \{ "name": "Splay", "trace_km": [[6, 0], [17, -6]], "friction": 0.55 },
-        \{ "name": "Shadowed", "trace_km": [[-8, 7], [3, 8]], "friction": 0.56 }
-        {added.join("")}
-      ],
-      "imposed": \{ "fault": "Main", "segment": 2, "slip_m": 1 },
-      "map": \{ "points": 11 }
-    }
-    """
-}
-
-test "a slanted stretch that's traced twice is refused" with scenarios {
-  trace = "[[7, -0.545455], [8, -1.090909], [10, -2.181818]]"
-  with_source(stepover_with([("Copy", trace, 0.55)]), () => {
-    expect run_command("model.json out") == failure(
-      1,
-      `segment 1 of "Splay" overlaps segment 1 of "Copy"; traces may only meet where one of them ends`,
-    )
-    expect read_file("out/patches.csv") is none
-  })
-}
-
-fn with_twin(y_km: F64) -> Text {
-  stepover_with([
-    ("Far", "[[-4, 12], [2, 12]]", 0.7),
-    ("Twin", "[[-3, 13], [-2, {y_km}], [0, {y_km}], [1, 13]]", 0.7),
-  ])
-}
-
-test "a stretch 2 mm from another overlaps it, and one 3 mm away doesn't" with scenarios {
-  with_source(with_twin(12.000002), () => {
-    ran = run_command("model.json out")
-    expect ran.exit_code == 1 and ran.stderr.contains(`"Far" overlaps segment 2 of "Twin"`)
-
-    write_file("model.json", with_twin(12.000003))
-    expect_summary(run_command("model.json out"), [
-      "Main 56 57 32 1",
-      "Stepover 0 35 48 0.02761",
-      "Splay 0 16 35 0.2603",
-      "Shadowed 0 0 45 0",
-      "Far 0 0 24 0",
-      "Twin 0 0 20 0",
-    ])
-  })
-}
-
-test "more segments than the limit on patches get advice that can help" with scenarios {
-  longest = stepover_with([]).replace(`"patch_length_km": 0.25`, `"patch_length_km": 1000`)
-  with_source(longest, () => {
-    expect run_command("--max-patches 6 model.json out") == failure(
-      1,
-      "the traces have 7 segments, so there would be more than 6 patches; "
-        + "list fewer points or raise --max-patches",
-    )
-    expect read_file("out/patches.csv") is none
-    expect run_command("--max-patches 7 model.json out").exit_code == 0
   })
 }

@@ -85,6 +85,10 @@ pub fn Sketch.with_stations(self, places: List<(Text, F64)>) -> Sketch {
   Sketch { ..self, surface: Surface { stations } }
 }
 
+pub fn Sketch.with_more_faults(self, more: List<Fault>) -> Sketch {
+  Sketch { ..self, faults: @faults + more }
+}
+
 pub fn Sketch.with_trace(self, name: Str, trace_km: Trace) -> Sketch {
   var changed = self
   changed.faults[@position_of(name)].trace_km = trace_km
@@ -132,6 +136,9 @@ pub fn plan_of(faults: List<Fault>) -> Sketch {
 pub fn main_and(other: Fault) -> Sketch {
   plan_of([Fault("Main", [(-10, 0), (0, 0)], friction: 0.6), other])
 }
+
+// Next slides, but only once Main has slipped.
+pub const main_and_next = main_and(Fault("Next", [(1, 1), (9, 1)], friction: 0.56))
 
 // A vertical section, in which all of the first fault slips a meter. The background alone overloads
 // a vertical fault whose friction is under 0.55.
