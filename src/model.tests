@@ -48,10 +48,7 @@ test "strength is cohesion plus friction times the fault's own or the background
 test "slip is imposed on one segment, or on a whole trace" {
   one = sample.parsed()
   expect one.network.legs.map(leg => one.imposed.covers(leg)) == [false, true, false]
-
-  var sketch = sample
-  sketch.imposed.segment = none
-  whole = sketch.parsed()
+  whole = sample.with_imposed_segment(none).parsed()
   expect whole.network.legs.map(leg => whole.imposed.covers(leg)) == [true, true, false]
 }
 

@@ -56,7 +56,7 @@ test "the Coulomb change is on planes along the imposed segment, or a whole trac
 
   sense = each(1.0, -1.0)
   bent = sample.with_trace("A", [(-5, -2), (-2, 2), (-2, -6)])
-  map = map_of(Sketch { ..bent, imposed: Imposed { fault: "A", segment, slip_m: sense } })
+  map = map_of(bent.with_imposed_segment(segment).with_slip(sense))
   changes = map.rows.flat_map(row => row.filter_map(change => change))
   expect changes.size > 1000
   for change in changes {
