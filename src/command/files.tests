@@ -1,8 +1,8 @@
 // Runs that fail, and the files that they leave.
 import server/scenarios { read_file, run_command, write_file }
-import ../main { failure, read_results, result_names, with_model, write_model }
+import ../main { failure, read_results, result_names, with_model, with_source, write_model }
 import ../samples { Trace }
-import ../sketches { Fault, Sketch, row_of_three, section_of }
+import ../sketches { Fault, Sketch, main_and_next, row_of_three, section_of }
 
 const ring: Trace = [(3, 1), (6, 1), (3, 3), (3, 1)]
 const crossing: Trace = [(3, -1), (3, 1)]
@@ -16,6 +16,16 @@ test "a ring with no strength can't hold what pushes it" with scenarios {
     ran = run_command("model.json out")
     expect ran.exit_code == 4
     expect ran.stderr.starts_with(`faultslip: no stable equilibrium was found on "B, east"; `)
+    expect read_file("out/patches.csv") is none
+  })
+}
+
+test "a misspelled field is refused by name, and nothing is written" with scenarios {
+  var sketch = main_and_next
+  sketch.faults[1].cohesion_mpa = 1
+  with_source(sketch.json().replace("cohesion_mpa", "cohesion"), () => {
+    ran = run_command("model.json out")
+    expect ran.exit_code == 1 and ran.stdout == "" and ran.stderr.contains("cohesion")
     expect read_file("out/patches.csv") is none
   })
 }
@@ -40,6 +50,15 @@ test "files that can't be read or written" with scenarios {
     expect run_command("patches.csv .")
       == failure(2, "the model would be overwritten by patches.csv")
     expect read_file("patches.csv") == row_of_three.json()
+  })
+}
+
+test "a model that's inside the results' folder isn't overwritten" with scenarios {
+  with_model(main_and_next, () => {
+    write_file("out/patches.csv", main_and_next.json())
+    expect run_command("out/patches.csv out")
+      == failure(2, "the model would be overwritten by patches.csv")
+    expect read_file("out/patches.csv") == main_and_next.json()
   })
 }
 

@@ -19,6 +19,13 @@ test "the limit on patches can be changed" with scenarios {
   })
 }
 
+test "the limit on patches is for all of the faults together" with scenarios {
+  with_model(main_and_next, () => {
+    expect run_command("--max-patches 35 model.json out")
+      == failure(1, "there would be more than 35 patches; raise patch_length_km or --max-patches")
+  })
+}
+
 test "by default, more than 20,000 patches are refused" with scenarios {
   with_model(row_of_three.with_patch_length(0.0003), () => {
     expect run_command("model.json out").stderr.contains("more than 20000 patches;")

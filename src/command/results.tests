@@ -1,8 +1,8 @@
 // What the command prints and writes for a small model.
 import math { pi }
 import server/scenarios { CommandResult, read_file, run_command }
-import ../main { expect_numbers, read_table, unsettled_warning, with_model }
-import ../sketches { row_of_three }
+import ../main { expect_numbers, expect_summary, read_table, unsettled_warning, with_model }
+import ../sketches { Fault, Sketch, plan_of, row_of_three }
 
 // A meter of slip changes the stress by -30 / pi on its own patch, 10 / pi on the next, and 2 / pi
 // on the one after. The second patch slips until it's back down to 5 MPa.
@@ -75,5 +75,24 @@ test "the summary counts each state, and its peak keeps the slip's sign" with sc
     expect Set.of(counts).size == 3  // So that no column can pass for another.
     expect ran.stdout.lines()[1].words().list().join(" ")
       == "野島 {counts[0]} {counts[1]} {counts[2]} -1"
+  })
+}
+
+test "the modulus, and a fault's own cohesion and normal stress, reach the results" with scenarios {
+  sketch = plan_of([
+    Fault("野島", [(-10, -2), (-5, 0), (0, 0)], friction: 0.6),
+    Fault {
+      name: "六甲",
+      trace_km: [(1, 1), (13, 2)],
+      friction: 0.6,
+      cohesion_mpa: 2.7,
+      normal_mpa: 15,
+    },
+  ])
+    .with_imposed_segment(none)
+    .with_slip(1.2)
+
+  with_model(Sketch { ..sketch, shear_modulus_gpa: 25 }, () => {
+    expect_summary(run_command("model.json out"), ["野島 21 0 0 1.2", "六甲 0 10 15 0.09565"])
   })
 }

@@ -38,6 +38,30 @@ test "an imposed segment slips on both sides of a junction, and keeps its number
   })
 }
 
+test "a ring that misses closing by 1 mm slips as a block, and loads nothing" with scenarios {
+  sketch = plan_of([
+    Fault("Ring", [(0, 0), (4, 0), (4, 3), (0, 0.000001)], friction: 0.6),
+    Fault("Next", [(5, 0), (9, 0)], friction: 0.551),
+  ])
+
+  with_model(sketch.with_imposed_segment(none).with_slip(2), () => {
+    expect_summary(run_command("model.json out"), ["Ring 24 0 0 2", "Next 0 0 8 0"])
+  })
+}
+
+test "an X is solved if one stroke is two traces that end on the other" with scenarios {
+  sketch = plan_of([
+    Fault("Main", [(-10, 0), (0, 0), (8, 0)], friction: 0.6),
+    Fault("North", [(4, 0), (8, 3)], friction: 0.48),
+    Fault("South", [(0, -3), (4, 0)], friction: 0.48),
+  ])
+
+  with_model(sketch, () => {
+    ran = run_command("model.json out")
+    expect_summary(ran, ["Main 20 12 4 1", "North 0 8 2 0.108", "South 0 0 10 0"])
+  })
+}
+
 test "a branch that goes 5 mm past a slanted segment crosses it" with scenarios {
   with_model(with_branch([(4, 1.333328), (10, 5)]), () => {
     expect run_command("model.json out") == failure(

@@ -80,3 +80,16 @@ test "a second answer that isn't found only adds a warning" with scenarios {
     expect run_command("model.json out").exit_code == 4
   })
 }
+
+test "if more than 1,000 patches slide, the results come with no second answer" with scenarios {
+  sketch = plan_of([
+    Fault("Main", [(-10, 0), (-9, 0)], friction: 0.6),
+    Fault("Weak", [(0, 0), (10.01, 0)], friction: 0.45),
+  ])
+
+  with_model(sketch.with_patch_length(0.01).with_slip(0), () => {
+    ran = run_command("model.json out")
+    expect_summary(ran, ["Main 100 0 0 0", "Weak 0 1001 0 0.6677"])
+    expect ran.stderr.contains("the resolution is unchecked")
+  })
+}
