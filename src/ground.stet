@@ -1,11 +1,12 @@
 // The displacement of the ground surface, along a profile and at the model's stations.
 import parallel
+import ./axes { extent }
+import ./blanking
 import ./elastic
 import ./model { Range, SurfaceOptions }
 import ./patches { Patch }
 import ./problems { Outcome }
 import ./solution { Solution }
-import ./stress_map { Axis, extent }
 import ./vector { Vector }
 
 // Unless the model says otherwise, the profile goes beyond the faults by this many times their
@@ -42,7 +43,7 @@ pub spec fn is_ground_of(ground: Ground, solved: Solution, options: SurfaceOptio
 // It's blank where a map point would be, and otherwise comes from the slips that are reported.
 spec fn is_reading_of(reading: Reading, solved: Solution) -> Bool {
   (patches, point) = (solved.problem.patches, Vector { x: reading.x_km, y: 0.0 })
-  is_blank = any patch in patches { stress_map.is_too_close(point, patch) }
+  is_blank = any patch in patches { blanking.is_too_close(point, patch) }
   found = reading.displacement else return is_blank
   not is_blank and identical(found, displacement_from(patches, solved.outcomes, reading.x_km))
 }
@@ -70,10 +71,10 @@ pub fn Ground.new(solved: Solution, options: SurfaceOptions) -> Ground {
 
   ends = solved.problem.patches.flat_map(patch => [patch.start, patch.end])
   range = options.x_km else default_range(ends)
-  axis = Axis { range, count: solved.model.map.points }
+  profile_km = axes.end_to_end(range, solved.model.map.points)
   Ground {
     range,
-    profile: parallel.filled_by(axis.count, at => reading_at("", profile_x(axis, at), solved)),
+    profile: parallel.filled_by(profile_km.size, at => reading_at("", profile_km[at], solved)),
     stations: options.stations.map(station => reading_at(station.name, station.x_km, solved)),
     outcrops_km: ends.filter(end => end.y == 0.0).map(end => end.x),
   }
@@ -88,16 +89,11 @@ fn default_range(ends: [Vector]) -> Range {
   ((left - margin).round_to(6), (right + margin).round_to(6))
 }
 
-// An axis rounds its points, but the profile's ends are exactly the range's.
-fn profile_x(axis: Axis, at: Int) -> F64 {
-  if at == 0 { axis.range.0 } else if at == axis.count - 1 { axis.range.1 } else { axis.at(at) }
-}
-
 fn reading_at(station: Str, x_km: F64, solved: Solution) -> Reading {
   claim result.station == station and identical(result.x_km, x_km) and is_reading_of(result, solved)
 
   patches = solved.problem.patches
-  if stress_map.is_blank_at(Vector { x: x_km, y: 0.0 }, patches) {
+  if blanking.is_blank_at(Vector { x: x_km, y: 0.0 }, patches) {
     return Reading { station, x_km, displacement: none }
   }
 

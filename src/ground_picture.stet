@@ -1,8 +1,8 @@
 // Draws the ground's displacement against x, with the stations on top of it.
 import markup
 import unicode
+import ./axes { extent }
 import ./ground { Ground, Reading }
-import ./stress_map { extent }
 import ./svg { Frame, Scale, pixels }
 
 const page_width = 900.0

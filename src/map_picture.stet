@@ -1,8 +1,9 @@
 // Draws the Coulomb stress change, with the faults on top of it.
 import markup
+import ./axes { span }
 import ./friction
 import ./grouping { FaultOutcomes }
-import ./stress_map { Change, StressMap, span }
+import ./stress_map { Change, StressMap }
 import ./svg { Frame, Scale, pixels }
 
 const longer_side = 720.0
@@ -22,7 +23,7 @@ const band_colors: List<Text> = [
   "#f2dbcf", "#f7c4aa", "#f3a380", "#e17b61", "#cb4e45", "#ad202f", "#7a0722",
 ]
 
-pub fn draw(map: StressMap, faults: [FaultOutcomes]) -> Text {
+pub fn draw(map: StressMap, faults: [FaultOutcomes], has_surface: Bool) -> Text {
   frame = frame_for(map)
   edges = band_edges(map)
   (width, height) = (frame.x.to - left, frame.y.from - top)
@@ -33,7 +34,7 @@ pub fn draw(map: StressMap, faults: [FaultOutcomes]) -> Text {
     <g shape-rendering="crispEdges">
     {cells(map, edges, frame)}</g>
     {faults.map(fault => trace(fault, frame))}
-    {faults.map(fault => name(fault, frame, map.y.is_underground))}</svg>
+    {faults.map(fault => name(fault, frame, has_surface))}</svg>
 
     """
 

@@ -1,4 +1,4 @@
-import ./stress_map { Axis }
+import ./axes { Axis }
 import ./vector { Vector }
 
 // A map of 3 by 2 points, 1 km apart, from its Coulomb changes.
@@ -32,6 +32,6 @@ test "the key labels each band with its upper edge" {
 
 test "a map that's all blank or all zero can be drawn" {
   cell: F64? = if each(true, false) { 0.0 } else { none }
-  picture = draw(small_map([[cell, cell, cell], [cell, cell, cell]]), [])
+  picture = draw(small_map([[cell, cell, cell], [cell, cell, cell]]), [], has_surface: false)
   expect picture.contains(">1e-06</text>") and not picture.lower_ascii().contains("nan")
 }

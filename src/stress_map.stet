@@ -1,13 +1,12 @@
 // The change in stress on a grid of points, from the imposed slip and all that it set off.
 import parallel
+import ./axes { Axis, extent, span }
+import ./blanking { is_blank_at, is_too_close }
 import ./elastic { Field }
 import ./model { MapOptions, Model, Range }
 import ./patches { Patch }
 import ./solution { Solution }
 import ./vector { Vector }
-
-// A point is blank if it's nearer to a patch's end than this fraction of the patch's length.
-const blank_fraction = 0.25
 
 // Unless the model says otherwise, the map goes beyond the faults by this fraction of their extent.
 const margin_fraction = 0.2
@@ -15,22 +14,6 @@ const margin_fraction = 0.2
 // `coulomb_mpa` is the change in shear stress on a plane that's parallel to the imposed segment,
 // in the sense of its slip. The normal stress doesn't change, so that's the whole Coulomb change.
 pub data Change { shear_mpa: Vector, coulomb_mpa: F64 }
-
-// Evenly spaced coordinates, which include both ends of the range.
-pub data Axis { range: Range, count: Int, is_underground: Bool = false } where count >= 2
-
-pub fn Axis.at(self, index: Int) -> F64 {
-  // Rounding far below a millimeter lets a grid of tenths print as 0.3, and not
-  // 0.30000000000000004.
-  km = (@range.0 + @step() * F64(index)).round_to(10)
-
-  // Over a vast range, the steps' error could lift the top row out of the ground.
-  if @is_underground and km > 0.0 { 0.0 } else { km }
-}
-
-pub fn Axis.step(self) -> F64 { span(@range) / F64(@count - 1) }
-
-pub fn span(range: Range) -> F64 { range.1 - range.0 }
 
 // `rows` goes up in y, and each row goes up in x. A blank point is none.
 pub data StressMap { x: Axis, y: Axis, rows: List<List<Change?>> }
@@ -58,28 +41,6 @@ spec fn is_change_at(change: Change?, point: Vector, solved: Solution) -> Bool {
     )
 }
 
-// These spell out the distances, so that they share nothing with the code.
-pub spec fn is_too_close(point: Vector, patch: Patch) -> Bool {
-  limit_km = 0.25 * distance(patch.start, patch.end)
-  min(distance(point, patch.start), distance(point, patch.end)) < limit_km
-}
-
-spec fn distance(from: Vector, to: Vector) -> F64 {
-  (dx, dy) = (to.x - from.x, to.y - from.y)
-  (dx * dx + dy * dy).sqrt()
-}
-
-// The harm that blanking is there to rule out: a stress is given right on a patch's end, where the
-// formulas divide by zero.
-pub proof fn ends_are_too_close(patch: Patch, point: Vector) {
-  require is_in_range(patch.start), is_in_range(patch.end), distance(patch.start, patch.end) >= 1e-9
-  require point == patch.start or point == patch.end
-
-  claim is_too_close(point, patch)
-}
-
-spec fn is_in_range(point: Vector) -> Bool { point.x.abs() <= 1e6 and point.y.abs() <= 1e6 }
-
 pub fn StressMap.new(solved: Solution) -> StressMap {
   claim is_map_of(result, solved)
   claim if solved.model.surface is not none {
@@ -90,18 +51,12 @@ pub fn StressMap.new(solved: Solution) -> StressMap {
   slips_m = solved.outcomes.map(outcome => outcome.state.slip_m())
   field = Field(problem.patches, slips_m, problem.solid)
   receiver = receiver_normal(model, problem.patches)
-  (x, y) = axes(model.map, problem.patches, problem.solid.has_surface)
+  (x, y) = axes_for(model.map, problem.patches, problem.solid.has_surface)
   rows = parallel.filled_by(y.count, row => List.filled_by(x.count, column => {
     change_at(Vector { x: x.at(column), y: y.at(row) }, problem.patches, field, receiver)
   }))
 
   StressMap { x, y, rows }
-}
-
-pub fn is_blank_at(point: Vector, patches: [Patch]) -> Bool {
-  claim result == any patch in patches { is_too_close(point, patch) }
-
-  patches.any(patch => patch.distance_to_end(point) < blank_fraction * patch.length_km())
 }
 
 fn change_at(point: Vector, patches: [Patch], field: Field, receiver: Vector) -> Change? {
@@ -123,25 +78,14 @@ fn receiver_normal(model: Model, patches: [Patch]) -> Vector {
   normal.times(if model.imposed.slip_m < 0.0 { -1.0 } else { 1.0 })
 }
 
-fn axes(options: MapOptions, patches: [Patch], has_surface: Bool) -> (Axis, Axis) {
+fn axes_for(options: MapOptions, patches: [Patch], has_surface: Bool) -> (Axis, Axis) {
   ends = patches.flat_map(patch => [patch.start, patch.end])
   (left, right) = extent(ends.map(end => end.x))
   (bottom, top) = extent(ends.map(end => end.y))
   margin = margin_fraction * max(right - left, top - bottom)
+  surface_km: F64? = if has_surface { 0.0 } else { none }
   x: Range = options.x_km else (left - margin, right + margin)
-  y: Range = options.y_km else (bottom - margin, if has_surface { 0.0 } else { top + margin })
+  y: Range = options.y_km else (bottom - margin, surface_km else (top + margin))
   step = max(span(x), span(y)) / F64(options.points - 1)
-  (axis_with_step(x, step), Axis { ..axis_with_step(y, step), is_underground: has_surface })
-}
-
-pub fn extent(values: [F64]) -> (F64, F64) {
-  var low = values[0], high = values[0]
-  for value in values { (low, high) = (min(low, value), max(high, value)) }
-  (low, high)
-}
-
-// The spacing is the nearest to `step` that divides the range.
-fn axis_with_step(range: Range, step: F64) -> Axis {
-  steps = (span(range) / step).round().to_int() else panic("no more than the longer side has")
-  Axis { range, count: max(steps, 1) + 1 }
+  (Axis.with_step(x, step), Axis { ..Axis.with_step(y, step), ceiling_km: surface_km })
 }

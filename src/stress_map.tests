@@ -115,7 +115,7 @@ test "whatever its ranges, the map has `points` along one side, and no more alon
 ) {
   var rng = random.new(seed)
   options = MapOptions { x_km: random_range(edit rng), y_km: random_range(edit rng), points }
-  (x, y) = axes(options, sample.problem().patches, has_surface: false)
+  (x, y) = axes_for(options, sample.problem().patches, has_surface: false)
   expect max(x.count, y.count) == points
 }
 

@@ -80,7 +80,8 @@ fn report(solved: Solution) -> Results {
 
   spec grouped = grouping.by_fault(solved.model, solved.problem, solved.outcomes)
   claim result.files[1].contents == profile_picture.draw(grouped)
-  claim result.files[3].contents == map_picture.draw(StressMap(solved), grouped)
+  claim result.files[3].contents
+    == map_picture.draw(StressMap(solved), grouped, has_surface: solved.model.surface is not none)
   claim if solved.model.surface is none { result.summary == tables.summary(grouped) }
   claim if solved.model.surface is some(options) {
     moved = Ground(solved, options)
@@ -94,11 +95,12 @@ fn report(solved: Solution) -> Results {
   (given, problem, outcomes) = (solved.model, solved.problem, solved.outcomes)
   faults = grouping.by_fault(given, problem, outcomes)
   map = StressMap(solved)
+  has_surface = given.surface is not none
   var files: List<ResultFile> = [
     ResultFile { name: "patches.csv", contents: tables.patches_csv(solved) },
     ResultFile { name: "slip_profiles.svg", contents: profile_picture.draw(faults) },
     ResultFile { name: "stress_map.csv", contents: tables.map_csv(map) },
-    ResultFile { name: "stress_map.svg", contents: map_picture.draw(map, faults) },
+    ResultFile { name: "stress_map.svg", contents: map_picture.draw(map, faults, has_surface) },
   ]
 
   var summary = tables.summary(faults)
