@@ -1,9 +1,8 @@
 // Draws the ground's displacement against x, with the stations on top of it.
 import markup
 import unicode
-import ./axes { extent }
 import ./ground { Ground, Reading }
-import ./svg { Frame, Scale, pixels }
+import ./svg { Frame, Pen, Scale, pixels }
 
 const page_width = 900.0
 const left = 120.0
@@ -12,9 +11,6 @@ const frame_height = 320.0
 
 // Enough room for a letter of a station's name, or half of a wide one.
 const letter_width = 9.0
-
-// The displacement's axis spans at least this, so that still ground has a scale too.
-const least_span_m = 0.001
 
 // The curves differ in width too, for readers who can't tell the colors apart.
 table Curve    | label: Str     | color: Str | width: F64 {
@@ -34,8 +30,9 @@ fn Curve.meters_at(self, reading: Reading) -> F64? {
 pub fn draw(ground: Ground) -> Text {
   stations = ground.stations.filter(station => ground.range.0 <= station.x_km <= ground.range.1)
   frame = frame_for(ground, stations)
+  pens = Curve.all.map(curve => (Pen { color: curve.color, width: curve.width }, curve.label))
   svg.page(page_width, frame.y.from + 50.0, "Ground displacement toward +z", [
-    key(page_width - 230.0, 24.0),
+    svg.key(pens, page_width - 230.0, 24.0),
     svg.line([frame.place(frame.x.low, 0.0), frame.place(frame.x.high, 0.0)], "#cccccc", 1.0),
     Html.join(Curve.all.map(curve => curve.draw(ground, frame))),
     Html.join(stations.map(station => marker(station, frame))),
@@ -47,13 +44,11 @@ pub fn draw(ground: Ground) -> Text {
 fn frame_for(ground: Ground, stations: [Reading]) -> Frame {
   readings = ground.profile + stations
   values = Curve.all.flat_map(curve => readings.filter_map(reading => curve.meters_at(reading)))
-  (low, high) = extent(values + [0.0])
-  margin = max(0.1 * (high - low), (least_span_m - (high - low)) / 2.0)
   longest = stations.map(reading => unicode.display_width(reading.station)).max() else 0
   top = header_height + letter_width * F64(longest)
   Frame {
     x: Scale { low: ground.range.0, high: ground.range.1, from: left, to: page_width - 30.0 },
-    y: Scale { low: low - margin, high: high + margin, from: top + frame_height, to: top },
+    y: Scale.of_meters(values, from: top + frame_height, to: top),
   }
 }
 
@@ -99,15 +94,4 @@ fn marker(reading: Reading, frame: Frame) -> Html {
     <g transform="rotate(-90 {pixels(x)} {pixels(top)})">{svg.label(x + 8.0, top + 4.0, :start, reading.station)}</g>
 
     """
-}
-
-fn key(from: F64, y: F64) -> Html {
-  var parts = List<Html>()
-  for at, curve in Curve.all {
-    x = from + 95.0 * F64(at)
-    parts.push(svg.line([(x, y), (x + 24.0, y)], curve.color, curve.width))
-    parts.push(svg.label(x + 30.0, y + 4.0, :start, curve.label))
-  }
-
-  Html.join(parts)
 }

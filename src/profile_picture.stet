@@ -7,9 +7,6 @@ const page_width = 820.0
 const header_height = 50.0
 const panel_height = 200.0
 
-// A panel's slip axis spans at least this, so that a fault with no slip still has a scale.
-const least_span_m = 0.001
-
 pub fn draw(faults: [FaultOutcomes]) -> Text {
   var parts: List<Html> = [svg.state_key(page_width - 300.0, 24.0)]
   for at, fault in faults {
@@ -38,13 +35,7 @@ fn panel(fault: FaultOutcomes, top: F64) -> Html {
 
 // Each fault has a slip scale of its own, since triggered slip can be a tiny part of the imposed.
 fn frame_for(patches: [PatchOutcome], top: F64) -> Frame {
-  var low = 0.0, high = 0.0
-  for each in patches {
-    slip_m = each.outcome.state.slip_m()
-    (low, high) = (min(low, slip_m), max(high, slip_m))
-  }
-
-  margin = max(0.1 * (high - low), (least_span_m - (high - low)) / 2.0)
+  slips_m = patches.map(each => each.outcome.state.slip_m())
   last = patches[patches.size - 1].patch
   Frame {
     x: Scale {
@@ -53,7 +44,7 @@ fn frame_for(patches: [PatchOutcome], top: F64) -> Frame {
       from: 80.0,
       to: page_width - 30.0,
     },
-    y: Scale { low: low - margin, high: high + margin, from: top + 150.0, to: top + 25.0 },
+    y: Scale.of_meters(slips_m, from: top + 150.0, to: top + 25.0),
   }
 }
 

@@ -1,6 +1,7 @@
-// The parts that both pictures share: a page, labels, and a frame with axes.
+// The parts that the pictures share: a page, labels, a key, and a frame with axes.
 import markup
 import printf
+import ./axes { extent }
 import ./friction { State }
 
 pub fn page(width: F64, height: F64, title: Str, parts: [Html]) -> Text {
@@ -51,21 +52,35 @@ pub table pen_for(state: State) -> Pen {
   :stuck      => Pen { color: "#222222", width: 1.5 }
 }
 
-// A row that names each state's pen.
-pub fn state_key(left: F64, y: F64) -> Html {
+// A row that shows each pen, and says what it stands for.
+pub fn key(entries: [(Pen, Str)], left: F64, y: F64) -> Html {
   var parts = List<Html>()
-  for at, state in [State.imposed(1.0), State.sliding(1.0), State.stuck] {
+  for at, (pen, meaning) in entries {
     x = left + 95.0 * F64(at)
-    pen = pen_for(state)
     parts.push(line([(x, y), (x + 24.0, y)], pen.color, pen.width))
-    parts.push(label(x + 30.0, y + 4.0, :start, state.label()))
+    parts.push(label(x + 30.0, y + 4.0, :start, meaning))
   }
 
   Html.join(parts)
 }
 
+pub fn state_key(left: F64, y: F64) -> Html {
+  states = [State.imposed(1.0), State.sliding(1.0), State.stuck]
+  key(states.map(state => (pen_for(state), state.label())), left, y)
+}
+
 // Maps values from `low` to `high` onto pixels from `from` to `to`.
 pub data Scale { low: F64, high: F64, from: F64, to: F64 }
+
+// A scale of meters spans at least this, so that what hasn't moved has a scale too.
+const least_span_m = 0.001
+
+// Takes in zero and all of the values, with a margin on each side.
+pub fn Scale.of_meters(values_m: [F64], from: F64, to: F64) -> Scale {
+  (low, high) = extent(values_m + [0.0])
+  margin = max(0.1 * (high - low), (least_span_m - (high - low)) / 2.0)
+  Scale { low: low - margin, high: high + margin, from, to }
+}
 
 pub fn Scale.place(self, value: F64) -> F64 {
   @from + (value - @low) / (@high - @low) * (@to - @from)
