@@ -4,6 +4,7 @@ import ./friction { Strength }
 import ./geometry { Point }
 import ./junctions
 import ./network { Crossing, Leg, Network, Trace }
+import ./patch_limit
 import ./surface
 import ./vector { Vector }
 
@@ -327,15 +328,7 @@ fn read_network(entries: [FaultEntry], max_patches: Int) -> Network {
   var traces = List<Trace>()
   for entry in entries { traces.push(entry.trace()) }
 
-  // Each segment needs a patch, however long the patches are.
-  segment_count = traces.sum(each => each.size - 1)
-  if segment_count > max_patches {
-    fail invalid(
-      "the traces have {segment_count} segments, so there would be more than {max_patches} patches; "
-        + "list fewer points or raise --max-patches"
-    )
-  }
-
+  patch_limit.check_segments(traces, max_patches) catch excess { fail invalid(excess.message()) }
   if network.find_retraced(traces) is some(pair) { fail clash(pair, "overlaps", entries) }
   Network(junctions.join(traces)) catch e {
     verb = match geometry.contact(e.earlier.segment, e.later.segment) {

@@ -1,6 +1,7 @@
 // Divides the traces into straight patches.
 import ./geometry { Point, Segment }
 import ./network { Leg, Network }
+import ./patch_limit { TooManyPatches }
 import ./vector { Vector }
 
 // `along_km` is the distance along the trace from its first point to the patch's start.
@@ -22,8 +23,6 @@ pub fn Patch.distance_to_end(self, point: Vector) -> F64 {
 pub fn Patch.mirrored(self) -> Patch {
   Patch { ..self, start: @start.mirrored(), end: @end.mirrored() }
 }
-
-pub data TooManyPatches {}
 
 // Each patch belongs to one of the legs, and no leg is left without a patch.
 pub spec fn are_patches_of(patches: [Patch], legs: [Leg]) -> Bool {
@@ -53,7 +52,7 @@ pub fn divide(network: Network, max_length_km: F64, max_patches: Int) -> List<Pa
 
       (from, to) = (stops[at - 1], stops[at])
       count = patch_count(from.distance_to(to), max_length_km)
-      if count > max_patches - patches.size { fail TooManyPatches {} }
+      if count > max_patches - patches.size { fail TooManyPatches { limit: max_patches } }
       for k in 0..count {
         start = from.toward(to, F64(k) / F64(count))
         end = from.toward(to, F64(k + 1) / F64(count))

@@ -25,7 +25,7 @@ test "a junction falls between two patches" {
 test "too many patches are refused before they're made" {
   traces = network_in_km([[(0.0, 0.0), (5.0, 0.0), (10.0, 0.0)]])
   expect divide(traces, 1.0, 10).size == 10
-  expect divide(traces, each(1.0, 1e-6), 9) fails TooManyPatches {}
+  expect divide(traces, each(1.0, 1e-6), 9) fails TooManyPatches { limit: 9, segment_count: none }
 }
 
 test "patches cover a segment with no gap, and none is too long" (x: i8, y: i8, tenths: u8) {

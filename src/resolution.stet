@@ -3,6 +3,7 @@
 import printf
 import ./grouping { FaultOutcomes }
 import ./model { Model }
+import ./patch_limit { TooManyPatches }
 import ./patches
 import ./problems { Outcome }
 import ./solution { Solution }
@@ -46,7 +47,7 @@ fn solve_halved(model: Model) -> List<FaultOutcomes> {
     model.network,
     model.patch_length_km / 2.0,
     Int.max_value(),
-  ) catch patches.TooManyPatches(_) {
+  ) catch TooManyPatches(_) {
     panic("there's no limit")
   }
 

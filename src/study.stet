@@ -6,7 +6,7 @@ import ./junctions
 import ./map_picture
 import ./model
 import ./network
-import ./patches
+import ./patch_limit { TooManyPatches }
 import ./profile_picture
 import ./resolution
 import ./solution { Solution }
@@ -41,9 +41,7 @@ fn solve(source: [u8], limits: Limits) -> Solution {
 
   Solution(given, limits.patches) catch e {
     fail match e {
-      patches.TooManyPatches(_) => Failure.refused(
-        "there would be more than {limits.patches} patches; raise patch_length_km or --max-patches"
-      )
+      TooManyPatches(excess) => Failure.refused(excess.message())
       solution.Unsolved(unsolved) => Failure.unsolved(
         "no stable equilibrium was found on \"{unsolved.fault_name}\"; {unsolved_advice}"
       )
