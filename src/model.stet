@@ -1,11 +1,10 @@
 // The model that a researcher writes, as JSON, and its checks.
 import json { Json }
 import ./friction { Strength }
-import ./geometry { Point }
-import ./junctions
-import ./network { Crossing, Leg, Network, Trace }
-import ./patch_limit
+import ./network { Leg, Network }
+import ./patch_limit { TooManyPatches }
 import ./surface
+import ./tracing { Flaw, TraceInKm }
 import ./vector { Vector }
 
 // These ranges are far beyond any rock's. They keep every product in the formulas finite.
@@ -40,7 +39,7 @@ fn stress_at(depth_km: F64, mpa: F64, mpa_per_km: F64?) -> F64 {
 
 data FaultEntry {
   name: Name,
-  trace_km: List<(F64, F64)>,
+  trace_km: TraceInKm,
   friction: NonNegative,
   cohesion_mpa: NonNegative = 0.0,
   normal_mpa: NonNegative?,         // In place of the background's value.
@@ -154,7 +153,7 @@ spec fn is_model_of(model: Model, file: ModelFile) -> Bool {
     and model.network.routes.size == file.faults.size
     and (every at, entry in file.faults {
       is_fault_of(model.faults[at], entry, file.background)
-        and is_trace_of(model.network.routes[at].listed, entry)
+        and tracing.is_trace_of(model.network.routes[at].listed, entry.trace_km)
     })
     and is_imposed_of(model.imposed, file.imposed, file.faults)
     and identical(model.background, file.background)
@@ -190,11 +189,6 @@ spec fn is_fault_of(fault: Fault, entry: FaultEntry, background: Background) -> 
     )
 }
 
-spec fn is_trace_of(trace: [Point], entry: FaultEntry) -> Bool {
-  trace.size == entry.trace_km.size
-    and every at, km in entry.trace_km { Point.from_km(km.0, km.1) == trace[at] }
-}
-
 // The file counts segments from 1.
 spec fn is_imposed_of(imposed: Imposed, named: ImposedEntry, entries: [FaultEntry]) -> Bool {
   imposed.fault < entries.size
@@ -216,12 +210,20 @@ fn ModelFile.to_model(self, max_patches: Int) -> Model {
     check_names(options.stations.map(station => station.name), "stations")
   }
 
+  faults = @faults.map(entry => entry.to_fault(@background))
+  network = tracing.to_network(@faults.map(entry => entry.trace_km), max_patches) catch e {
+    fail invalid(match e {
+      Flaw(flaw) => flaw.message(faults.map(fault => fault.name))
+      TooManyPatches(excess) => excess.message()
+    })
+  }
+
   model = Model {
     shear_modulus_gpa: @shear_modulus_gpa,
     patch_length_km: @patch_length_km,
     background: @background,
-    faults: @faults.map(entry => entry.to_fault(@background)),
-    network: read_network(@faults, max_patches),
+    faults,
+    network,
     imposed: @imposed.resolve(@faults),
     map: @map,
     surface: @surface,
@@ -299,56 +301,6 @@ fn FaultEntry.to_fault(self, background: Background) -> Fault {
     normal_mpa: @normal_mpa else background.normal_mpa,
     normal_mpa_per_km: @normal_mpa_per_km else background.normal_mpa_per_km,
   }
-}
-
-fn FaultEntry.trace(self) -> Trace {
-  claim if succeeds { is_trace_of(result, self) }
-
-  var points = List<Point>()
-  for (x, y) in @trace_km {
-    point = Point.from_km(x, y)
-      else fail invalid("\"{@name}\" has a coordinate beyond {geometry.max_km} km")
-    points.push(point)
-  }
-
-  network.trace_through(points) catch e {
-    fail invalid(match e {
-      :too_short => "\"{@name}\" needs at least two points"
-      :repeated_point(index) => "point {index + 1} of \"{@name}\" repeats the one before it"
-    })
-  }
-}
-
-fn read_network(entries: [FaultEntry], max_patches: Int) -> Network {
-  claim if succeeds {
-    result.routes.size == entries.size
-      and every at, entry in entries { is_trace_of(result.routes[at].listed, entry) }
-  }
-
-  var traces = List<Trace>()
-  for entry in entries { traces.push(entry.trace()) }
-
-  patch_limit.check_segments(traces, max_patches) catch excess { fail invalid(excess.message()) }
-  if network.find_retraced(traces) is some(pair) { fail clash(pair, "overlaps", entries) }
-  Network(junctions.join(traces)) catch e {
-    verb = match geometry.contact(e.earlier.segment, e.later.segment) {
-      :overlap => "overlaps"
-      :touch(_) => "crosses or touches"
-      else => "crosses"
-    }
-
-    fail clash(e, verb, entries)
-  }
-}
-
-fn clash(pair: Crossing, verb: Str, entries: [FaultEntry]) -> InvalidModel {
-  earlier = describe_leg(pair.earlier, entries[pair.earlier.fault].name)
-  later = describe_leg(pair.later, entries[pair.later.fault].name)
-  invalid("{earlier} {verb} {later}; traces may only meet where one of them ends")
-}
-
-fn describe_leg(leg: Leg, fault_name: Str) -> Text {
-  "segment {leg.listed_index + 1} of \"{fault_name}\""
 }
 
 fn ImposedEntry.resolve(self, entries: [FaultEntry]) -> Imposed {

@@ -154,19 +154,6 @@ pub fn Network.new(take routes: List<Route>) -> Network {
   Network { routes, legs }
 }
 
-// Returns two listed segments that trace the same stretch, if any do. It takes the traces before
-// they're joined, since joining moves and splits their segments.
-pub fn find_retraced(traces: [Trace]) -> Crossing? {
-  legs = legs_of(traces.map(trace => Route(trace)))
-  for at, later in legs {
-    for earlier in legs[..at] {
-      if earlier.segment.retraces(later.segment) { return Crossing { earlier, later } }
-    }
-  }
-
-  none
-}
-
 pub fn legs_of(routes: [Route]) -> List<Leg> {
   claim are_legs_of(result, routes)
 

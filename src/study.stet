@@ -12,6 +12,7 @@ import ./resolution
 import ./solution { Solution }
 import ./stress_map { StressMap }
 import ./tables
+import ./tracing
 import ./warnings
 
 // The most work that a model may ask for, in case it has a typo.
@@ -61,7 +62,10 @@ pub fn run(source: [u8], limits: Limits) -> Results {
   claim before StressMap.new(solved) { solved.model.map.points <= limits.map_points }
 
   // These compare segments in pairs, so they'd take minutes over a model that's far too large.
-  claim before network.find_retraced(traces) { traces.sum(each => each.size - 1) <= limits.patches }
+  claim before tracing.check_not_retraced(traces) {
+    traces.sum(each => each.size - 1) <= limits.patches
+  }
+
   claim before junctions.join(traces) { traces.sum(each => each.size - 1) <= limits.patches }
   claim before network.Network.new(routes) { junctions.join returned routes }
 
