@@ -179,13 +179,3 @@ pub proof fn traces_never_cross(network: Network) {
 
   coexisting_legs_never_cross(network.routes, network.legs)
 }
-
-// No two legs of a network pass through each other or run along each other.
-pub proof fn legs_never_cross(network: Network, i: Size, j: Size, p: Int, q: Int, n: Int) {
-  require i < j < network.legs.size
-
-  claim not geometry.share_inner_point(network.legs[i].segment, network.legs[j].segment, p, q, n)
-
-  (a, b) = (network.legs[i].segment, network.legs[j].segment)
-  if geometry.share_inner_point(a, b, p, q, n) { geometry.inner_point_is_found(a, b, p, q, n) }
-}
