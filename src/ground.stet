@@ -6,7 +6,7 @@ import ./elastic
 import ./model { Range, SurfaceOptions }
 import ./patches { Patch }
 import ./problems { Outcome }
-import ./solution { Solution }
+import ./solution { Answer, Solution }
 import ./vector { Vector }
 
 // Unless the model says otherwise, the profile goes beyond the faults by this many times their
@@ -30,22 +30,22 @@ pub data Ground {
 pub spec fn is_ground_of(ground: Ground, solved: Solution, options: SurfaceOptions) -> Bool {
   ground.profile.size == solved.model.map.points
     and (every reading in ground.profile {
-      reading.station == "" and is_reading_of(reading, solved)
+      reading.station == "" and is_reading_of(reading, solved.answer)
     })
     and ground.stations.size == options.stations.size
     and every at, reading in ground.stations {
       reading.station == options.stations[at].name
         and identical(reading.x_km, F64(options.stations[at].x_km))
-        and is_reading_of(reading, solved)
+        and is_reading_of(reading, solved.answer)
     }
 }
 
 // It's blank where a map point would be, and otherwise comes from the slips that are reported.
-spec fn is_reading_of(reading: Reading, solved: Solution) -> Bool {
-  (patches, point) = (solved.problem.patches, Vector { x: reading.x_km, y: 0.0 })
+spec fn is_reading_of(reading: Reading, answer: Answer) -> Bool {
+  (patches, point) = (answer.problem.patches, Vector { x: reading.x_km, y: 0.0 })
   is_blank = any patch in patches { blanking.is_too_close(point, patch) }
   found = reading.displacement else return is_blank
-  not is_blank and identical(found, displacement_from(patches, solved.outcomes, reading.x_km))
+  not is_blank and identical(found, displacement_from(patches, answer.outcomes, reading.x_km))
 }
 
 // Imposed slip adds to the total, and sliding adds to both parts.
@@ -69,13 +69,14 @@ spec fn displacement_from(patches: [Patch], outcomes: [Outcome], x_km: F64) -> D
 pub fn Ground.new(solved: Solution, options: SurfaceOptions) -> Ground {
   claim is_ground_of(result, solved, options)
 
-  ends = solved.problem.patches.flat_map(patch => [patch.start, patch.end])
+  answer = solved.answer
+  ends = answer.problem.patches.flat_map(patch => [patch.start, patch.end])
   range = options.x_km else default_range(ends)
   profile_km = axes.end_to_end(range, solved.model.map.points)
   Ground {
     range,
-    profile: parallel.filled_by(profile_km.size, at => reading_at("", profile_km[at], solved)),
-    stations: options.stations.map(station => reading_at(station.name, station.x_km, solved)),
+    profile: parallel.filled_by(profile_km.size, at => reading_at("", profile_km[at], answer)),
+    stations: options.stations.map(station => reading_at(station.name, station.x_km, answer)),
     outcrops_km: ends.filter(end => end.y == 0.0).map(end => end.x),
   }
 }
@@ -89,15 +90,15 @@ fn default_range(ends: [Vector]) -> Range {
   ((left - margin).round_to(6), (right + margin).round_to(6))
 }
 
-fn reading_at(station: Str, x_km: F64, solved: Solution) -> Reading {
-  claim result.station == station and identical(result.x_km, x_km) and is_reading_of(result, solved)
+fn reading_at(station: Str, x_km: F64, answer: Answer) -> Reading {
+  claim result.station == station and identical(result.x_km, x_km) and is_reading_of(result, answer)
 
-  patches = solved.problem.patches
+  patches = answer.problem.patches
   if blanking.is_blank_at(Vector { x: x_km, y: 0.0 }, patches) {
     return Reading { station, x_km, displacement: none }
   }
 
-  Reading { station, x_km, displacement: displacement_at(x_km, patches, solved.outcomes) }
+  Reading { station, x_km, displacement: displacement_at(x_km, patches, answer.outcomes) }
 }
 
 fn displacement_at(x_km: F64, patches: [Patch], outcomes: [Outcome]) -> Displacement {

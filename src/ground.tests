@@ -42,8 +42,8 @@ test "the ground's slope is the xz stress change over the modulus" (i: i8) {
   x = F64(i) / 8.0
   sketch = slip_on([(0, -1), (2, -6)], profile_km: (x - 1e-5, x + 1e-5)).with_friction("B", 0)
   (solved, profile) = (sketch.solved(), ground_of(sketch).profile)
-  slips_m = solved.outcomes.map(outcome => outcome.state.slip_m())
-  field = Field(solved.problem.patches, slips_m, solved.problem.solid)
+  slips_m = solved.answer.outcomes.map(outcome => outcome.state.slip_m())
+  field = Field(solved.answer.problem.patches, slips_m, solved.answer.problem.solid)
   slope = (profile[40].total_m() - profile[0].total_m()) / 2e-5
   expect (30.0 * slope).is_near(field.stress_at(Vector { x, y: 0.0 }).x, 1e-6)
 }

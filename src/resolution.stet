@@ -5,8 +5,7 @@ import ./grouping { FaultOutcomes }
 import ./model { Model }
 import ./patch_limit { TooManyPatches }
 import ./patches
-import ./problems { Outcome }
-import ./solution { Solution }
+import ./solution { Answer, Solution }
 
 // The second answer takes about eight times as long as the first.
 const max_sliding = 1000
@@ -16,8 +15,7 @@ const fraction_of_own = 0.1
 const fraction_of_all = 0.01
 
 pub fn warnings(solved: Solution) -> List<Text> {
-  if is_too_large(solved.outcomes)
-      or (solved.resting is some(before) and is_too_large(before.outcomes)) {
+  if is_too_large(solved.answer) or (solved.resting is some(before) and is_too_large(before)) {
     return [unchecked("more than {max_sliding.with_commas()} patches slide")]
   }
 
@@ -25,24 +23,24 @@ pub fn warnings(solved: Solution) -> List<Text> {
     return [unchecked("no stable equilibrium was found with patches half as long")]
   }
 
-  faults = grouping.by_fault(solved.model, solved.problem, solved.outcomes)
+  (faults, halved_faults) = (grouping.by_fault(solved), grouping.by_fault(halved))
   totals = List.filled_by(faults.size, at => Totals {
     name: faults[at].name,
     given: total_of(faults[at]),
-    halved: total_of(halved[at]),
+    halved: total_of(halved_faults[at]),
   })
 
   unsettled(totals).map(each => each.warning())
 }
 
-fn is_too_large(outcomes: [Outcome]) -> Bool {
-  outcomes.count(outcome => outcome.state is :sliding(_)) > max_sliding
+fn is_too_large(answer: Answer) -> Bool {
+  answer.outcomes.count(outcome => outcome.state is :sliding(_)) > max_sliding
 }
 
 fn unchecked(reason: Str) -> Text { "the resolution is unchecked, since {reason}" }
 
 // This needs no limit on patches, since it has at most twice as many as were allowed.
-fn solve_halved(model: Model) -> List<FaultOutcomes> {
+fn solve_halved(model: Model) -> Solution {
   halves = patches.divide(
     model.network,
     model.patch_length_km / 2.0,
@@ -51,8 +49,7 @@ fn solve_halved(model: Model) -> List<FaultOutcomes> {
     panic("there's no limit")
   }
 
-  halved = Solution.on_patches(model, halves)
-  grouping.by_fault(model, halved.problem, halved.outcomes)
+  Solution.on_patches(model, halves)
 }
 
 // Slip times length in m·km, whichever way it goes, over the patches that aren't imposed.

@@ -40,7 +40,7 @@ test "the same goes for the resting state, even if nothing slides in the event" 
   expect warnings(solved_with([(9000, 0), (10000, 0)], 1.0, event_only: true)) == []
 
   solved = solved_with([(9000, 0), (10001, 0)], 1.0, event_only: true)
-  expect not solved.outcomes.any(outcome => outcome.state is :sliding(_))
+  expect not solved.answer.outcomes.any(outcome => outcome.state is :sliding(_))
   expect warnings(solved) == ["the resolution is unchecked, since more than 1,000 patches slide"]
 }
 

@@ -7,32 +7,29 @@ import ./problems { Outcome, Problem }
 // `outcomes[at]` is what became of `problem.patches[at]`.
 pub data Answer { problem: Problem, outcomes: List<Outcome> }
 
-// With `event_only`, `resting` is the faults just before the event, and `outcomes` has only the
-// slip that the event adds.
+// With `event_only`, `resting` is the faults just before the event, and `answer` has only the slip
+// that the event adds.
 pub type Solution {
   pub readonly model: Model,
-  pub readonly problem: Problem,
-  pub readonly outcomes: List<Outcome>,
+  pub readonly answer: Answer,
   pub readonly resting: Answer?,
 }
-  claim patches.are_patches_of(@problem.patches, @model.network.legs)
+  claim patches.are_patches_of(@answer.problem.patches, @model.network.legs)
   claim @model.event_only == (@resting is not none)
   claim match @resting {
-    some(before) => identical(before.problem.patches, @problem.patches)
-      and is_answer_to(@model.without_event(), none, before.problem, before.outcomes)
-      and is_answer_to(@model, before.outcomes, @problem, @outcomes)
-    none => is_answer_to(@model, none, @problem, @outcomes)
+    some(before) => identical(before.problem.patches, @answer.problem.patches)
+      and is_answer_to(before, @model.without_event(), resting: none)
+      and is_answer_to(@answer, @model, resting: before.outcomes)
+    none => is_answer_to(@answer, @model, resting: none)
   }
 
   // The harm that `event_only` is there to rule out: some of the background's slip is shown.
-  claim if @model.event_only and @model.imposed.slip_m == 0.0 { problems.are_still(@outcomes) }
+  claim if @model.event_only and @model.imposed.slip_m == 0.0 {
+    problems.are_still(@answer.outcomes)
+  }
 
-spec fn is_answer_to(
-  given: Model,
-  resting: [Outcome]?,
-  problem: Problem,
-  outcomes: [Outcome],
-) -> Bool {
+spec fn is_answer_to(answer: Answer, given: Model, resting: [Outcome]?) -> Bool {
+  Answer { problem, outcomes } = answer
   problems.is_problem_of(problem, given, resting)
     and problems.are_consistent(problem, outcomes)
     and every at, outcome in outcomes { obeys_model(problem.patches[at], outcome, given) }
@@ -78,14 +75,13 @@ pub fn Solution.on_patches(take given: Model, take divided: List<Patch>) -> Solu
     none
   }
 
-  Answer { problem, outcomes } = answer_to(given, divided, resting?.outcomes)
-  Solution { model: given, problem, outcomes, resting }
+  answer = answer_to(given, divided, resting?.outcomes)
+  Solution { model: given, answer, resting }
 }
 
 fn answer_to(given: Model, take divided: List<Patch>, resting: [Outcome]?) -> Answer {
   claim if succeeds {
-    identical(result.problem.patches, old divided)
-      and is_answer_to(given, resting, result.problem, result.outcomes)
+    identical(result.problem.patches, old divided) and is_answer_to(result, given, resting)
   }
 
   claim if succeeds and result.problem.is_undisturbed() { problems.are_still(result.outcomes) }

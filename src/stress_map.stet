@@ -5,7 +5,7 @@ import ./blanking { is_blank_at, is_too_close }
 import ./elastic { Field }
 import ./model { MapOptions, Model, Range }
 import ./patches { Patch }
-import ./solution { Solution }
+import ./solution { Answer, Solution }
 import ./vector { Vector }
 
 // Unless the model says otherwise, the map goes beyond the faults by this fraction of their extent.
@@ -24,20 +24,20 @@ pub data StressMap { x: Axis, y: Axis, rows: List<List<Change?>> }
 pub spec fn is_map_of(map: StressMap, solved: Solution) -> Bool {
   every row, changes in map.rows {
     every column, change in changes {
-      is_change_at(change, Vector { x: map.x.at(column), y: map.y.at(row) }, solved)
+      is_change_at(change, Vector { x: map.x.at(column), y: map.y.at(row) }, solved.answer)
     }
   }
 }
 
-spec fn is_change_at(change: Change?, point: Vector, solved: Solution) -> Bool {
-  patches = solved.problem.patches
+spec fn is_change_at(change: Change?, point: Vector, answer: Answer) -> Bool {
+  patches = answer.problem.patches
   is_blank = any patch in patches { is_too_close(point, patch) }
   found = change else return is_blank
-  slips_m = solved.outcomes.map(outcome => outcome.state.slip_m())
+  slips_m = answer.outcomes.map(outcome => outcome.state.slip_m())
   not is_blank
     and identical(
       found.shear_mpa,
-      elastic.stress_from(patches, slips_m, point, solved.problem.solid),
+      elastic.stress_from(patches, slips_m, point, answer.problem.solid),
     )
 }
 
@@ -47,8 +47,9 @@ pub fn StressMap.new(solved: Solution) -> StressMap {
     not any row in 0..result.y.count { result.y.at(row) > 0.0 }
   }
 
-  (model, problem) = (solved.model, solved.problem)
-  slips_m = solved.outcomes.map(outcome => outcome.state.slip_m())
+  model = solved.model
+  Answer { problem, outcomes } = solved.answer
+  slips_m = outcomes.map(outcome => outcome.state.slip_m())
   field = Field(problem.patches, slips_m, problem.solid)
   receiver = receiver_normal(model, problem.patches)
   (x, y) = axes_for(model.map, problem.patches, problem.solid.has_surface)

@@ -80,7 +80,7 @@ fn report(solved: Solution) -> Results {
   claim tables.lists_patches(result.files[0].contents, solved)
   claim tables.lists_points(result.files[2].contents, StressMap(solved))
 
-  spec grouped = grouping.by_fault(solved.model, solved.problem, solved.outcomes)
+  spec grouped = grouping.by_fault(solved)
   claim result.files[1].contents == profile_picture.draw(grouped)
   claim result.files[3].contents
     == map_picture.draw(StressMap(solved), grouped, has_surface: solved.model.surface is not none)
@@ -94,8 +94,8 @@ fn report(solved: Solution) -> Results {
       and result.summary == tables.summary(grouped) + tables.station_summary(moved.stations)
   }
 
-  (given, problem, outcomes) = (solved.model, solved.problem, solved.outcomes)
-  faults = grouping.by_fault(given, problem, outcomes)
+  given = solved.model
+  faults = grouping.by_fault(solved)
   map = StressMap(solved)
   has_surface = given.surface is not none
   var files: List<ResultFile> = [
@@ -114,5 +114,6 @@ fn report(solved: Solution) -> Results {
     summary += tables.station_summary(moved.stations)
   }
 
-  Results { files, summary, warnings: warnings.find(given, problem) + resolution.warnings(solved) }
+  found = warnings.find(given, solved.answer.problem) + resolution.warnings(solved)
+  Results { files, summary, warnings: found }
 }

@@ -22,16 +22,16 @@ const patch_columns: List<Text> = [
 // Read as CSV, the text has a heading, and then one row for each patch, in order.
 pub spec fn lists_patches(text: [u8], solved: Solution) -> Bool {
   rows = csv.table_of(text, ',')
-  rows.size == solved.outcomes.size + 1
+  rows.size == solved.answer.outcomes.size + 1
     and rows[0].size == 12
     and (every column in 0..12 { rows[0][column] == patch_columns[column] })
-    and every at in 0..solved.outcomes.size { is_row_of(rows[at + 1], solved, at) }
+    and every at in 0..solved.answer.outcomes.size { is_row_of(rows[at + 1], solved, at) }
 }
 
 spec fn is_row_of(cells: [List<u8>], solved: Solution, at: Int) -> Bool {
-  require 0 <= at < solved.outcomes.size
+  require 0 <= at < solved.answer.outcomes.size
 
-  (patch, outcome) = (solved.problem.patches[at], solved.outcomes[at])
+  (patch, outcome) = (solved.answer.problem.patches[at], solved.answer.outcomes[at])
   fault = solved.model.faults.get(patch.leg.fault) else return false
   initial_mpa = match solved.resting {
     some(before) => before.outcomes[at].shear_mpa
@@ -61,7 +61,7 @@ pub fn patches_csv(solved: Solution) -> Text {
   out.write_row(patch_columns)
   spec var written: List<List<Text>> = [patch_columns]
   proof csv.written_table_grows(out.pending_text(), "", written, 0, out)
-  for at in 0..solved.outcomes.size {
+  for at in 0..solved.answer.outcomes.size {
     invariant not out.escapes_formulas() and out.separator_byte() == ',' and out.is_between_rows()
     invariant written.size == at + 1 and written[0] == patch_columns
     invariant every i in 0..at { is_row_of(written[i + 1].map(cell => cell.bytes), solved, i) }
@@ -79,11 +79,11 @@ pub fn patches_csv(solved: Solution) -> Text {
 }
 
 fn patch_row(solved: Solution, at: Int) -> List<Text> {
-  require 0 <= at < solved.outcomes.size
+  require 0 <= at < solved.answer.outcomes.size
   claim is_row_of(result.map(cell => cell.bytes), solved, at)
 
-  (patch, outcome) = (solved.problem.patches[at], solved.outcomes[at])
-  condition = solved.problem.conditions[at]
+  (patch, outcome) = (solved.answer.problem.patches[at], solved.answer.outcomes[at])
+  condition = solved.answer.problem.conditions[at]
   [
     solved.model.faults[patch.leg.fault].name,
     "{patch.leg.listed_index + 1}",
