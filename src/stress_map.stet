@@ -3,6 +3,7 @@ import parallel
 import ./axes { Axis, extent, span }
 import ./blanking { is_blank_at, is_too_close }
 import ./elastic { Field }
+import ./imposed_stretch { ImposedStretch }
 import ./model { MapOptions, Model, Range }
 import ./patches { Patch }
 import ./solution { Answer, Solution }
@@ -69,14 +70,10 @@ fn change_at(point: Vector, patches: [Patch], field: Field, receiver: Vector) ->
   Change { shear_mpa, coulomb_mpa: shear_mpa.dot(receiver) }
 }
 
-// The normal of the line from the imposed slip's first point to its last, reversed if the slip is
-// negative. If it goes around a closed trace there's no such line, so the first patch stands in.
+// The normal of the planes that the Coulomb change is on, reversed if the imposed slip is negative.
 fn receiver_normal(model: Model, patches: [Patch]) -> Vector {
-  imposed = patches.filter(patch => model.imposed.covers(patch.leg))
-  first = imposed[0]
-  chord = Patch { ..first, end: imposed[imposed.size - 1].end }
-  normal = if chord.end == chord.start { first.normal() } else { chord.normal() }
-  normal.times(if model.imposed.slip_m < 0.0 { -1.0 } else { 1.0 })
+  sense = if model.imposed.slip_m < 0.0 { -1.0 } else { 1.0 }
+  ImposedStretch(model.imposed, patches).normal().times(sense)
 }
 
 fn axes_for(options: MapOptions, patches: [Patch], has_surface: Bool) -> (Axis, Axis) {

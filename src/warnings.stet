@@ -1,5 +1,6 @@
 // Things that don't stop a run, but that change how its results should be read.
 import ./friction { Condition }
+import ./imposed_stretch { ImposedStretch }
 import ./model { Model }
 import ./patches { Patch }
 import ./problems { Problem }
@@ -18,6 +19,8 @@ fn is_crowded(patch: Patch, patches: [Patch]) -> Bool {
 // Segments that come this near at a patch's end, as a fraction of its length, act as if they met.
 const gap_fraction = 0.2
 
+// Seen from the rock, a patch's mirror image is never nearer than the patch is. So an image can
+// leave a gap, but it can't be the only one to crowd a center, or be near unless its patch is.
 fn has_gap_at(end: Vector, reach_km: F64, problem: Problem) -> Bool {
   near = problem.patches.filter(patch => patch.distance_to_end(end) < reach_km)
   if has_gap(near) { return true }
@@ -35,15 +38,6 @@ fn has_gap(near: [Patch]) -> Bool {
   ends.size > near.size + 1
 }
 
-// Seen from the rock, a patch's mirror image is never nearer than the patch is. So an image can
-// leave a gap, but it can't be the only one to crowd a center, or be near unless its patch is.
-fn is_too_coarse(patch: Patch, problem: Problem) -> Bool {
-  reach_km = gap_fraction * patch.length_km()
-  is_crowded(patch, problem.patches)
-    or has_gap_at(patch.start, reach_km, problem)
-    or has_gap_at(patch.end, reach_km, problem)
-}
-
 // Returns the ends of the patch at which its trace starts or stops.
 fn tips_of(patch: Patch) -> List<Vector> {
   [patch.leg.segment.start, patch.leg.segment.end]
@@ -53,17 +47,24 @@ fn tips_of(patch: Patch) -> List<Vector> {
 }
 
 // Whether the patch's trace ends on the imposed stretch, so near one of its ends that the patch
-// acts as if they met there. `imposed` is that stretch's patches, in order.
-fn ends_just_inside(patch: Patch, imposed: [Patch]) -> Bool {
-  (first, last) = (imposed[0].start, imposed[imposed.size - 1].end)
-  if first == last { return false }  // A ring has no ends.
+// acts as if they met there.
+fn ends_just_inside(patch: Patch, imposed: ImposedStretch) -> Bool {
+  (first, last) = imposed.ends() else return false
 
   // The allowance keeps rounding from warning of a junction that's just one patch's length in.
   reach_km = patch.length_km() * (1.0 - 1e-9)
   tips_of(patch).any(tip => {
     0.0 < min(tip.distance_to(first), tip.distance_to(last)) < reach_km
-      and imposed.any(other => other.end == tip)
+      and imposed.has_patch_ending_at(tip)
   })
+}
+
+fn is_too_coarse(patch: Patch, problem: Problem, imposed: ImposedStretch) -> Bool {
+  reach_km = gap_fraction * patch.length_km()
+  is_crowded(patch, problem.patches)
+    or has_gap_at(patch.start, reach_km, problem)
+    or has_gap_at(patch.end, reach_km, problem)
+    or ends_just_inside(patch, imposed)
 }
 
 fn starts_above_strength(condition: Condition) -> Bool {
@@ -78,7 +79,7 @@ pub fn find(model: Model, problem: Problem) -> List<Text> {
     "another segment"
   }
 
-  imposed = problem.patches.filter(patch => model.imposed.covers(patch.leg))
+  imposed = ImposedStretch(model.imposed, problem.patches)
   var warnings = Set<Text>()
   for at, patch in problem.patches {
     name = model.faults[patch.leg.fault].name
@@ -90,8 +91,7 @@ pub fn find(model: Model, problem: Problem) -> List<Text> {
       )
     }
 
-    if condition.imposed_m is none
-        and (is_too_coarse(patch, problem) or ends_just_inside(patch, imposed)) {
+    if condition.imposed_m is none and is_too_coarse(patch, problem, imposed) {
       warnings.add(
         "the patches of \"{name}\" are too coarse for how close {neighbor} comes; "
           + "shorten patch_length_km, or join traces that are meant to meet"
