@@ -14,6 +14,42 @@ fn number(value: F64) -> Text {
   if value == 0.0 { "0" } else { "{value}" }
 }
 
+spec fn reads_as(cells: [List<u8>], written: [Text]) -> Bool {
+  cells.size == written.size and every column, cell in written { cells[column] == cell }
+}
+
+// Each row is made as it's written, since a large map has millions.
+fn to_csv(columns: List<Text>, count: Size, row_at: pure fn(Int) -> List<Text>) -> Text {
+  require not columns.is_empty()
+  proved require every at in 0..count { row_at(at).size == columns.size }
+
+  // Read as CSV, the text has the heading, and then each of the rows.
+  claim csv.table_of(result, ',').size == count + 1
+  claim reads_as(csv.table_of(result, ',')[0], columns)
+  claim every at in 0..count { reads_as(csv.table_of(result, ',')[at + 1], row_at(at)) }
+
+  var out = csv.Writer.for_programs(',', line_ending: :lf)
+  out.write_row(columns)
+  spec var written: List<List<Text>> = [columns]
+  proof csv.written_table_grows(out.pending_text(), "", written, 0, out)
+  for at in 0..count {
+    invariant not out.escapes_formulas() and out.separator_byte() == ',' and out.is_between_rows()
+    invariant written.size == at + 1 and written[0] == columns
+    invariant every i in 0..at { written[i + 1] == row_at(i) }
+    invariant every row in written { row.size == columns.size }
+    invariant csv.is_written_table(out.pending_text(), written, ',', false)
+
+    row = row_at(at)
+    spec before = out.pending_text()
+    out.write_row(row)
+    spec written += [row]
+    proof csv.written_table_grows(out.pending_text(), before, written, at + 1, out)
+  }
+
+  proof csv.written_table_reads_back(out.pending_text(), written, ',', false)
+  out.take_text()
+}
+
 const patch_columns: List<Text> = [
   "fault", "segment", "along_km", "x_km", "y_km", "length_km", "state", "slip_m",
   "initial_shear_mpa", "shear_change_mpa", "final_shear_mpa", "strength_mpa",
@@ -57,25 +93,7 @@ spec fn is_row_of(cells: [List<u8>], solved: Solution, at: Int) -> Bool {
 pub fn patches_csv(solved: Solution) -> Text {
   claim lists_patches(result, solved)
 
-  var out = csv.Writer.for_programs(',', line_ending: :lf)
-  out.write_row(patch_columns)
-  spec var written: List<List<Text>> = [patch_columns]
-  proof csv.written_table_grows(out.pending_text(), "", written, 0, out)
-  for at in 0..solved.answer.outcomes.size {
-    invariant not out.escapes_formulas() and out.separator_byte() == ',' and out.is_between_rows()
-    invariant written.size == at + 1 and written[0] == patch_columns
-    invariant every i in 0..at { is_row_of(written[i + 1].map(cell => cell.bytes), solved, i) }
-    invariant csv.is_written_table(out.pending_text(), written, ',', false)
-
-    row = patch_row(solved, at)
-    spec before = out.pending_text()
-    out.write_row(row)
-    spec written += [row]
-    proof csv.written_table_grows(out.pending_text(), before, written, at + 1, out)
-  }
-
-  proof csv.written_table_reads_back(out.pending_text(), written, ',', false)
-  out.take_text()
+  to_csv(patch_columns, solved.answer.outcomes.size, at => patch_row(solved, at))
 }
 
 fn patch_row(solved: Solution, at: Int) -> List<Text> {
@@ -133,28 +151,8 @@ spec fn is_row_of_point(cells: [List<u8>], map: StressMap, row: Int, column: Int
 pub fn map_csv(map: StressMap) -> Text {
   claim lists_points(result, map)
 
-  var out = csv.Writer.for_programs(',', line_ending: :lf)
-  out.write_row(map_columns)
-  spec var written: List<List<Text>> = [map_columns]
-  proof csv.written_table_grows(out.pending_text(), "", written, 0, out)
-  for at in 0..map.y.count * map.x.count {
-    invariant not out.escapes_formulas() and out.separator_byte() == ',' and out.is_between_rows()
-    invariant written.size == at + 1 and written[0] == map_columns
-    invariant every i in 0..at {
-      is_row_of_point(written[i + 1].map(cell => cell.bytes), map, i / map.x.count, i % map.x.count)
-    }
-
-    invariant csv.is_written_table(out.pending_text(), written, ',', false)
-
-    row = point_row(map, at / map.x.count, at % map.x.count)
-    spec before = out.pending_text()
-    out.write_row(row)
-    spec written += [row]
-    proof csv.written_table_grows(out.pending_text(), before, written, at + 1, out)
-  }
-
-  proof csv.written_table_reads_back(out.pending_text(), written, ',', false)
-  out.take_text()
+  width = map.x.count
+  to_csv(map_columns, map.y.count * width, at => point_row(map, at / width, at % width))
 }
 
 fn point_row(map: StressMap, row: Int, column: Int) -> List<Text> {
@@ -189,25 +187,7 @@ spec fn is_row_of_reading(cells: [List<u8>], reading: Reading) -> Bool {
 pub fn ground_csv(readings: [Reading]) -> Text {
   claim lists_readings(result, readings)
 
-  var out = csv.Writer.for_programs(',', line_ending: :lf)
-  out.write_row(ground_columns)
-  spec var written: List<List<Text>> = [ground_columns]
-  proof csv.written_table_grows(out.pending_text(), "", written, 0, out)
-  for at, reading in readings {
-    invariant written.size == at + 1 and written[0] == ground_columns
-    invariant every i in 0..at {
-      is_row_of_reading(written[i + 1].map(cell => cell.bytes), readings[i])
-    }
-
-    row = reading_row(reading)
-    spec before = out.pending_text()
-    out.write_row(row)
-    spec written += [row]
-    proof csv.written_table_grows(out.pending_text(), before, written, at + 1, out)
-  }
-
-  proof csv.written_table_reads_back(out.pending_text(), written, ',', false)
-  out.take_text()
+  to_csv(ground_columns, readings.size, at => reading_row(readings[at]))
 }
 
 fn reading_row(reading: Reading) -> List<Text> {
