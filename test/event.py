@@ -1,9 +1,6 @@
 #!/usr/bin/env python3
 """Runs the built program, $PROGRAM, on a large section, and checks event_only against subtracting two runs."""
-import csv
-import json
-import os
-import subprocess
+import program
 
 CHANGES = {
     "patches.csv": ["slip_m", "shear_change_mpa"],
@@ -12,7 +9,7 @@ CHANGES = {
 }
 
 
-def run(slip_m, event_only):
+def tables(slip_m, event_only):
     """The background overloads the top 3 km, and the event only loads them further."""
     model = {
         "patch_length_km": 0.0035,
@@ -25,20 +22,13 @@ def run(slip_m, event_only):
         "surface": {"stations": [{"name": "east", "x_km": 1.5}]},
         "event_only": event_only,
     }
-    with open("event.json", "w") as file:
-        json.dump(model, file)
-    ran = subprocess.run([os.environ["PROGRAM"], "event.json", "event"], capture_output=True, check=True)
-    assert (b"background" in ran.stderr) != event_only, ran
-    assert b"more than 1,000 patches slide" in ran.stderr, ran
-    return {name: read(name) for name in CHANGES}
+    warnings = program.run(model)
+    assert ("background" in warnings) != event_only, warnings
+    assert "more than 1,000 patches slide" in warnings, warnings
+    return {name: program.table(name) for name in CHANGES}
 
 
-def read(name):
-    with open("event/" + name, encoding="utf-8", newline="") as file:
-        return list(csv.DictReader(file))
-
-
-whole, resting, event, still = run(1, False), run(0, False), run(1, True), run(0, True)
+whole, resting, event, still = tables(1, False), tables(0, False), tables(1, True), tables(0, True)
 for name, columns in CHANGES.items():
     for after, before, added, nothing in zip(whole[name], resting[name], event[name], still[name], strict=True):
         assert list(added) == list(after), added

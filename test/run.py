@@ -1,15 +1,12 @@
 #!/usr/bin/env python3
-"""Runs the built program, $PROGRAM, and checks its files against formulas that share no code with it."""
-import csv
+"""Runs the built program, $PROGRAM, and checks its tables against formulas.py, and its pictures against its tables."""
 import itertools
-import json
 import math
-import os
-import subprocess
-import xml.etree.ElementTree
 
-MODULUS_GPA = 32
-BACKGROUND = complex(11, 0.5)  # yz + i xz, in MPa.
+import program
+from formulas import check_patch, check_point, position, with_ends
+from program import corners, shapes
+
 FAULTS = {
     "本震 <A&B>": ([[-22, -2], [-8, 0], [6, 0], [14, 0]], 0.6),
     "stepover": ([[12, 3], [22, 4], [32, 7]], 0.56),
@@ -19,82 +16,32 @@ FAULTS = {
 PENS = {"#f0b400": "imposed", "#00a067": "sliding", "#222222": "stuck"}
 
 
-def solve(patch_length_km, points, stderr=b""):
-    model = {
-        "shear_modulus_gpa": MODULUS_GPA,
+def model_for(patch_length_km, points):
+    return {
+        "shear_modulus_gpa": 32,
         "patch_length_km": patch_length_km,
-        "background": {"shear_xz_mpa": BACKGROUND.imag, "shear_yz_mpa": BACKGROUND.real, "normal_mpa": 20},
+        "background": {"shear_xz_mpa": 0.5, "shear_yz_mpa": 11, "normal_mpa": 20},
         "faults": [{"name": name, "trace_km": trace, "friction": friction} for name, (trace, friction) in FAULTS.items()],
         "imposed": {"fault": "本震 <A&B>", "segment": 2, "slip_m": 1.5},
         "map": {"x_km": [-10, 20], "y_km": [-5, 5], "points": points},
     }
-    with open("model.json", "w") as file:
-        json.dump(model, file)
-    ran = subprocess.run([os.environ["PROGRAM"], "model.json", "out"], capture_output=True)
-    assert (ran.returncode, ran.stderr) == (0, stderr), ran
 
 
-def run(patch_length_km, points, stderr=b""):
-    solve(patch_length_km, points, stderr)
+def run_and_check(model, stderr="", patch_stride=1, point_stride=1):
+    """Returns the rows of the patches and of the map."""
+    warnings = program.run(model)
+    assert warnings == stderr, warnings
     for picture in ["slip_profiles.svg", "stress_map.svg"]:
-        labels = [element.text for element in xml.etree.ElementTree.parse("out/" + picture).iter()]
-        assert all(name in labels for name in FAULTS), picture
+        assert set(FAULTS) <= set(program.labels(picture)), picture
 
-    patches = read("patches.csv")
-    for patch in patches:
-        trace = FAULTS[patch["fault"]][0]
-        segment = int(patch["segment"])
-        along = complex(*trace[segment]) - complex(*trace[segment - 1])
-        patch["strike"] = along / abs(along)
-        half = patch["strike"] * float(patch["length_km"]) / 2
-        patch["ends"] = (position(patch) - half, position(patch) + half)
-    return patches, read("stress_map.csv")
-
-
-def read(name):
-    with open("out/" + name, encoding="utf-8", newline="") as file:
-        return list(csv.DictReader(file))
-
-
-def position(row):
-    return complex(float(row["x_km"]), float(row["y_km"]))
-
-
-def stress_change(patches, z):
-    total = sum(float(p["slip_m"]) * (1 / (z - p["ends"][1]) - 1 / (z - p["ends"][0])) for p in patches)
-    return MODULUS_GPA / math.tau * total
-
-
-def check_patch(patch, patches):
-    shear = ((BACKGROUND + stress_change(patches, position(patch))) * patch["strike"]).real
-    strength = 20 * FAULTS[patch["fault"]][1]
-    slip = float(patch["slip_m"])
-    assert abs(shear - float(patch["final_shear_mpa"])) < 1e-7, patch
-    if (patch["fault"], patch["segment"]) == ("本震 <A&B>", "2"):
-        assert (patch["state"], slip) == ("imposed", 1.5), patch
-    elif patch["state"] == "stuck":
-        assert patch["slip_m"] == "0" and abs(shear) <= strength + 1e-6, patch
-    else:
-        assert patch["state"] == "sliding" and slip != 0, patch
-        assert abs(shear - math.copysign(strength, slip)) <= 1e-6, patch
-
-
-def check_point(point, patches):
-    z = position(point)
-    if any(abs(z - end) < float(p["length_km"]) / 4 for p in patches for end in p["ends"]):
-        assert list(point.values())[2:] == ["", "", ""], point
-    else:
-        found = complex(float(point["shear_yz_change_mpa"]), float(point["shear_xz_change_mpa"]))
-        assert abs(found - stress_change(patches, z)) < 1e-7, point
-        assert float(point["coulomb_change_mpa"]) == found.real, point  # The imposed segment runs along x.
-
-
-def shapes(picture, tag):
-    return list(xml.etree.ElementTree.parse("out/" + picture).iterfind(".//{*}" + tag))
-
-
-def corners(line):
-    return [complex(*map(float, pair.split(","))) for pair in line.get("points").split()]
+    patches = [with_ends(patch, model) for patch in program.table("patches.csv")]
+    points = program.table("stress_map.csv")
+    for patch in patches[::patch_stride]:
+        check_patch(patch, patches, model)
+    for point in points[::point_stride]:
+        check_point(point, patches, model)
+        assert point["coulomb_change_mpa"] == point["shear_yz_change_mpa"], point  # The imposed segment runs along x.
+    return patches, points
 
 
 def state_lines(lines):
@@ -159,28 +106,21 @@ def potency(patches, fault):
     return sum(float(p["slip_m"]) * float(p["length_km"]) for p in patches if p["fault"] == fault)
 
 
-coarse, points = run(0.27, 61)
+coarse, points = run_and_check(model_for(0.27, 61))
 assert {patch["state"] for patch in coarse} == {"imposed", "stuck", "sliding"}
 assert any(point["coulomb_change_mpa"] == "" for point in points)
-for patch in coarse:
-    check_patch(patch, coarse)
-for point in points:
-    check_point(point, coarse)
 check_map_picture(coarse, points)
 check_profiles(coarse)
 
 # A large model, of which a sample is checked. Shorter patches should change the answer only a little.
-fine, points = run(0.015, 601, b"faultslip: warning: the resolution is unchecked, since more than 1,000 patches slide\n")
+unchecked = "faultslip: warning: the resolution is unchecked, since more than 1,000 patches slide\n"
+fine, points = run_and_check(model_for(0.015, 601), unchecked, patch_stride=29, point_stride=997)
 assert len(fine) > 5000 and len(points) == 601 * 201
-for patch in fine[::29]:
-    check_patch(patch, fine)
-for point in points[::997]:
-    check_point(point, fine)
 for fault in FAULTS:
     assert math.isclose(potency(coarse, fault), potency(fine, fault), rel_tol=0.05), fault
 assert potency(fine, "stepover") > 0 > potency(fine, "splay") and potency(fine, "shadowed") == 0
 
 # The most map points that are allowed by default.
-solve(0.27, 2001)
+assert program.run(model_for(0.27, 2001)) == ""
 with open("out/stress_map.csv", "rb") as file:
     assert sum(1 for _ in file) == 1 + 2001 * 668
