@@ -4,7 +4,7 @@ import ./friction { Strength }
 import ./network { Leg, Network }
 import ./patch_limit { TooManyPatches }
 import ./surface
-import ./tracing { Flaw, TraceInKm }
+import ./tracing { Flaw }
 import ./vector { Vector }
 
 // These ranges are far beyond any rock's. They keep every product in the formulas finite.
@@ -39,7 +39,7 @@ fn stress_at(depth_km: F64, mpa: F64, mpa_per_km: F64?) -> F64 {
 
 data FaultEntry {
   name: Name,
-  trace_km: TraceInKm,
+  trace_km: List<(F64, F64)>,
   friction: NonNegative,
   cohesion_mpa: NonNegative = 0.0,
   normal_mpa: NonNegative?,         // In place of the background's value.
@@ -211,7 +211,7 @@ fn ModelFile.to_model(self, max_patches: Int) -> Model {
   }
 
   faults = @faults.map(entry => entry.to_fault(@background))
-  network = tracing.to_network(@faults.map(entry => entry.trace_km), max_patches) catch e {
+  network = tracing.to_network(@faults.map(entry => entry.trace_km[..]), max_patches) catch e {
     fail invalid(match e {
       Flaw(flaw) => flaw.message(faults.map(fault => fault.name))
       TooManyPatches(excess) => excess.message()

@@ -5,7 +5,7 @@ import ./network { Crossing, Leg, Network, Trace }
 import ./patch_limit
 import ./route { Route }
 
-pub type TraceInKm = List<(F64, F64)>
+type TraceInKm = [(F64, F64)]
 
 pub type Flaw =
   | out_of_range(fault: Int)
@@ -20,7 +20,7 @@ pub table Clash | verb: Str {
   cross         | "crosses"
 }
 
-pub spec fn is_trace_of(trace: [Point], listed: [(F64, F64)]) -> Bool {
+pub spec fn is_trace_of(trace: [Point], listed: TraceInKm) -> Bool {
   trace.size == listed.size and every at, km in listed { Point.from_km(km.0, km.1) == trace[at] }
 }
 
