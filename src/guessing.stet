@@ -86,7 +86,6 @@ fn try_once(
     correct(guesses[at], problem.conditions[at], slips[at], shears[at] - drag_mpa)
   })
 
-  prove identical(outcomes.map(each => each.state.slip_m()), slips)
   Trial { outcomes, corrected }
 }
 

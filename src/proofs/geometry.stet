@@ -184,6 +184,8 @@ proof fn foot_is_near(segment: Segment, point: Point) {
   spec (from, to) = (segment.start, segment.end)
   spec (dx, dy) = (to.x - from.x, to.y - from.y)
   spec (x, y) = segment.at(part, whole)
+
+  // From the point to that spot is a multiple of the segment's normal.
   prove x - point.x * whole == dy * side and y - point.y * whole == -dx * side
   scaled_normal_is_short(dx, dy, side, whole)
 
